@@ -1,0 +1,164 @@
+// Writes and reads Kermit's packets, which have a short form and a long one:
+//
+//     mark length sequence kind field check terminator
+//     mark space sequence kind length length header_check field check terminator
+
+import crc
+import ./escaping { is_control }
+
+pub type Sequence = Int where 0 <= it <= 63
+pub type ControlCharacter = u8 where 1 <= it <= 31
+
+// A number that fits in one printable character.
+pub type Digit = Int where 0 <= it <= 94
+
+// A packet's length counts what follows its length character, to the end of its check.
+pub type ShortLimit = Int where shortest_limit <= it <= longest_short
+pub type LongLimit = Int where shortest_limit <= it <= longest_long
+
+// The least that an end may ask for. It leaves room for any one unit beside any check.
+pub const shortest_limit = 10
+pub const longest_short = 94
+pub const longest_long = 9024
+
+const short_header = 2
+const long_header = 5
+
+pub table Kind | letter: u8 {
+  send_init    | 'S'
+  file_name    | 'F'
+  file_data    | 'D'
+  end_of_file  | 'Z'
+  end_of_batch | 'B'
+  ack          | 'Y'
+  nak          | 'N'
+  error        | 'E'
+  unknown      | '?'
+}
+
+// Kermit's block checks, from the weakest to the strongest.
+pub type Check = sum6 | sum12 | crc16
+
+// How many characters a check takes, which is also the number that Kermit knows it by.
+pub table Check.size(self) -> Int {
+  :sum6  => 1
+  :sum12 => 2
+  :crc16 => 3
+}
+
+pub data Packet { sequence: Sequence, kind: Kind, field: List<u8> = [] }
+
+// How packets are written for the other end. The defaults are Kermit's, for an end that hasn't yet
+// said what it wants.
+pub data Format {
+  check: Check = :sum6,
+  short_limit: ShortLimit = 80,
+  long_limit: LongLimit? = none,
+  padding: Digit = 0,
+  pad_character: u8 = 0,
+  terminator: ControlCharacter = '\r',
+}
+
+// The longest field that fits in a packet.
+pub fn Format.room(self) -> Size {
+  limit = @long_limit else return @short_room()
+  max(@short_room(), limit - long_header - @check.size())
+}
+
+fn Format.short_room(self) -> Size { @short_limit - short_header - @check.size() }
+
+pub fn next_sequence(sequence: Sequence) -> Sequence { (sequence + 1) % 64 }
+pub fn previous_sequence(sequence: Sequence) -> Sequence { (sequence + 63) % 64 }
+
+pub fn to_character(digit: Digit) -> u8 { u8(digit + 32) }
+pub fn to_digit(character: u8) -> Digit? { Digit.of(Int(character) - 32) }
+
+// Writes a number in base 95.
+pub fn to_characters(number: Int) -> [u8; 2] {
+  require 0 <= number <= longest_long
+
+  [to_character(number / 95), to_character(number % 95)]
+}
+
+pub fn to_number(high: u8, low: u8) -> Size? { (try to_digit(high)) * 95 + (try to_digit(low)) }
+
+// Returns a packet as it goes on the line, with its padding and its terminator.
+pub fn write(packet: Packet, mark: ControlCharacter, format: Format) -> List<u8> {
+  require packet.field.size <= format.room()
+
+  var body = header(packet, format)
+  body.extend(packet.field)
+  body.extend(check_of(body, format.check))
+  List.filled(format.padding, format.pad_character) + [mark] + body + [format.terminator]
+}
+
+fn header(packet: Packet, format: Format) -> List<u8> {
+  require packet.field.size <= format.room()
+
+  rest = packet.field.size + format.check.size()
+  sequence = to_character(packet.sequence)
+  if packet.field.size <= format.short_room() {
+    return [to_character(short_header + rest), sequence, packet.kind.letter]
+  }
+
+  length = to_characters(rest)
+  start: List<u8> = [' ', sequence, packet.kind.letter, length[0], length[1]]
+  start + check_of(start, :sum6)
+}
+
+// Returns the packet that begins at the line's last mark, or none if it's damaged.
+pub fn read(line: [u8], mark: ControlCharacter, agreed: Check) -> Packet? {
+  body = line[(try line.find_last(mark)) + 1..]
+  [length, sequence, letter, ..] = body else return none
+  kind = Kind.all.first_where(each_kind => each_kind.letter == letter) else Kind.unknown
+
+  // The opening packet is written before a check is agreed, and may be repeated afterward.
+  check = if kind is :send_init { Check.sum6 } else { agreed }
+  (start, end) = if length == ' ' {
+    (1 + long_header, 1 + long_header + (try long_length(body)))
+  } else {
+    (1 + short_header, 1 + (try to_digit(length)))
+  }
+
+  // A packet that goes on past its length has a damaged length, which a weak check might miss.
+  if body.get(end) is some(following) and not is_control(following) { return none }
+
+  check_start = end - check.size()
+  if check_start < start or end > body.size { return none }
+  if check_of(body[..check_start], check) != body[check_start..end] { return none }
+  Packet { sequence: try Sequence.of(Int(sequence) - 32), kind, field: body[start..check_start] }
+}
+
+fn long_length(body: [u8]) -> Size? {
+  [_, _, _, high, low, header_check, ..] = body else return none
+  if check_of(body[..long_header], :sum6) != [header_check] { return none }
+  to_number(high, low)
+}
+
+const kermit_crc = crc.Crc.of(0x8408)
+
+fn check_of(bytes: [u8], check: Check) -> List<u8> {
+  match check {
+    :sum6 => {
+      sum = sum_of(bytes)
+      [six_bits(sum + sum / 64 % 4)]
+    }
+    :sum12 => {
+      sum = sum_of(bytes)
+      [six_bits(sum / 64), six_bits(sum)]
+    }
+    :crc16 => {
+      sum = kermit_crc.update_raw(0, bytes)
+      [six_bits(sum / 4096), six_bits(sum / 64), six_bits(sum)]
+    }
+  }
+}
+
+// The low 16 bits of the bytes' sum, which are more than a check uses.
+fn sum_of(bytes: [u8]) -> u32 {
+  var sum: u16 = 0
+  for byte in bytes { sum +%= u16(byte) }
+  sum
+}
+
+fn six_bits(number: u32) -> u8 { to_character(number % 64) }

@@ -1,0 +1,144 @@
+// What an end says that it can handle, in the opening packet or in the answer to it.
+
+import ./escaping { Prefix, is_control }
+import ./packets {
+  Check, ControlCharacter, Digit, LongLimit, ShortLimit, longest_short, to_character, to_characters,
+  to_digit, to_number,
+}
+import ./settings { Seconds, Settings }
+
+pub type EighthBitOffer = asks(Prefix) | willing | unwilling
+
+// The defaults are what Kermit assumes of an end that leaves a field out.
+pub data Offer {
+  short_limit: ShortLimit = 80,
+  timeout_seconds: Seconds? = none,
+  padding: Digit = 0,
+  pad_character: u8 = 0,
+  terminator: ControlCharacter = '\r',
+  control: Prefix = '#',
+  eighth_bit: EighthBitOffer = :unwilling,
+  check: Check = :sum6,
+  repeat: Prefix? = none,
+  long_limit: LongLimit? = none,
+}
+
+// The fields that come before the capabilities, each of which is one character.
+const basic_fields = 9
+
+// Bits of the first capability character. The lowest bit of each says that another follows.
+const more_capabilities = 1
+const long_packets = 2
+
+// What Kermit assumes of an end that offers long packets and gives no length.
+const default_long_limit = 500
+
+pub fn Offer.of(settings: Settings) -> Offer {
+  length = settings.max_packet_length
+  Offer {
+    short_limit: min(length, longest_short),
+    timeout_seconds: settings.timeout_seconds,
+    padding: settings.padding,
+    terminator: settings.terminator,
+    eighth_bit: match settings.eighth_bit {
+      :required => :asks('&')
+      :if_asked => :willing
+      :refused => :unwilling
+    },
+    check: settings.best_check,
+    repeat: if settings.allows_repeat_counts { '~' } else { none },
+    long_limit: if length > longest_short { length } else { none },
+  }
+}
+
+// Returns the offer as a packet's field. If it doesn't fit in `room`, its last features are left
+// out.
+pub fn Offer.field(self, room: Size) -> List<u8> {
+  var field: List<u8> = [
+    to_character(@short_limit),
+    to_character(@timeout_seconds else 0),
+    to_character(@padding),
+    @pad_character ^ 64,
+    to_character(@terminator),
+    @control,
+    match @eighth_bit {
+      :asks(prefix) => prefix
+      :willing => 'Y'
+      :unwilling => 'N'
+    },
+    u8('0' + @check.size()),
+    @repeat else ' ',
+  ]
+
+  // The capabilities go whole or not at all, since without its length, one would mean the default.
+  capabilities = @capability_fields()
+  if capabilities.size <= room - basic_fields { field.extend(capabilities) }
+  field.truncate(room)
+  field
+}
+
+fn Offer.capability_fields(self) -> List<u8> {
+  limit = @long_limit else return []
+  length = to_characters(limit)
+  window_size = 1
+  [to_character(long_packets), to_character(window_size), length[0], length[1]]
+}
+
+// Returns none if the offer can't be honored: its packets are too short to hold a byte, or its
+// control prefix is one that can't be read back. A feature that isn't understood is left unused.
+pub fn Offer.read(field: [u8]) -> Offer? {
+  var offer = Offer {}
+  if given(field, 0) is some(length) { offer.short_limit = try ShortLimit.of(try to_digit(length)) }
+  if digit_at(field, 1) is some(seconds) { offer.timeout_seconds = Seconds.of(seconds) }
+  if digit_at(field, 2) is some(padding) { offer.padding = padding }
+  if given(field, 3) is some(pad) and is_control(pad ^ 64) and pad < 128 {
+    offer.pad_character = pad ^ 64
+  }
+
+  if digit_at(field, 4) is some(code) and ControlCharacter.of(code) is some(terminator) {
+    offer.terminator = terminator
+  }
+
+  if given(field, 5) is some(control) { offer.control = try Prefix.of(control) }
+  if given(field, 6) is some(choice) { offer.eighth_bit = read_eighth_bit(choice) }
+  if given(field, 7) is some(choice) { offer.check = read_check(choice) }
+  if given(field, 8) is some(repeat) { offer.repeat = Prefix.of(repeat) }
+  offer.long_limit = read_long_limit(field)
+  offer
+}
+
+// A field that's blank counts as left out.
+fn given(field: [u8], at: Int) -> u8? {
+  character = try field.get(at)
+  if character == ' ' { none } else { character }
+}
+
+fn digit_at(field: [u8], at: Int) -> Digit? { to_digit(try field.get(at)) }
+
+fn has_capability(field: [u8], at: Int, bit: Int) -> Bool {
+  digit_at(field, at) is some(bits) and (bits & bit) != 0
+}
+
+fn read_eighth_bit(choice: u8) -> EighthBitOffer {
+  if Prefix.of(choice) is some(prefix) { return :asks(prefix) }
+  if choice == 'Y' { :willing } else { :unwilling }
+}
+
+table read_check(choice: u8) -> Check {
+  '3'  => :crc16
+  '2'  => :sum12
+  else => :sum6
+}
+
+fn read_long_limit(field: [u8]) -> LongLimit? {
+  if not has_capability(field, basic_fields, long_packets) { return none }
+
+  var last_capability = basic_fields
+  while last_capability < field.size and has_capability(field, last_capability, more_capabilities) {
+    last_capability += 1
+  }
+
+  // The window size comes between the capabilities and the length.
+  high = field.get(last_capability + 2) else return default_long_limit
+  LongLimit.of(try to_number(high, try field.get(last_capability + 3)))
+}

@@ -1,0 +1,36 @@
+// What the caller chooses for its own end of a transfer.
+
+import ./packets { Check, ControlCharacter, Digit, longest_long }
+
+// The lower limit leaves room for the opening packet, which is sent before anything is agreed.
+pub type PacketLength = Int where 20 <= it <= longest_long
+pub type Seconds = Int where 1 <= it <= 94
+
+// When to send the eighth bit of a byte as a prefix.
+pub type EighthBit =
+  // The line may lose the eighth bit, so it's never relied on.
+  | required
+  // The line carries all eight bits, unless the other end says otherwise.
+  | if_asked
+  // This end never uses the prefix.
+  | refused
+
+// The most that this end accepts. A transfer uses only what both ends accept.
+pub data Settings {
+  // Counts what follows a packet's length character. Above 94, it offers long packets.
+  max_packet_length: PacketLength = 1000,
+  best_check: Check = :crc16,
+  eighth_bit: EighthBit = :required,
+  allows_repeat_counts: Bool = true,
+  // How long the other end should wait for this one. It's also how long this end waits, until the
+  // other asks for something else.
+  timeout_seconds: Seconds = 10,
+  // How many errors in a row are put up with. One more stops the transfer.
+  max_retries: Size = 20,
+  // How many zero bytes this end needs before each packet.
+  padding: Digit = 0,
+  // Begins each packet. It can't be negotiated, so set it at both ends if the line swallows it.
+  mark: ControlCharacter = 1,
+  // What this end needs after each packet.
+  terminator: ControlCharacter = '\r',
+} where mark != terminator

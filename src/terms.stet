@@ -1,0 +1,105 @@
+// Works out what two offers have in common.
+
+import ./escaping { Prefix, Prefixes }
+import ./offers { Offer }
+import ./packets { Format }
+import ./settings { Seconds }
+
+// The terms of a transfer, as one end sees them. The defaults hold until both offers are known.
+pub data Terms {
+  format: Format = Format {},
+  outgoing: Prefixes = Prefixes {},
+  incoming: Prefixes = Prefixes {},
+  // Whether a byte above 127 would get across, either with a prefix or as it is.
+  carries_eighth_bit: Bool = false,
+  // How long the other end asked this one to wait for it.
+  timeout_seconds: Seconds? = none,
+}
+
+pub fn agree(mine: Offer, theirs: Offer) -> Terms {
+  // **Only what was accepted.**
+  claim result.is_accepted_by(mine) and result.is_accepted_by(theirs)
+  claim result.outgoing.control == mine.control and result.incoming.control == theirs.control
+  claim result.format.terminator == theirs.terminator and result.format.padding == theirs.padding
+  claim result.format.pad_character == theirs.pad_character
+
+  // A bare eighth bit is never trusted to a line that either end has doubts about.
+  claim if result.carries_eighth_bit and result.outgoing.eighth_bit is none {
+    mine.eighth_bit is not :asks(_) and theirs.eighth_bit is not :asks(_)
+  }
+
+  eighth_bit = shared_eighth_bit(mine, theirs)
+  repeat = shared_repeat(mine, theirs)
+  is_line_narrow = mine.eighth_bit is :asks(_) or theirs.eighth_bit is :asks(_)
+  Terms {
+    format: Format {
+      check: if mine.check == theirs.check { mine.check } else { :sum6 },
+      short_limit: min(mine.short_limit, theirs.short_limit),
+      long_limit: match (mine.long_limit, theirs.long_limit) {
+        (some(my_limit), some(their_limit)) => min(my_limit, their_limit)
+        else => none
+      },
+      padding: theirs.padding,
+      pad_character: theirs.pad_character,
+      terminator: theirs.terminator,
+    },
+    outgoing: Prefixes { control: mine.control, eighth_bit, repeat },
+    incoming: Prefixes { control: theirs.control, eighth_bit, repeat },
+    carries_eighth_bit: eighth_bit is not none or not is_line_narrow,
+    timeout_seconds: theirs.timeout_seconds,
+  }
+}
+
+fn shared_eighth_bit(mine: Offer, theirs: Offer) -> Prefix? {
+  prefix = match (mine.eighth_bit, theirs.eighth_bit) {
+    (:asks(asked), :willing) | (:willing, :asks(asked)) => asked
+    (:asks(asked), :asks(other)) if asked == other => asked
+    else => return none
+  }
+
+  if prefix == mine.control or prefix == theirs.control { none } else { prefix }
+}
+
+fn shared_repeat(mine: Offer, theirs: Offer) -> Prefix? {
+  prefix = try mine.repeat
+  is_taken =
+    prefix == mine.control or prefix == theirs.control or prefix == shared_eighth_bit(mine, theirs)
+  if prefix == theirs.repeat and not is_taken { prefix } else { none }
+}
+
+// Returns a receiver's answer to a sender's offer. Kermit uses a check or a prefix only if both
+// ends name the same one, so the answer names the sender's wherever `mine` allows it.
+pub fn answer(mine: Offer, theirs: Offer) -> Offer {
+  var offer = copy mine
+  offer.check = if theirs.check.size() <= mine.check.size() { theirs.check } else { :sum6 }
+  if theirs.eighth_bit is :asks(prefix) and mine.eighth_bit is not :unwilling {
+    offer.eighth_bit = if prefix == mine.control { :unwilling } else { :willing }
+  }
+
+  if mine.repeat is not none { offer.repeat = theirs.repeat }
+  offer.repeat = shared_repeat(offer, theirs)
+  offer
+}
+
+// Whether the end that made `offer` has accepted every length and feature in these terms.
+pub spec fn Terms.is_accepted_by(self, offer: Offer) -> Bool {
+  @format.short_limit <= offer.short_limit
+    and (if @format.long_limit is some(limit) { offer.long_limit is some(most) and limit <= most })
+    and (@format.check is :sum6 or @format.check == offer.check)
+    and are_accepted_by(@outgoing, offer)
+    and are_accepted_by(@incoming, offer)
+}
+
+spec fn are_accepted_by(prefixes: Prefixes, offer: Offer) -> Bool {
+  (prefixes.repeat is none or prefixes.repeat == offer.repeat)
+    and if prefixes.eighth_bit is some(prefix) {
+      offer.eighth_bit is :willing or offer.eighth_bit == :asks(prefix)
+    }
+}
+
+// From the same two offers, each end reads with the prefixes and the check that the other writes
+// with.
+pub proof fn ends_agree(sender: Offer, receiver: Offer) {
+  claim agree(sender, receiver).outgoing == agree(receiver, sender).incoming
+  claim agree(sender, receiver).format.check == agree(receiver, sender).format.check
+}

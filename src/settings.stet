@@ -2,8 +2,10 @@
 
 import ./packets { Check, ControlCharacter, Digit, longest_long }
 
-// The lower limit leaves room for the opening packet, which is sent before anything is agreed.
-pub type PacketLength = Int where 20 <= it <= longest_long
+// Enough for the opening packet, which is sent before anything is agreed.
+pub const opening_length = 20
+
+pub type PacketLength = Int where opening_length <= it <= longest_long
 pub type Seconds = Int where 1 <= it <= 94
 
 // When to send the eighth bit of a byte as a prefix.

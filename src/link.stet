@@ -1,0 +1,64 @@
+// What a sender and a receiver have in common: the terms that they write by, and a count of errors.
+
+import ./escaping { escape, unescape }
+import ./packets { Format, Kind, Packet, Sequence }
+import ./settings { Settings, opening_length }
+import ./steps { Event, Problem }
+import ./terms { Terms }
+
+pub type Link { pub readonly settings: Settings, pub terms: Terms, errors_in_a_row: Size = 0 }
+
+// Until the other end has made its offer, it's taken to need what this one does, and is sent
+// nothing longer than an opening packet.
+pub fn Link.new(settings: Settings) -> Link {
+  format = Format {
+    short_limit: opening_length,
+    padding: settings.padding,
+    terminator: settings.terminator,
+  }
+
+  Link { settings, terms: Terms { format } }
+}
+
+pub fn Link.timeout_seconds(self) -> Int { @terms.timeout_seconds else @settings.timeout_seconds }
+
+pub fn Link.room(self) -> Size { @terms.format.room() }
+
+pub fn Link.can_carry(self, bytes: [u8]) -> Bool {
+  @terms.carries_eighth_bit or bytes.all(byte => byte < 128)
+}
+
+pub fn Link.write(self, sequence: Sequence, kind: Kind, field: [u8] = []) -> List<u8> {
+  require field.size <= @room()
+
+  packets.write(Packet { sequence, kind, field }, @settings.mark, @terms.format)
+}
+
+// Returns the packet that arrived, if one did and it's sound.
+pub fn Link.read(self, event: Event) -> Packet? {
+  :packet(line) = event else return none
+  packets.read(line, @settings.mark, @terms.format.check)
+}
+
+// Counts an error, and returns whether to try again.
+pub fn Link.retry(edit self) -> Bool {
+  if @errors_in_a_row >= @settings.max_retries { return false }
+  @errors_in_a_row += 1
+  true
+}
+
+pub fn Link.clear_errors(edit self) { @errors_in_a_row = 0 }
+
+// Returns the packet that tells the other end why this one stopped, as far as that fits. An end
+// that has itself stopped is sent nothing.
+pub fn Link.write_problem(self, sequence: Sequence, problem: Problem) -> List<u8> {
+  if problem is :other_end(_) { return [] }
+  @write(sequence, :error, escape(problem.message(), @terms.outgoing, @room()).field)
+}
+
+// The message will reach someone's terminal, so only printable characters are kept.
+pub fn Link.read_problem(self, field: [u8]) -> Problem {
+  // Some Kermits don't escape their messages.
+  bytes = unescape(field, @terms.incoming) else copy field
+  :other_end(bytes.map(byte => if ' ' <= byte <= '~' { byte } else { '?' }).utf8_lossy())
+}

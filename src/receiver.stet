@@ -1,0 +1,136 @@
+// The end of a transfer that receives files.
+
+import ./escaping { unescape }
+import ./link { Link }
+import ./offers { Offer }
+import ./packets { Packet, Sequence, next_sequence, previous_sequence }
+import ./settings { Settings }
+import ./steps { Event, FileAction, Problem, Status, Step }
+import ./terms { Terms, agree, answer }
+
+type Phase =
+  | awaiting_offer
+  | awaiting_first_file
+  | in_file
+  | between_files
+  | finished
+  | stopped(Problem)
+
+// Receives one batch of files.
+pub type Receiver {
+  link: Link,
+  phase: Phase = :awaiting_offer,
+  expected: Sequence = 0,
+  // The answer to the packet before the expected one, in case that comes again.
+  last_ack: List<u8> = [],
+}
+
+// Makes a receiver, which waits for the sender to speak first.
+export fn Receiver.new(settings: Settings) -> Receiver { Receiver { link: Link.new(settings) } }
+
+// This is `needs_event` until the transfer has finished or stopped.
+export fn Receiver.status(self) -> Status {
+  match @phase {
+    :awaiting_offer | :awaiting_first_file | :in_file | :between_files => :needs_event
+    :finished => :finished
+    :stopped(problem) => :stopped(problem)
+  }
+}
+
+// How long the line may be silent before the caller reports a timeout.
+export fn Receiver.timeout_seconds(self) -> Int { @link.timeout_seconds() }
+
+// Takes an event from the line. A receiver that has finished still answers a repeat of the last
+// packet, so keep calling this until a timeout, in case its answer was lost.
+export fn Receiver.handle(edit self, event: Event) -> Step {
+  if @phase is :stopped(_) { return Step {} }
+
+  packet = @link.read(event) else return @ask_again()
+  match packet.kind {
+    // Only a line that echoes would bring these to a receiver.
+    :ack | :nak => Step {}
+    :error => @stop(@link.read_problem(packet.field))
+    :send_init => @open(packet)
+    :file_name | :file_data | :end_of_file | :end_of_batch | :unknown => @take_in_order(packet)
+  }
+}
+
+// Stops the transfer, as when the disk is full or the user gives up.
+export fn Receiver.cancel(edit self) -> Step { @stop(:canceled) }
+
+// A repeated offer is answered afresh, since the sender may have been restarted with other
+// settings.
+fn Receiver.open(edit self, packet: Packet) -> Step {
+  is_opening = @phase is :awaiting_offer | :awaiting_first_file
+  if not is_opening or packet.sequence != 0 { return @ask_again() }
+
+  theirs = Offer.read(packet.field) else return @stop(:unusable_offer)
+  mine = answer(Offer.of(@link.settings), theirs)
+
+  // The answer has to suit the sender, but can't use the features that it's about to agree to.
+  @link.terms = agree(Offer { short_limit: mine.short_limit }, theirs)
+  field = mine.field(@link.room())
+  @expected = 0
+  step = @acknowledge(:awaiting_first_file, :nothing, field)
+
+  // The answer may have been cut to fit, and the sender knows only what's left of it.
+  @link.terms = agree(Offer.read(field) else panic("our own offer is usable"), theirs)
+  step
+}
+
+fn Receiver.take_in_order(edit self, packet: Packet) -> Step {
+  if @phase is :awaiting_offer { return @ask_again() }
+  if packet.sequence == previous_sequence(@expected) {
+    @link.clear_errors()
+    return Step { packet: @last_ack }
+  }
+
+  if packet.sequence != @expected { return @ask_again() }
+
+  // A field that makes no sense is damage that a weak check missed.
+  bytes = unescape(packet.field, @link.terms.incoming) else return @ask_again()
+  match (@phase, packet.kind) {
+    (:awaiting_first_file | :between_files, :file_name) => @acknowledge(:in_file, :open(bytes))
+    (:awaiting_first_file | :between_files, :end_of_batch) => @acknowledge(:finished, :nothing)
+    (:in_file, :file_data) => @acknowledge(:in_file, :store(bytes))
+
+    // Kermit abandons a file with a D here. Anything else that's here is no promise of a whole
+    // file.
+    (:in_file, :end_of_file) =>
+      @acknowledge(:between_files, if bytes.is_empty() { :complete } else { :interrupted })
+    else => @stop(:unexpected_packet)
+  }
+}
+
+fn Receiver.acknowledge(
+  edit self,
+  take phase: Phase,
+  take file: FileAction,
+  field: [u8] = [],
+) -> Step {
+  require field.size <= @link.room()
+
+  @last_ack = @link.write(@expected, :ack, field)
+  @expected = next_sequence(@expected)
+  @phase = phase
+  @link.clear_errors()
+  Step { file, packet: @last_ack }
+}
+
+fn Receiver.ask_again(edit self) -> Step {
+  if @phase is :finished { return Step {} }
+  if not @link.retry() { return @stop(:too_many_retries) }
+  Step { packet: @link.write(@expected, :nak) }
+}
+
+fn Receiver.stop(edit self, take problem: Problem) -> Step {
+  if @phase is :finished | :stopped(_) { return Step {} }
+
+  step = Step {
+    file: if @phase is :in_file { :interrupted } else { :nothing },
+    packet: @link.write_problem(@expected, problem),
+  }
+
+  @phase = :stopped(problem)
+  step
+}

@@ -1,0 +1,128 @@
+import ./old_kermit { offer, packet }
+
+fn Receiver.hear(edit self, sequence: Int, kind: Str, field: Str = "") -> Step {
+  @handle(:packet(packet(sequence, kind, field)))
+}
+
+fn receiver_in_file() -> Receiver {
+  var receiver = Receiver.new(Settings { max_retries: 2 })
+  _ = receiver.hear(0, "S", offer)
+  _ = receiver.hear(1, "F", "A")
+  receiver
+}
+
+fn ack(sequence: Int, take file: FileAction = :nothing) -> Step {
+  Step { file, packet: packet(sequence, "Y") }
+}
+
+fn nak(sequence: Int) -> Step { Step { packet: packet(sequence, "N") } }
+
+test "a batch is received from an old machine" {
+  var receiver = Receiver.new(Settings {})
+  expect receiver.timeout_seconds() == 10
+  expect receiver.hear(0, "S", offer) == Step { packet: packet(0, "Y", "~* @-#&1 \"!*R") }
+  expect receiver.timeout_seconds() == 8
+  expect receiver.hear(1, "F", "MOON.DOC") == ack(1, :open("MOON.DOC".bytes))
+  expect receiver.hear(2, "D", "a&~#M#J") == ack(2, :store("a&~\r\n".bytes))
+  expect receiver.hear(3, "Z") == ack(3, :complete)
+  expect receiver.hear(4, "F", "EMPTY") == ack(4, :open("EMPTY".bytes))
+  expect receiver.hear(5, "Z") == ack(5, :complete)
+  expect receiver.status() == :needs_event
+  expect receiver.hear(6, "B") == ack(6)
+  expect receiver.status() == :finished
+}
+
+test "a repeated packet is acknowledged again and stored once, as the numbers wrap around" {
+  var receiver = receiver_in_file()
+  expect receiver.hear(1, "F", "A") == ack(1)
+  for count in 2..130 {
+    expect receiver.hear(count % 64, "D", "x") == ack(count % 64, :store(['x']))
+    for _ in 0..4 {
+      expect receiver.hear(count % 64, "D", "x") == ack(count % 64)
+    }
+  }
+
+  expect receiver.hear(2, "Z") == ack(2, :complete)
+  expect receiver.hear(2, "Z") == ack(2)
+}
+
+test "a finished receiver answers only a repeat of the last packet" {
+  var receiver = Receiver.new(Settings {})
+  _ = receiver.hear(0, "S", offer)
+  expect receiver.hear(1, "B") == ack(1)
+  expect receiver.hear(1, "B") == ack(1)
+  expect receiver.handle(:timeout) == Step {} and receiver.cancel() == Step {}
+  expect receiver.hear(2, "F", "A") == Step {} and receiver.status() == :finished
+}
+
+test "damage, silence and a packet out of order are asked for again" {
+  var receiver = receiver_in_file()
+  lines = [copy "noise".bytes, packet(3, "D", "x"), packet(2, "D", "x#"), packet(0, "S", offer)]
+  expect receiver.handle(each(Event.damaged, :timeout)) == nak(2)
+  expect receiver.handle(:packet(lines[each(0..4)])) == nak(2)
+  expect receiver.hear(2, "D", "x") == ack(2, :store(['x']))
+  expect receiver.handle(:timeout) == nak(3)
+}
+
+test "what's left of an earlier transfer doesn't start one" {
+  var receiver = Receiver.new(Settings {})
+  expect receiver.hear(each(0, 63), "D", "x") == nak(0)
+  expect receiver.hear(5, "S", offer) == nak(0)
+}
+
+test "an echo of the receiver's own packet is ignored" {
+  var receiver = receiver_in_file()
+  expect receiver.hear(1, each("Y", "N")) == Step {}
+}
+
+test "a sender that restarts with another offer gets new terms" {
+  var receiver = Receiver.new(Settings {})
+  _ = receiver.hear(0, "S", "~* @-#Y3~")
+  _ = receiver.hear(0, "S", offer)
+  expect receiver.hear(1, "F", "~$A") == ack(1, :open("~$A".bytes))
+}
+
+test "an answer that's cut to fit the sender's packets agrees only to what it says" {
+  var receiver = Receiver.new(Settings {})
+  expect receiver.hear(0, "S", "** @-#Y3~").packet == packet(0, "Y", "~* @-#&")
+  expect receiver.hear(1, "F", "~$&A") == ack(1, :open(['~', '$', 0xc1]))
+}
+
+test "an unusable offer stops the transfer" {
+  var receiver = Receiver.new(Settings {})
+  expect receiver.hear(0, "S", "%") == Step { packet: packet(0, "E", "unusable offer") }
+  expect receiver.status() == :stopped(:unusable_offer)
+}
+
+test "a file that the sender abandons is interrupted, and the batch goes on" {
+  var receiver = receiver_in_file()
+  expect receiver.hear(2, "Z", each("D", "?")) == ack(2, :interrupted)
+  expect receiver.hear(3, "F", "B") == ack(3, :open(['B']))
+}
+
+test "a dead line interrupts the file, and a late ending doesn't complete it" {
+  var receiver = receiver_in_file()
+  for _ in 0..2 { expect receiver.handle(:timeout) == nak(2) }
+  expect receiver.handle(:timeout)
+    == Step { file: :interrupted, packet: packet(2, "E", "too many retries") }
+  expect receiver.hear(2, "Z") == Step {}
+  expect receiver.status() == :stopped(:too_many_retries)
+}
+
+test "a new name or the batch's end in the middle of a file interrupts it" {
+  var receiver = receiver_in_file()
+  expect receiver.hear(2, each("F", "B", "A"))
+    == Step { file: :interrupted, packet: packet(2, "E", "unexpected packet") }
+}
+
+test "the sender's error interrupts the file, and its message is made safe to print" {
+  var receiver = receiver_in_file()
+  expect receiver.hear(40, "E", "disk#[error") == Step { file: :interrupted }
+  expect receiver.status() == :stopped(:other_end("disk?error"))
+}
+
+test "canceling interrupts the file once, and tells the sender" {
+  var receiver = receiver_in_file()
+  expect receiver.cancel() == Step { file: :interrupted, packet: packet(2, "E", "canceled") }
+  expect receiver.cancel() == Step {}
+}

@@ -1,0 +1,237 @@
+// The end of a transfer that sends files. It has one packet in flight at a time.
+
+import ./escaping { escape }
+import ./link { Link }
+import ./offers { Offer }
+import ./packets { Kind, Sequence, next_sequence }
+import ./settings { Settings }
+import ./steps { Event, Problem, Status, Step }
+import ./terms { agree }
+
+// Why a call was refused. It has changed nothing.
+pub type Refusal =
+  // The sender's status asks for another call.
+  | out_of_turn
+  | empty_name
+  // The name doesn't fit in a packet of the agreed length.
+  | name_too_long
+  // The name has a byte above 127, which neither the line nor a prefix can carry.
+  | name_needs_eighth_bit
+
+// Describes the refusal to a person.
+export fn Refusal.message(self) -> Text {
+  match self {
+    :out_of_turn => "the sender isn't ready for that call"
+    :empty_name => "the name is empty"
+    :name_too_long => "the name doesn't fit in a packet"
+    :name_needs_eighth_bit => "can't send an 8-bit name without an eighth-bit prefix"
+  }
+}
+
+// The packet that's in flight. A piece says how many bytes of the file it holds.
+type Flight = offer | name | piece(Size) | ending | abandonment | goodbye
+
+type Phase =
+  | unstarted
+  | awaiting_ack(Flight)
+  | between_files
+  | awaiting_data
+  | finished
+  | stopped(Problem)
+
+// What the caller has supplied of the current file. The receiver has the bytes before
+// `acknowledged`.
+type Backlog { bytes: List<u8> = [], acknowledged: Size = 0, is_ended: Bool = false }
+  where acknowledged <= bytes.size
+
+fn Backlog.unsent(self) -> [u8] { @bytes[@acknowledged..] }
+
+// Sends one batch of files. `status` says which call it needs next.
+pub type Sender {
+  link: Link,
+  phase: Phase = :unstarted,
+  sequence: Sequence = 0,
+  last_packet: List<u8> = [],
+  backlog: Backlog = Backlog {},
+  has_ignored_ack: Bool = false,
+  is_batch_declined: Bool = false,
+}
+
+export fn Sender.new(settings: Settings) -> Sender { Sender { link: Link.new(settings) } }
+
+export fn Sender.status(self) -> Status {
+  match @phase {
+    :unstarted => :needs_start
+    :awaiting_ack(_) => :needs_event
+    :between_files => :needs_file
+    :awaiting_data => :needs_data
+    :finished => :finished
+    :stopped(problem) => :stopped(problem)
+  }
+}
+
+// How long the line may be silent before the caller reports a timeout.
+export fn Sender.timeout_seconds(self) -> Int { @link.timeout_seconds() }
+
+// Opens the transfer, by offering this end's settings.
+export fn Sender.start(edit self) -> Step fails Refusal {
+  if @phase is not :unstarted { fail :out_of_turn }
+  @send(:offer, :send_init, Offer.of(@link.settings).field(@link.room()))
+}
+
+// Begins a file. If its name is refused, try another, or go on to the next file.
+export fn Sender.begin_file(edit self, name: [u8]) -> Step fails Refusal {
+  if @phase is not :between_files { fail :out_of_turn }
+  if name.is_empty() { fail :empty_name }
+  if not @link.can_carry(name) { fail :name_needs_eighth_bit }
+
+  escaped = escape(name, @link.terms.outgoing, @link.room())
+  if escaped.count < name.size { fail :name_too_long }
+  @backlog = Backlog {}
+  @send(:name, :file_name, escaped.field)
+}
+
+// Takes a copy of the file's next bytes, of which there may be any number.
+export fn Sender.supply(edit self, bytes: [u8]) -> Step fails Refusal {
+  if @phase is not :awaiting_data { fail :out_of_turn }
+  if not @link.can_carry(bytes) { return @stop(:eighth_bit_unavailable) }
+
+  @backlog = Backlog { bytes: @backlog.unsent() + bytes }
+  @continue_file()
+}
+
+// Says that all of the file has been supplied. A later step says whether it all arrived.
+export fn Sender.end_file(edit self) -> Step fails Refusal {
+  if @phase is not :awaiting_data { fail :out_of_turn }
+  @backlog.is_ended = true
+  @continue_file()
+}
+
+// Says that the rest of the file can't be read. Both ends report it interrupted, and the batch goes
+// on.
+export fn Sender.abandon_file(edit self) -> Step fails Refusal {
+  if @phase is not :awaiting_data { fail :out_of_turn }
+  @send_abandonment()
+}
+
+// Ends the batch.
+export fn Sender.finish(edit self) -> Step fails Refusal {
+  if @phase is not :between_files { fail :out_of_turn }
+  @send(:goodbye, :end_of_batch)
+}
+
+// Stops the transfer at once.
+export fn Sender.cancel(edit self) -> Step { @stop(:canceled) }
+
+// Takes an event from the line. With no packet in flight, only the other end's error matters.
+export fn Sender.handle(edit self, event: Event) -> Step {
+  arrived = @link.read(event)
+  if arrived is some(packet) and packet.kind is :error {
+    return @stop(@link.read_problem(packet.field))
+  }
+
+  :awaiting_ack(flight) = @phase else return Step {}
+  packet = arrived else return @send_again()
+  match packet.kind {
+    :ack if packet.sequence == @sequence => @take_ack(flight, packet.field)
+    :ack => @take_stale_ack()
+
+    // Kermit lets a NAK of the next packet stand for an ACK. But the lost ACK may have declined the
+    // file, so it's asked for again.
+    :nak => @send_again()
+
+    // Only a line that echoes would bring the others to a sender.
+    else => Step {}
+  }
+}
+
+fn Sender.take_ack(edit self, flight: Flight, field: [u8]) -> Step {
+  @sequence = next_sequence(@sequence)
+  @link.clear_errors()
+
+  // A receiver declines the file with an X, and the whole batch with a Z. The answers to an offer
+  // and to a name hold other things, which may begin with those letters.
+  is_declined = flight is :piece(_) | :ending | :abandonment and field.first() is some('X' | 'Z')
+  if is_declined and field[0] == 'Z' { @is_batch_declined = true }
+
+  match flight {
+    :offer => @take_answer(field)
+    :name => @continue_file()
+    :piece(_) if is_declined => @send_abandonment()
+    :piece(count) => {
+      @backlog.acknowledged += count
+      @continue_file()
+    }
+    :ending if not is_declined => Step { ..@leave_file(), file: :complete }
+    :ending | :abandonment => Step { ..@leave_file(), file: :interrupted }
+    :goodbye => {
+      @phase = if @is_batch_declined { :stopped(:declined) } else { :finished }
+      Step {}
+    }
+  }
+}
+
+fn Sender.take_answer(edit self, field: [u8]) -> Step {
+  theirs = Offer.read(field) else return @stop(:unusable_offer)
+  @link.terms = agree(Offer.of(@link.settings), theirs)
+  @phase = :between_files
+  Step {}
+}
+
+// A packet that was sent twice is acknowledged twice, and answering each would double every packet
+// from then on. But some receivers repeat their last ACK in place of a NAK, so every second one
+// counts.
+fn Sender.take_stale_ack(edit self) -> Step {
+  if @has_ignored_ack { return @send_again() }
+  @has_ignored_ack = true
+  Step {}
+}
+
+// Sends the file's next piece or its ending, or else waits for enough of it to fill a packet.
+fn Sender.continue_file(edit self) -> Step {
+  room = @link.room()
+  if @backlog.unsent().size < room and not @backlog.is_ended {
+    @phase = :awaiting_data
+    return Step {}
+  }
+
+  if @backlog.unsent().is_empty() { return @send(:ending, :end_of_file) }
+  escaped = escape(@backlog.unsent(), @link.terms.outgoing, room)
+  @send(:piece(escaped.count), :file_data, escaped.field)
+}
+
+fn Sender.send_abandonment(edit self) -> Step { @send(:abandonment, :end_of_file, "D") }
+
+fn Sender.leave_file(edit self) -> Step {
+  if @is_batch_declined { return @send(:goodbye, :end_of_batch) }
+  @phase = :between_files
+  Step {}
+}
+
+fn Sender.send(edit self, flight: Flight, kind: Kind, field: [u8] = []) -> Step {
+  require field.size <= @link.room()
+
+  @last_packet = @link.write(@sequence, kind, field)
+  @phase = :awaiting_ack(flight)
+  @has_ignored_ack = false
+  Step { packet: @last_packet }
+}
+
+fn Sender.send_again(edit self) -> Step {
+  if not @link.retry() { return @stop(:too_many_retries) }
+  @has_ignored_ack = false
+  Step { packet: @last_packet }
+}
+
+fn Sender.stop(edit self, take problem: Problem) -> Step {
+  if @phase is :finished | :stopped(_) { return Step {} }
+
+  is_in_file = @phase is :awaiting_data | :awaiting_ack(:name | :piece(_) | :ending | :abandonment)
+  step = Step {
+    file: if is_in_file { :interrupted } else { :nothing },
+    packet: @link.write_problem(@sequence, problem),
+  }
+
+  @phase = :stopped(problem)
+  step
+}

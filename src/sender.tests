@@ -1,0 +1,147 @@
+import ./old_kermit { offer, packet }
+
+fn Sender.hear(edit self, sequence: Int, kind: Str, field: Str = "") -> Step {
+  @handle(:packet(packet(sequence, kind, field)))
+}
+
+fn sends(sequence: Int, kind: Str, field: Str = "") -> Step {
+  Step { packet: packet(sequence, kind, field) }
+}
+
+// The old machine's packets have room for 37 characters.
+const full_piece = "x".repeat(37)
+
+fn sender_between_files() -> Sender {
+  var sender = Sender.new(Settings { max_retries: 2 })
+  _ = sender.start()
+  _ = sender.hear(0, "Y", offer)
+  sender
+}
+
+fn sender_in_file() -> Sender {
+  var sender = sender_between_files()
+  _ = sender.begin_file("A")
+  _ = sender.hear(1, "Y")
+  sender
+}
+
+// Packet 2 is in flight, and holds the whole file.
+fn sender_with_last_piece() -> Sender {
+  var sender = sender_in_file()
+  _ = sender.supply("x")
+  _ = sender.end_file()
+  sender
+}
+
+test "a batch is sent to an old machine" {
+  var sender = Sender.new(Settings {})
+  expect sender.status() == :needs_start
+  expect sender.start() == sends(0, "S", "~* @-#&3~\"!*R")
+  expect sender.hear(0, "Y", offer) == Step {} and sender.status() == :needs_file
+  expect sender.timeout_seconds() == 8
+  expect sender.begin_file("ZORK.MUD") == sends(1, "F", "ZORK.MUD")
+  expect sender.hear(1, "Y", "ZORK.MUD") == Step {} and sender.status() == :needs_data
+  expect sender.supply(full_piece + "&~") == sends(2, "D", full_piece)
+  expect sender.hear(2, "Y") == Step {} and sender.status() == :needs_data
+  expect sender.supply("\r\n") == Step {} and sender.supply("") == Step {}
+  expect sender.end_file() == sends(3, "D", "&~#M#J")
+  expect sender.hear(3, "Y") == sends(4, "Z")
+  expect sender.hear(4, "Y") == Step { file: :complete }
+  expect sender.finish() == sends(5, "B") and sender.status() == :needs_event
+  expect sender.hear(5, "Y") == Step {} and sender.status() == :finished
+}
+
+test "a call out of turn is refused, and changes nothing" {
+  var sender = sender_with_last_piece()
+  expect sender.start() fails :out_of_turn
+  expect sender.begin_file("B") fails :out_of_turn
+  expect sender.supply("x") fails :out_of_turn
+  expect sender.end_file() fails :out_of_turn
+  expect sender.abandon_file() fails :out_of_turn
+  expect sender.finish() fails :out_of_turn
+  expect sender == sender_with_last_piece()
+}
+
+test "a name that can't be sent whole is refused, and another can be tried" {
+  var sender = sender_between_files()
+  expect sender.begin_file("") fails :empty_name
+  expect sender.begin_file(full_piece + "x") fails :name_too_long
+  expect sender.begin_file("é") fails :name_needs_eighth_bit
+  expect sender.begin_file(full_piece) == sends(1, "F", full_piece)
+}
+
+test "an eighth bit that can't be carried stops the transfer" {
+  var sender = sender_in_file()
+  expect sender.supply([0x80])
+    == Step { ..sends(2, "E", "can't send 8-bit data without an eigh"), file: :interrupted }
+  expect sender.status() == :stopped(:eighth_bit_unavailable)
+}
+
+test "damage, silence and any NAK bring the same packet again" {
+  var sender = sender_with_last_piece()
+  expect sender.handle(each(Event.damaged, :timeout, :packet("noise"))) == sends(2, "D", "x")
+  expect sender.hear(each(2, 3), "N") == sends(2, "D", "x")
+  expect sender.hear(2, "Y") == sends(3, "Z")
+  expect sender.handle(:timeout) == sends(3, "Z")
+}
+
+test "an echo and one stale ACK are ignored, and a second stale ACK counts as a NAK" {
+  var sender = sender_with_last_piece()
+  expect sender.hear(2, "D", "x") == Step {}
+  expect sender.hear(1, "Y") == Step {}
+  expect sender.hear(1, "Y") == sends(2, "D", "x")
+  expect sender.hear(1, "Y") == Step {}
+}
+
+test "a file whose ending is never acknowledged is interrupted" {
+  var sender = sender_with_last_piece()
+  _ = sender.hear(2, "Y")
+  for _ in 0..2 { expect sender.hear(4, "N") == sends(3, "Z") }
+  expect sender.handle(:timeout) == Step { ..sends(3, "E", "too many retries"), file: :interrupted }
+  expect sender.hear(3, "Y") == Step {} and sender.status() == :stopped(:too_many_retries)
+}
+
+test "an abandoned file is interrupted, and none of it reaches the next file" {
+  var sender = sender_in_file()
+  _ = sender.supply("stale")
+  expect sender.abandon_file() == sends(2, "Z", "D")
+  expect sender.hear(2, "Y") == Step { file: :interrupted }
+  _ = sender.begin_file("B")
+  _ = sender.hear(3, "Y")
+  expect sender.end_file() == sends(4, "Z")
+}
+
+test "a file that the receiver declines is interrupted, and the batch goes on" {
+  var sender = sender_with_last_piece()
+  is_late = each(false, true)
+  expect sender.hear(2, "Y", if is_late { "" } else { "X" })
+    == sends(3, "Z", if is_late { "" } else { "D" })
+  expect sender.hear(3, "Y", if is_late { "X" } else { "" }) == Step { file: :interrupted }
+  expect sender.status() == :needs_file
+}
+
+test "a batch that the receiver declines is ended" {
+  var sender = sender_with_last_piece()
+  expect sender.hear(2, "Y", "Z") == sends(3, "Z", "D")
+  expect sender.hear(3, "Y") == Step { ..sends(4, "B"), file: :interrupted }
+  expect sender.hear(4, "Y") == Step {} and sender.status() == :stopped(:declined)
+}
+
+test "the receiver's error interrupts the file" {
+  var sender = if each(true, false) { sender_in_file() } else { sender_with_last_piece() }
+  expect sender.hear(9, "E", "disk full") == Step { file: :interrupted }
+  expect sender.status() == :stopped(:other_end("disk full"))
+}
+
+test "an unusable answer stops the transfer" {
+  var sender = Sender.new(Settings {})
+  _ = sender.start()
+  _ = sender.hear(0, "Y", "%")
+  expect sender.status() == :stopped(:unusable_offer)
+}
+
+test "canceling between files interrupts nothing" {
+  var sender = sender_between_files()
+  expect sender.cancel() == sends(1, "E", "canceled")
+  expect sender.cancel() == Step {}
+}

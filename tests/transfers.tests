@@ -1,0 +1,111 @@
+// Whole transfers between the library's two ends.
+
+import kermit { Settings }
+import ./bench { Bench, File, Line, sample_file }
+
+const noisy = Line {
+  drops_byte: 600,
+  flips_bit: 600,
+  loses_packet: 20,
+  repeats_packet: 10,
+  times_out_early: 30,
+  is_seven_bit: true,
+}
+
+const short_packets = Settings { max_packet_length: 60 }
+
+fn batch(seed: u64) -> List<File> {
+  line_endings = File { name: "ENDS.TXT".bytes, bytes: "a\rb\nc\r\nd\n\re\r\0\u{1a}".bytes }
+  [sample_file(3000, seed), File { name: "EMPTY".bytes, bytes: [] }, line_endings]
+}
+
+// What a packet's length counts: all that follows its mark and its length character.
+fn length_of(packet: [u8], mark: u8) -> Int {
+  packet.size - (packet.find(mark) else panic("a packet has a mark")) - 3
+}
+
+test "any two ends that share a mark pass a batch, within what both accept" (
+  sender: Settings,
+  chosen: Settings,
+  seed: u64,
+) {
+  receiver = Settings { ..chosen, mark: sender.mark, terminator: sender.terminator }
+  refuses_prefix = sender.eighth_bit is :refused or receiver.eighth_bit is :refused
+  needs_prefix = sender.eighth_bit is :required or receiver.eighth_bit is :required
+  line = Line { is_seven_bit: needs_prefix, passes: [sender.mark, sender.terminator] }
+  var bench = Bench([sample_file(3000, seed)], line, sender, receiver, seed)
+  bench.run()
+
+  if needs_prefix and refuses_prefix {
+    expect bench.sender.status() == :stopped(:eighth_bit_unavailable)
+    expect bench.receivers_outcomes == [:interrupted]
+  } else {
+    expect bench.is_intact()
+    expect bench.sender.status() == :finished and bench.receiver.status() == :finished
+  }
+
+  limit = min(sender.max_packet_length, receiver.max_packet_length)
+  for packet in bench.senders_packets + bench.receivers_packets {
+    expect length_of(packet, sender.mark) <= limit
+  }
+}
+
+test "repeat counts are used only if both ends allow them" {
+  sender = Settings { allows_repeat_counts: each(true, false) }
+  receiver = Settings { allows_repeat_counts: each(true, false) }
+  file = File { name: ['A'], bytes: List.filled(40, u8('a')) }
+  var bench = Bench([file], sender: sender, receiver: receiver)
+  bench.run()
+  expect bench.is_intact()
+  expect bench.senders_packets[2].contains("~Ha")
+    == (sender.allows_repeat_counts and receiver.allows_repeat_counts)
+}
+
+test "a batch crosses a noisy seven-bit line intact" (seed: u64) {
+  var bench = Bench(batch(seed), noisy, short_packets, seed: seed)
+  bench.run()
+  expect bench.is_intact()
+}
+
+test "one repeated packet doesn't double all that follow" {
+  var calm = Bench(batch(1), sender: short_packets)
+  var bench = Bench(batch(1), sender: short_packets)
+  calm.run()
+  bench.run_until_stored(100)
+  bench.follow_sender(bench.sender.handle(:timeout))
+  bench.run()
+  expect bench.is_intact()
+  expect bench.senders_packets.size < calm.senders_packets.size + 15
+}
+
+type Interruption = line_dies | answers_are_lost | sender_cancels | receiver_cancels
+
+test "wherever a transfer is interrupted, only whole files are complete" (
+  interruption: Interruption,
+  seed: u64,
+) {
+  files = [sample_file(150, 1), sample_file(0, 2), sample_file(100, 3)]
+  for moment in 0..120 by 3 {
+    var bench = Bench(files, noisy, short_packets, seed: seed)
+    for _ in 0..moment + Int(seed % 3) { bench.advance() }
+    match interruption {
+      :line_dies => bench.line.loses_packet = 1
+      :answers_are_lost => bench.line.loses_every_answer = true
+      :sender_cancels => bench.follow_sender(bench.sender.cancel())
+      :receiver_cancels => bench.follow_receiver(bench.receiver.cancel())
+    }
+
+    bench.run()
+
+    // Every file that was opened has an outcome.
+    expect bench.receivers_outcomes.size == bench.stored.size
+    for at, file in bench.stored {
+      expect files[at].bytes.starts_with(file.bytes)
+      if bench.receivers_outcomes[at] is :complete { expect file == files[at] }
+    }
+
+    for at, outcome in bench.senders_outcomes {
+      if outcome is :complete { expect bench.receivers_outcomes[at] == :complete }
+    }
+  }
+}

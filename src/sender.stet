@@ -3,6 +3,7 @@
 import ./escaping { escape }
 import ./link { Link }
 import ./offers { Offer }
+import ./pacing { Pacer }
 import ./packets { Kind, Sequence, next_sequence }
 import ./settings { Settings }
 import ./steps { Event, Problem, Status, Step }
@@ -28,8 +29,11 @@ export fn Refusal.message(self) -> Text {
   }
 }
 
-// The packet that's in flight. A piece says how many bytes of the file it holds.
-type Flight = offer | name | piece(Size) | ending | abandonment | goodbye
+// A data packet, whose field of `size` characters holds `count` bytes of the file.
+data Piece { size: Size, count: Size }
+
+// The packet that's in flight.
+type Flight = offer | name | piece(Piece) | ending | abandonment | goodbye
 
 type Phase =
   | unstarted
@@ -53,6 +57,7 @@ pub type Sender {
   sequence: Sequence = 0,
   last_packet: List<u8> = [],
   backlog: Backlog = Backlog {},
+  pacer: Pacer = Pacer.new(),
   has_ignored_ack: Bool = false,
   is_batch_declined: Bool = false,
 }
@@ -72,6 +77,9 @@ export fn Sender.status(self) -> Status {
 
 // How long the line may be silent before the caller reports a timeout.
 export fn Sender.timeout_seconds(self) -> Int { @link.timeout_seconds() }
+
+// The most characters of escaped data that the next packet may hold. It follows the line's errors.
+export fn Sender.data_size(self) -> Size { min(@pacer.size, @link.room()) }
 
 // Opens the transfer, by offering this end's settings.
 export fn Sender.start(edit self) -> Step fails Refusal {
@@ -158,8 +166,9 @@ fn Sender.take_ack(edit self, flight: Flight, field: [u8]) -> Step {
     :offer => @take_answer(field)
     :name => @continue_file()
     :piece(_) if is_declined => @send_abandonment()
-    :piece(count) => {
-      @backlog.acknowledged += count
+    :piece(piece) => {
+      @backlog.acknowledged += piece.count
+      @pacer.note_success(piece.size, @link.room())
       @continue_file()
     }
     :ending if not is_declined => Step { ..@leave_file(), file: :complete }
@@ -189,7 +198,7 @@ fn Sender.take_stale_ack(edit self) -> Step {
 
 // Sends the file's next piece or its ending, or else waits for enough of it to fill a packet.
 fn Sender.continue_file(edit self) -> Step {
-  room = @link.room()
+  room = @data_size()
   if @backlog.unsent().size < room and not @backlog.is_ended {
     @phase = :awaiting_data
     return Step {}
@@ -197,7 +206,7 @@ fn Sender.continue_file(edit self) -> Step {
 
   if @backlog.unsent().is_empty() { return @send(:ending, :end_of_file) }
   escaped = escape(@backlog.unsent(), @link.terms.outgoing, room)
-  @send(:piece(escaped.count), :file_data, escaped.field)
+  @send(:piece(Piece { size: escaped.field.size, count: escaped.count }), :file_data, escaped.field)
 }
 
 fn Sender.send_abandonment(edit self) -> Step { @send(:abandonment, :end_of_file, "D") }
@@ -220,6 +229,9 @@ fn Sender.send(edit self, flight: Flight, kind: Kind, field: [u8] = []) -> Step 
 fn Sender.send_again(edit self) -> Step {
   if not @link.retry() { return @stop(:too_many_retries) }
   @has_ignored_ack = false
+
+  // Until the offer is answered, an error most likely means that the receiver hasn't been started.
+  if @phase is not :awaiting_ack(:offer) { @pacer.note_error(@link.room()) }
   Step { packet: @last_packet }
 }
 

@@ -145,3 +145,18 @@ test "canceling between files interrupts nothing" {
   expect sender.cancel() == sends(1, "E", "canceled")
   expect sender.cancel() == Step {}
 }
+
+test "an error shrinks the next piece, but an old machine gets the same one again" {
+  var sender = sender_in_file()
+  expect sender.supply("x".repeat(200)) == sends(2, "D", full_piece)
+  expect sender.handle(each(Event.damaged, :timeout)) == sends(2, "D", full_piece)
+  expect sender.hear(2, "Y") == sends(3, "D", "x".repeat(18))
+}
+
+test "waiting for the receiver to start shrinks nothing" {
+  var sender = Sender.new(Settings {})
+  _ = sender.start()
+  _ = sender.handle(:timeout)
+  _ = sender.hear(0, "Y", offer)
+  expect sender.data_size() == full_piece.size
+}

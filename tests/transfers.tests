@@ -62,8 +62,23 @@ test "repeat counts are used only if both ends allow them" {
 }
 
 test "a batch crosses a noisy seven-bit line intact" (seed: u64) {
-  var bench = Bench(batch(seed), noisy, short_packets, seed: seed)
+  var bench = Bench(batch(seed), noisy, seed: seed)
   bench.run()
+  expect bench.is_intact()
+}
+
+test "packets grow on a clean line, shrink when errors rise, and grow again" {
+  var bench = Bench([sample_file(100_000)])
+  bench.run_until_stored(30_000)
+  expect bench.sender.data_size() == 1000 - 5 - 3
+
+  bench.line.drops_byte = 1000
+  bench.run_until_stored(60_000)
+  expect bench.sender.data_size() < 250
+
+  bench.line.drops_byte = 0
+  bench.run()
+  expect bench.sender.data_size() == 1000 - 5 - 3
   expect bench.is_intact()
 }
 

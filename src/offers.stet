@@ -21,6 +21,7 @@ pub data Offer {
   check: Check = :sum6,
   repeat: Prefix? = none,
   long_limit: LongLimit? = none,
+  shorter_retries: Bool = false,
 }
 
 // The fields that come before the capabilities, each of which is one character.
@@ -29,6 +30,9 @@ const basic_fields = 9
 // Bits of the first capability character. The lowest bit of each says that another follows.
 const more_capabilities = 1
 const long_packets = 2
+
+// A bit of the second capability character, which Kermit leaves unassigned.
+const shorter_retries = 32
 
 // What Kermit assumes of an end that offers long packets and gives no length.
 const default_long_limit = 500
@@ -48,6 +52,7 @@ pub fn Offer.of(settings: Settings) -> Offer {
     check: settings.best_check,
     repeat: if settings.allows_repeat_counts { '~' } else { none },
     long_limit: if length > longest_short { length } else { none },
+    shorter_retries: settings.allows_shorter_retries,
   }
 }
 
@@ -78,10 +83,20 @@ pub fn Offer.field(self, room: Size) -> List<u8> {
 }
 
 fn Offer.capability_fields(self) -> List<u8> {
-  limit = @long_limit else return []
-  length = to_characters(limit)
-  window_size = 1
-  [to_character(long_packets), to_character(window_size), length[0], length[1]]
+  first = if @long_limit is none { 0 } else { long_packets }
+  var fields: List<u8> = if @shorter_retries {
+    [to_character(first + more_capabilities), to_character(shorter_retries)]
+  } else {
+    [to_character(first)]
+  }
+
+  if @long_limit is some(limit) {
+    window_size = 1
+    fields.push(to_character(window_size))
+    fields.extend(to_characters(limit))
+  }
+
+  fields
 }
 
 // Returns none if the offer can't be honored: its packets are too short to hold a byte, or its
@@ -104,6 +119,8 @@ pub fn Offer.read(field: [u8]) -> Offer? {
   if given(field, 7) is some(choice) { offer.check = read_check(choice) }
   if given(field, 8) is some(repeat) { offer.repeat = Prefix.of(repeat) }
   offer.long_limit = read_long_limit(field)
+  offer.shorter_retries = has_capability(field, basic_fields, more_capabilities)
+    and has_capability(field, basic_fields + 1, shorter_retries)
   offer
 }
 

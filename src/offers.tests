@@ -1,5 +1,6 @@
 test "the default settings make an ordinary Kermit offer" {
-  expect Offer.of(Settings {}).field(77) == "~* @-#&3~\"!*R".bytes
+  expect Offer.of(Settings {}).field(77) == "~* @-#&3~#@!*R".bytes
+  expect Offer.of(Settings { allows_shorter_retries: false }).field(77) == "~* @-#&3~\"!*R".bytes
 }
 
 test "an offer reads back as it was made" (settings: Settings) {
@@ -27,8 +28,8 @@ test "an offer's padding, terminator and prefixes are read" {
 
 test "features that this library lacks are passed over" {
   // A blank-free check, attributes, windows and a second capability character.
-  offer = Offer.read("~* @-#YB~/@?%9") else panic("the offer is usable")
-  expect offer.check == :sum6 and offer.long_limit == 500
+  offer = Offer.read("~* @-#YB~/$?%9") else panic("the offer is usable")
+  expect offer.check == :sum6 and offer.long_limit == 500 and not offer.shorter_retries
 }
 
 test "long packets need their capability, and have a default length" {
@@ -40,8 +41,8 @@ test "long packets need their capability, and have a default length" {
 test "an offer that can't be honored is refused" { expect Offer.read(each(")", "~* @-A")) is none }
 
 test "an offer that's cut to fit only loses features" {
-  room = each(7..13)
+  room = each(7..14)
   field = Offer.of(Settings { max_packet_length: 200 }).field(room)
   expect field.size <= room
-  expect Offer.read(field) is some(offer) and offer.long_limit is none
+  expect Offer.read(field) is some(offer) and offer.long_limit is none and not offer.shorter_retries
 }

@@ -4,6 +4,7 @@ import ./escaping { unescape }
 import ./link { Link }
 import ./offers { Offer }
 import ./packets { Packet, Sequence, next_sequence, previous_sequence }
+import ./receipts
 import ./settings { Settings }
 import ./steps { Event, FileAction, Problem, Status, Step }
 import ./terms { Terms, agree, answer }
@@ -92,6 +93,8 @@ fn Receiver.take_in_order(edit self, packet: Packet) -> Step {
   match (@phase, packet.kind) {
     (:awaiting_first_file | :between_files, :file_name) => @acknowledge(:in_file, :open(bytes))
     (:awaiting_first_file | :between_files, :end_of_batch) => @acknowledge(:finished, :nothing)
+    (:in_file, :file_data) if @link.terms.shorter_retries =>
+      @acknowledge(:in_file, :store(bytes), receipts.write(packet.field.size))
     (:in_file, :file_data) => @acknowledge(:in_file, :store(bytes))
 
     // Kermit abandons a file with a D here. Anything else that's here is no promise of a whole

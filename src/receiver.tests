@@ -126,3 +126,12 @@ test "canceling interrupts the file once, and tells the sender" {
   expect receiver.cancel() == Step { file: :interrupted, packet: packet(2, "E", "canceled") }
   expect receiver.cancel() == Step {}
 }
+
+test "a repeat of another length gets the receipt of what was stored" {
+  var receiver = Receiver.new(Settings {})
+  _ = receiver.hear(0, "S", offer + "N1 !@")
+  _ = receiver.hear(1, "F", "A")
+  receipt = packet(2, "Y", "= $")
+  expect receiver.hear(2, "D", "ab#M") == Step { file: :store("ab\r".bytes), packet: receipt }
+  expect receiver.hear(2, "D", "a") == Step { packet: receipt }
+}

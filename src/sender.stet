@@ -5,6 +5,7 @@ import ./link { Link }
 import ./offers { Offer }
 import ./pacing { Pacer }
 import ./packets { Kind, Sequence, next_sequence }
+import ./receipts
 import ./settings { Settings }
 import ./steps { Event, Problem, Status, Step }
 import ./terms { agree }
@@ -31,9 +32,10 @@ export fn Refusal.message(self) -> Text {
 
 // A data packet, whose field of `size` characters holds `count` bytes of the file.
 data Piece { size: Size, count: Size }
+type Versions = List<Piece> where not it.is_empty()
 
-// The packet that's in flight.
-type Flight = offer | name | piece(Piece) | ending | abandonment | goodbye
+// The packet that's in flight. For a piece, it lists each version that was sent, longest first.
+type Flight = offer | name | piece(Versions) | ending | abandonment | goodbye
 
 type Phase =
   | unstarted
@@ -154,23 +156,23 @@ export fn Sender.handle(edit self, event: Event) -> Step {
 }
 
 fn Sender.take_ack(edit self, flight: Flight, field: [u8]) -> Step {
-  @sequence = next_sequence(@sequence)
-  @link.clear_errors()
-
   // A receiver declines the file with an X, and the whole batch with a Z. The answers to an offer
   // and to a name hold other things, which may begin with those letters.
   is_declined = flight is :piece(_) | :ending | :abandonment and field.first() is some('X' | 'Z')
+  if flight is :piece(versions) and not is_declined {
+    piece = @stored_version(versions, field) else return @send_again()
+    @backlog.acknowledged += piece.count
+    @pacer.note_success(piece.size, @link.room())
+  }
+
   if is_declined and field[0] == 'Z' { @is_batch_declined = true }
+  @sequence = next_sequence(@sequence)
+  @link.clear_errors()
 
   match flight {
     :offer => @take_answer(field)
-    :name => @continue_file()
     :piece(_) if is_declined => @send_abandonment()
-    :piece(piece) => {
-      @backlog.acknowledged += piece.count
-      @pacer.note_success(piece.size, @link.room())
-      @continue_file()
-    }
+    :name | :piece(_) => @continue_file()
     :ending if not is_declined => Step { ..@leave_file(), file: :complete }
     :ending | :abandonment => Step { ..@leave_file(), file: :interrupted }
     :goodbye => {
@@ -178,6 +180,13 @@ fn Sender.take_ack(edit self, flight: Flight, field: [u8]) -> Step {
       Step {}
     }
   }
+}
+
+// Returns none if the ACK's receipt names no version, which is damage that a weak check missed.
+fn Sender.stored_version(self, versions: Versions, field: [u8]) -> Piece? {
+  if not @link.terms.shorter_retries { return versions[0] }
+  size = try receipts.read(field)
+  versions.first_where(piece => piece.size == size)
 }
 
 fn Sender.take_answer(edit self, field: [u8]) -> Step {
@@ -198,15 +207,18 @@ fn Sender.take_stale_ack(edit self) -> Step {
 
 // Sends the file's next piece or its ending, or else waits for enough of it to fill a packet.
 fn Sender.continue_file(edit self) -> Step {
-  room = @data_size()
-  if @backlog.unsent().size < room and not @backlog.is_ended {
+  if @backlog.unsent().size < @data_size() and not @backlog.is_ended {
     @phase = :awaiting_data
     return Step {}
   }
 
-  if @backlog.unsent().is_empty() { return @send(:ending, :end_of_file) }
-  escaped = escape(@backlog.unsent(), @link.terms.outgoing, room)
-  @send(:piece(Piece { size: escaped.field.size, count: escaped.count }), :file_data, escaped.field)
+  if @backlog.unsent().is_empty() { @send(:ending, :end_of_file) } else { @send_piece([]) }
+}
+
+fn Sender.send_piece(edit self, earlier_versions: [Piece]) -> Step {
+  escaped = escape(@backlog.unsent(), @link.terms.outgoing, @data_size())
+  piece = Piece { size: escaped.field.size, count: escaped.count }
+  @send(:piece(earlier_versions + [piece]), :file_data, escaped.field)
 }
 
 fn Sender.send_abandonment(edit self) -> Step { @send(:abandonment, :end_of_file, "D") }
@@ -232,6 +244,12 @@ fn Sender.send_again(edit self) -> Step {
 
   // Until the offer is answered, an error most likely means that the receiver hasn't been started.
   if @phase is not :awaiting_ack(:offer) { @pacer.note_error(@link.room()) }
+  if @link.terms.shorter_retries
+      and @phase is :awaiting_ack(:piece(versions))
+      and versions.all(piece => piece.size > @data_size()) {
+    return @send_piece(versions)
+  }
+
   Step { packet: @last_packet }
 }
 

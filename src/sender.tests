@@ -36,7 +36,7 @@ fn sender_with_last_piece() -> Sender {
 test "a batch is sent to an old machine" {
   var sender = Sender.new(Settings {})
   expect sender.status() == :needs_start
-  expect sender.start() == sends(0, "S", "~* @-#&3~\"!*R")
+  expect sender.start() == sends(0, "S", "~* @-#&3~#@!*R")
   expect sender.hear(0, "Y", offer) == Step {} and sender.status() == :needs_file
   expect sender.timeout_seconds() == 8
   expect sender.begin_file("ZORK.MUD") == sends(1, "F", "ZORK.MUD")
@@ -159,4 +159,29 @@ test "waiting for the receiver to start shrinks nothing" {
   _ = sender.handle(:timeout)
   _ = sender.hear(0, "Y", offer)
   expect sender.data_size() == full_piece.size
+}
+
+// Packet 2 is in flight with 37 bytes of a longer file, and has been sent again with 18 of them.
+fn sender_with_two_versions() -> Sender {
+  var sender = Sender.new(Settings {})
+  _ = sender.start()
+  _ = sender.hear(0, "Y", offer + "N1 !@")
+  _ = sender.begin_file("A")
+  _ = sender.hear(1, "Y")
+  expect sender.supply(digits) == sends(2, "D", digits[..37])
+  expect sender.handle(:timeout) == sends(2, "D", digits[..18])
+  sender
+}
+
+const digits = "0123456789".repeat(10)
+
+test "the sender goes on from the end of the version that was stored" {
+  var sender = sender_with_two_versions()
+  (receipt, stored) = each(("= E", 37), ("= 2", 18))
+  expect sender.hear(2, "Y", receipt) == sends(3, "D", digits[stored..stored + 18])
+}
+
+test "an ACK whose receipt names no version counts as damage" {
+  var sender = sender_with_two_versions()
+  expect sender.hear(2, "Y", each("", "= 3", "+ E")) == sends(2, "D", digits[..16])
 }

@@ -24,6 +24,9 @@ pub data Settings {
   best_check: Check = :crc16,
   eighth_bit: EighthBit = :required,
   allows_repeat_counts: Bool = true,
+  // Whether a data packet may be shorter when it's sent again. This is the library's own addition
+  // to Kermit, so other Kermits decline it.
+  allows_shorter_retries: Bool = true,
   // How long the other end should wait for this one. It's also how long this end waits, until the
   // other asks for something else.
   timeout_seconds: Seconds = 10,

@@ -12,6 +12,8 @@ pub data Terms {
   incoming: Prefixes = Prefixes {},
   // Whether a byte above 127 would get across, either with a prefix or as it is.
   carries_eighth_bit: Bool = false,
+  // Whether a data packet may be shorter when it's sent again. Its ACK then holds a receipt.
+  shorter_retries: Bool = false,
   // How long the other end asked this one to wait for it.
   timeout_seconds: Seconds? = none,
 }
@@ -46,6 +48,7 @@ pub fn agree(mine: Offer, theirs: Offer) -> Terms {
     outgoing: Prefixes { control: mine.control, eighth_bit, repeat },
     incoming: Prefixes { control: theirs.control, eighth_bit, repeat },
     carries_eighth_bit: eighth_bit is not none or not is_line_narrow,
+    shorter_retries: mine.shorter_retries and theirs.shorter_retries,
     timeout_seconds: theirs.timeout_seconds,
   }
 }
@@ -76,6 +79,7 @@ pub fn answer(mine: Offer, theirs: Offer) -> Offer {
     offer.eighth_bit = if prefix == mine.control { :unwilling } else { :willing }
   }
 
+  offer.shorter_retries = mine.shorter_retries and theirs.shorter_retries
   if mine.repeat is not none { offer.repeat = theirs.repeat }
   offer.repeat = shared_repeat(offer, theirs)
   offer
@@ -86,6 +90,7 @@ pub spec fn Terms.is_accepted_by(self, offer: Offer) -> Bool {
   @format.short_limit <= offer.short_limit
     and (if @format.long_limit is some(limit) { offer.long_limit is some(most) and limit <= most })
     and (@format.check is :sum6 or @format.check == offer.check)
+    and (not @shorter_retries or offer.shorter_retries)
     and are_accepted_by(@outgoing, offer)
     and are_accepted_by(@incoming, offer)
 }
@@ -102,4 +107,5 @@ spec fn are_accepted_by(prefixes: Prefixes, offer: Offer) -> Bool {
 pub proof fn ends_agree(sender: Offer, receiver: Offer) {
   claim agree(sender, receiver).outgoing == agree(receiver, sender).incoming
   claim agree(sender, receiver).format.check == agree(receiver, sender).format.check
+  claim agree(sender, receiver).shorter_retries == agree(receiver, sender).shorter_retries
 }

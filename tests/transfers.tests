@@ -61,8 +61,8 @@ test "repeat counts are used only if both ends allow them" {
     == (sender.allows_repeat_counts and receiver.allows_repeat_counts)
 }
 
-test "a batch crosses a noisy seven-bit line intact" (seed: u64) {
-  var bench = Bench(batch(seed), noisy, seed: seed)
+test "a batch crosses a noisy seven-bit line intact" (allows_shorter_retries: Bool, seed: u64) {
+  var bench = Bench(batch(seed), noisy, receiver: Settings { allows_shorter_retries }, seed: seed)
   bench.run()
   expect bench.is_intact()
 }
@@ -80,6 +80,22 @@ test "packets grow on a clean line, shrink when errors rise, and grow again" {
   bench.run()
   expect bench.sender.data_size() == 1000 - 5 - 3
   expect bench.is_intact()
+}
+
+test "the longest packet gets through a line that turns bad, if both ends allow shorter retries" {
+  sender = Settings { max_packet_length: 9024, allows_shorter_retries: each(true, false) }
+  receiver = Settings { max_packet_length: 9024, allows_shorter_retries: each(true, false) }
+  var bench = Bench([sample_file(280_000)], sender: sender, receiver: receiver)
+  bench.run_until_stored(250_000)
+  expect bench.sender.data_size() == 9024 - 5 - 3
+
+  bench.line.drops_byte = 200
+  bench.run()
+  if sender.allows_shorter_retries and receiver.allows_shorter_retries {
+    expect bench.is_intact()
+  } else {
+    expect bench.senders_outcomes == [:interrupted] and bench.receivers_outcomes == [:interrupted]
+  }
 }
 
 test "one repeated packet doesn't double all that follow" {

@@ -1,0 +1,306 @@
+// A small transfer tool. It keeps the port, the files and the clock, and the library does the rest.
+#define _DEFAULT_SOURCE
+#include <ctype.h>
+#include <fcntl.h>
+#include <poll.h>
+#include <stdio.h>
+#include <stdlib.h>
+#include <string.h>
+#include <termios.h>
+#include <unistd.h>
+#include "kermit.h"
+
+static const char usage[] =
+    "usage: rescue [OPTIONS] send PORT FILE...\n"
+    "       rescue [OPTIONS] receive PORT FOLDER\n"
+    "  -7          the line has parity, so ignore the eighth bit of what arrives\n"
+    "  -8          the line carries all eight bits\n"
+    "  -l LENGTH   the longest packet, from 20 to 9024\n"
+    "  -m CODE     the control character that begins a packet\n"
+    "  -r RETRIES  how many errors in a row to put up with\n"
+    "  -t SECONDS  how long to wait for a packet\n";
+
+static kermit_Settings settings;
+
+// ---- The port and the clock ----
+
+static struct {
+  int fd;
+  bool has_parity, is_lost;
+  uint8_t input[4096];
+  ssize_t size, at;
+} port;
+
+// Leaves the port's speed, parity and flow control as stty set them.
+static bool open_port(const char *path) {
+  port.fd = open(path, O_RDWR | O_NOCTTY);
+  struct termios mode;
+  if (port.fd < 0 || tcgetattr(port.fd, &mode) != 0) return false;
+  mode.c_iflag &= IXON | IXOFF;
+  mode.c_oflag = mode.c_lflag = 0;
+  mode.c_cc[VMIN] = 1;
+  mode.c_cc[VTIME] = 0;
+  return tcsetattr(port.fd, TCSANOW, &mode) == 0;
+}
+
+static bool write_all(int fd, kermit_U8List bytes) {
+  for (size_t at = 0; at < bytes.size;) {
+    ssize_t written = write(fd, bytes.data + at, bytes.size - at);
+    if (written <= 0) return false;
+    at += (size_t)written;
+  }
+  return true;
+}
+
+// Waits until the packet has left, so that a slow line doesn't use up the timeout.
+static void send_packet(kermit_U8List packet) {
+  if (!write_all(port.fd, packet) || tcdrain(port.fd) != 0) port.is_lost = true;
+}
+
+// Returns -1 if the line stays silent or is lost.
+static int read_byte(int64_t seconds) {
+  if (port.at == port.size) {
+    struct pollfd wait = {.fd = port.fd, .events = POLLIN};
+    if (port.is_lost || poll(&wait, 1, (int)seconds * 1000) == 0) return -1;
+    ssize_t size = read(port.fd, port.input, sizeof port.input);
+    port.is_lost = size <= 0;
+    if (port.is_lost) return -1;
+    port.at = 0;
+    port.size = size;
+  }
+  return port.input[port.at++] & (port.has_parity ? 127 : 255);
+}
+
+// The event is good until the next call.
+static kermit_Event read_event(int64_t seconds) {
+  static uint8_t line[10000];  // The longest packet, with its header and padding.
+  for (size_t size = 0; size < sizeof line;) {
+    int byte = read_byte(seconds);
+    if (byte < 0) return (kermit_Event){.kind = kermit_Event_timeout};
+    if (byte != settings.terminator) line[size++] = (uint8_t)byte;
+    else if (size > 0) return (kermit_Event){.kind = kermit_Event_packet, .packet = {line, size}};
+  }
+  return (kermit_Event){.kind = kermit_Event_damaged};
+}
+
+// Prints a message of the library's, and frees it.
+static void complain(const char *subject, kermit_Text message) {
+  fprintf(stderr, "%s: %.*s\n", subject, (int)message.size, message.data);
+  kermit_drop_Text(&message);
+}
+
+// Says why a transfer stopped, if it did, and frees its status.
+static bool is_over(kermit_Status status) {
+  bool is_stopped = status.kind == kermit_Status_stopped, is_finished = status.kind == kermit_Status_finished;
+  if (is_stopped && port.is_lost) fputs("stopped: the port was lost\n", stderr);
+  else if (is_stopped) complain("stopped", kermit_Problem_message(&status.stopped));
+  kermit_drop_Status(&status);
+  return is_stopped || is_finished;
+}
+
+// ---- Sending ----
+
+typedef struct {
+  char **paths;  // The files that are still to be begun, and then NULL.
+  const char *path;
+  FILE *file;
+  int complete;
+} Outgoing;
+
+// Only a name is refused when the sender is asked for what its status says.
+static kermit_Step accepted(kermit_StepOrRefusal result) {
+  if (result.kind != kermit_StepOrRefusal_ok) abort();
+  return result.ok;
+}
+
+static kermit_Step begin_next_file(kermit_Sender *sender, Outgoing *out) {
+  while (*out->paths) {
+    out->path = *out->paths++;
+    out->file = fopen(out->path, "rb");
+    if (!out->file) {
+      perror(out->path);
+      continue;
+    }
+
+    const char *slash = strrchr(out->path, '/'), *name = slash ? slash + 1 : out->path;
+    kermit_StepOrRefusal result = kermit_Sender_begin_file(sender, (kermit_Bytes){(const uint8_t *)name, strlen(name)});
+    if (result.kind == kermit_StepOrRefusal_ok) return result.ok;
+    complain(out->path, kermit_Refusal_message(result.failed));
+    fclose(out->file);
+  }
+  return accepted(kermit_Sender_finish(sender));
+}
+
+static kermit_Step supply_data(kermit_Sender *sender, Outgoing *out) {
+  uint8_t chunk[16384];
+  size_t size = fread(chunk, 1, sizeof chunk, out->file);
+  if (size > 0) return accepted(kermit_Sender_supply(sender, (kermit_Bytes){chunk, size}));
+  if (!ferror(out->file)) return accepted(kermit_Sender_end_file(sender));
+  perror(out->path);
+  return accepted(kermit_Sender_abandon_file(sender));
+}
+
+static kermit_Step next_sender_step(kermit_Sender *sender, Outgoing *out) {
+  switch (kermit_Sender_status(sender).kind) {  // Only a stopped status has anything to free.
+    case kermit_Status_needs_start: return accepted(kermit_Sender_start(sender));
+    case kermit_Status_needs_file: return begin_next_file(sender, out);
+    case kermit_Status_needs_data: return supply_data(sender, out);
+    default: {
+      kermit_Event event = read_event(kermit_Sender_timeout_seconds(sender));
+      return port.is_lost ? kermit_Sender_cancel(sender) : kermit_Sender_handle(sender, &event);
+    }
+  }
+}
+
+// Returns whether the receiver confirmed every file.
+static bool send_files(char **paths, int count) {
+  Outgoing out = {.paths = paths};
+  kermit_Sender sender;
+  kermit_Sender_new(&settings, &sender);
+  while (!is_over(kermit_Sender_status(&sender))) {
+    kermit_Step step = next_sender_step(&sender, &out);
+    if (step.file.kind != kermit_FileAction_nothing) {
+      bool is_complete = step.file.kind == kermit_FileAction_complete;
+      printf("%s %s\n", is_complete ? "complete" : "interrupted", out.path);
+      out.complete += is_complete;
+      fclose(out.file);
+    }
+    send_packet(step.packet);
+    kermit_drop_Step(&step);
+  }
+  kermit_drop_Sender(&sender);
+  return out.complete == count;
+}
+
+// ---- Receiving ----
+
+// A file is NAME.partial until it's complete, and stays so if it's interrupted.
+typedef struct {
+  int fd;  // -1 between files.
+  char name[220], partial[230];
+  bool has_interrupted;
+} Incoming;
+
+// Makes the name safe to use in the current folder, and numbers it so that nothing is overwritten.
+static bool create_file(Incoming *in, kermit_U8List name) {
+  char safe[200] = "_";
+  for (size_t at = 0; at < name.size && at < sizeof safe - 1; at++) {
+    uint8_t byte = name.data[at];
+    safe[at] = isalnum(byte) || (at > 0 && (byte == '.' || byte == '-')) ? (char)byte : '_';
+  }
+  for (int number = 0;; number++) {
+    snprintf(in->name, sizeof in->name, number ? "%s.%d" : "%s", safe, number);
+    snprintf(in->partial, sizeof in->partial, "%s.partial", in->name);
+    if (access(in->name, F_OK) != 0 && access(in->partial, F_OK) != 0) break;
+  }
+  in->fd = open(in->partial, O_WRONLY | O_CREAT | O_EXCL, 0666);
+  return in->fd >= 0;
+}
+
+static void close_file(Incoming *in, bool is_complete) {
+  if (in->fd < 0) return;
+  close(in->fd);
+  in->fd = -1;
+  in->has_interrupted |= !is_complete;
+  printf("%s %s\n", is_complete ? "complete" : "interrupted", is_complete ? in->name : in->partial);
+}
+
+static bool apply(Incoming *in, kermit_FileAction action) {
+  switch (action.kind) {
+    case kermit_FileAction_open: return create_file(in, action.open);
+    case kermit_FileAction_store: return write_all(in->fd, action.store);
+    case kermit_FileAction_complete: {
+      bool is_saved = fsync(in->fd) == 0 && rename(in->partial, in->name) == 0;
+      if (is_saved) close_file(in, true);
+      return is_saved;
+    }
+    case kermit_FileAction_interrupted: close_file(in, false); return true;
+    default: return true;
+  }
+}
+
+// The sender repeats its last packet if the answer to that was lost.
+static void answer_repeats(kermit_Receiver *receiver) {
+  for (int64_t count = 0; count < settings.max_retries; count++) {
+    kermit_Event event = read_event(kermit_Receiver_timeout_seconds(receiver) + 1);
+    if (event.kind == kermit_Event_timeout) return;
+    kermit_Step step = kermit_Receiver_handle(receiver, &event);
+    send_packet(step.packet);
+    kermit_drop_Step(&step);
+  }
+}
+
+// Returns whether the batch ended, with every file complete.
+static bool receive_files(void) {
+  Incoming in = {.fd = -1};
+  kermit_Receiver receiver;
+  kermit_Receiver_new(&settings, &receiver);
+  while (!is_over(kermit_Receiver_status(&receiver))) {
+    kermit_Event event = read_event(kermit_Receiver_timeout_seconds(&receiver));
+    kermit_Step step = port.is_lost ? kermit_Receiver_cancel(&receiver) : kermit_Receiver_handle(&receiver, &event);
+    if (!apply(&in, step.file)) {
+      // The step's packet would tell the sender that this was done, so it mustn't be sent.
+      perror(in.partial);
+      close_file(&in, false);
+      kermit_drop_Step(&step);
+      step = kermit_Receiver_cancel(&receiver);
+    }
+    send_packet(step.packet);
+    kermit_drop_Step(&step);
+  }
+
+  kermit_Status status = kermit_Receiver_status(&receiver);
+  bool is_finished = status.kind == kermit_Status_finished;
+  if (is_finished) answer_repeats(&receiver);
+  kermit_drop_Status(&status);
+  kermit_drop_Receiver(&receiver);
+  return is_finished && !in.has_interrupted;
+}
+
+// ---- The command line ----
+
+static _Noreturn void exit_with_usage(void) {
+  fputs(usage, stderr);
+  exit(2);
+}
+
+// The library aborts on a setting that's out of range, so each is checked here.
+static int64_t option_between(int64_t low, int64_t high) {
+  char *end;
+  long long number = strtoll(optarg, &end, 10);
+  if (end == optarg || *end || number < low || number > high) exit_with_usage();
+  return number;
+}
+
+int main(int argc, char **argv) {
+  settings = kermit_default_settings();
+  for (int option; (option = getopt(argc, argv, "78l:m:r:t:")) != -1;) {
+    switch (option) {
+      case '7': port.has_parity = true; break;
+      case '8': settings.eighth_bit = kermit_EighthBit_if_asked; break;
+      case 'l': settings.max_packet_length = option_between(20, 9024); break;
+      case 'm': settings.mark = (uint8_t)option_between(1, 31); break;
+      case 'r': settings.max_retries = option_between(0, INT32_MAX); break;
+      case 't': settings.timeout_seconds = option_between(1, 94); break;
+      default: exit_with_usage();
+    }
+  }
+
+  char **words = argv + optind;
+  int count = argc - optind;
+  bool is_sending = count >= 3 && strcmp(words[0], "send") == 0;
+  bool is_receiving = count == 3 && strcmp(words[0], "receive") == 0;
+  bool is_line_unclear = port.has_parity && settings.eighth_bit != kermit_EighthBit_required;
+  if (!(is_sending || is_receiving) || is_line_unclear || settings.mark == settings.terminator) exit_with_usage();
+
+  setvbuf(stdout, NULL, _IOLBF, 0);
+  if (!open_port(words[1])) {
+    perror(words[1]);
+    return 1;
+  }
+  if (is_receiving && chdir(words[2]) != 0) {
+    perror(words[2]);
+    return 1;
+  }
+  return (is_sending ? send_files(words + 2, count - 2) : receive_files()) ? 0 : 1;
+}

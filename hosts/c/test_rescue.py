@@ -1,0 +1,125 @@
+"""Runs the built tool, whose path is in RESCUE, at both ends of a pair of pseudo-terminals."""
+
+import os
+import random
+import resource
+import select
+import signal
+import subprocess
+import tempfile
+import time
+import tty
+import unittest
+from pathlib import Path
+
+RESCUE = os.path.abspath(os.environ["RESCUE"])
+TIME_LIMIT = 120
+
+
+class ToolTest(unittest.TestCase):
+    def setUp(self):
+        self.folder = Path(self.enterContext(tempfile.TemporaryDirectory()))
+        self.inbox = self.folder / "inbox"
+        self.inbox.mkdir()
+
+    def start(self, options, command, arguments, **popen):
+        """Returns the tool's process, and the far end of its port."""
+        far, near = os.openpty()
+        tty.setraw(near)
+        self.addCleanup(os.close, far)
+        self.addCleanup(os.close, near)
+        words = [RESCUE, "-t", "1", *options, command, os.ttyname(near), *arguments]
+        process = self.enterContext(subprocess.Popen(
+            words, cwd=self.folder, text=True, stdout=subprocess.PIPE, stderr=subprocess.PIPE, **popen))
+        self.addCleanup(process.kill)
+        return process, far
+
+    def result(self, process):
+        output, errors = process.communicate(timeout=TIME_LIMIT)
+        return process.returncode, output, errors
+
+    def write(self, files):
+        for name, contents in files.items():
+            (self.folder / name).write_bytes(contents)
+
+    def received(self):
+        return {path.name: path.read_bytes() for path in self.inbox.iterdir()}
+
+
+class BothEnds(ToolTest):
+    def transfer(self, names, options=(), line=lambda data: data, **receiver_popen):
+        """Passes what each end writes through `line`, and returns the sender's and receiver's results."""
+        receiver, right = self.start(options, "receive", ["inbox"], **receiver_popen)
+        sender, left = self.start(options, "send", names)
+        deadline = time.monotonic() + TIME_LIMIT
+        while (sender.poll() is None or receiver.poll() is None) and time.monotonic() < deadline:
+            for end in select.select([left, right], [], [], 0.05)[0]:
+                os.write(right if end == left else left, line(os.read(end, 65536)))
+        return self.result(sender), self.result(receiver)
+
+    def test_a_noisy_line_with_parity_that_swallows_control_characters(self):
+        rng = random.Random(1)
+
+        def line(data):
+            kept = [byte & 127 for byte in data if byte in (2, 13) or 32 <= byte & 127 < 127]
+            return bytes(byte | (byte.bit_count() & 1) << 7 for byte in kept if rng.randrange(1500))
+
+        files = {"CORE.BIN": rng.randbytes(12_000), "EMPTY": b"", "ENDS.TXT": b"a\rb\nc\r\n\r\0\x1a"}
+        self.write(files)
+        report = "complete CORE.BIN\ncomplete EMPTY\ncomplete ENDS.TXT\n"
+        sender, receiver = self.transfer(files, ["-7", "-m", "2"], line)
+        self.assertEqual(sender[:2], (0, report))
+        self.assertEqual(receiver, (0, report, ""))
+        self.assertEqual(self.received(), files)
+
+    def test_a_large_file_in_the_longest_packets(self):
+        files = {"DISK.IMG": random.Random(2).randbytes(20_000_000) + bytes(20_000_000)}
+        self.write(files)
+        self.assertEqual(self.transfer(files, ["-8", "-l", "9024"]), ((0, "complete DISK.IMG\n", ""),) * 2)
+        self.assertTrue(self.received() == files)
+
+    def test_a_cut_line_leaves_a_partial_file(self):
+        carried = 0
+
+        def line(data):
+            nonlocal carried
+            carried += len(data)
+            return data if carried < 3000 else b""
+
+        contents = random.Random(3).randbytes(10_000)
+        self.write({"A": contents})
+        sender, receiver = self.transfer(["A"], ["-r", "2"], line)
+        self.assertEqual(sender, (1, "interrupted A\n", "stopped: too many retries\n"))
+        self.assertEqual(receiver, (1, "interrupted A.partial\n", "stopped: too many retries\n"))
+        [(name, part)] = self.received().items()
+        self.assertEqual(name, "A.partial")
+        self.assertTrue(part and contents.startswith(part))
+
+    def test_a_full_disk_interrupts_the_file_at_both_ends(self):
+        def limit_files():
+            signal.signal(signal.SIGXFSZ, signal.SIG_IGN)
+            resource.setrlimit(resource.RLIMIT_FSIZE, (999, 999))
+
+        self.write({"A": random.Random(4).randbytes(1000)})
+        sender, receiver = self.transfer(["A"], preexec_fn=limit_files)
+        self.assertEqual(sender, (1, "interrupted A\n", "stopped: the other end stopped: canceled\n"))
+        self.assertEqual(receiver[:2], (1, "interrupted A.partial\n"))
+
+    def test_files_that_cannot_be_sent_do_not_stop_the_batch(self):
+        (self.folder / "FOLDER").mkdir()
+        self.write({"NO" * 15: b"long", "B": b"b"})
+        sender, receiver = self.transfer(["MISSING", "FOLDER", "NO" * 15, "B"], ["-l", "20"])
+        self.assertEqual(sender[:2], (1, "interrupted FOLDER\ncomplete B\n"))
+        self.assertIn("the name doesn't fit in a packet", sender[2])
+        self.assertEqual(receiver, (1, "interrupted FOLDER.partial\ncomplete B\n", ""))
+
+    def test_nothing_is_overwritten(self):
+        (self.inbox / "A").write_bytes(b"old")
+        self.write({"A": b"new"})
+        self.transfer(["A"])
+        self.assertEqual(self.received(), {"A": b"old", "A.1": b"new"})
+
+    def test_a_bad_setting_is_refused(self):
+        for options in (["-l", "19"], ["-l", "9025"], ["-m", "13"], ["-t", "x"], ["-7", "-8"]):
+            process, _ = self.start(options, "receive", ["inbox"])
+            self.assertEqual(self.result(process)[0], 2)

@@ -1,0 +1,105 @@
+"""Runs the built tool against a plain Kermit, which shares no code with the library."""
+
+import os
+import re
+import select
+
+from test_rescue import TIME_LIMIT, ToolTest
+
+CONTENTS = bytes(range(256)) * 8 + b" " * 300 + b"#&~!%`\r\n\n\r" + b"\x8d" * 5
+
+
+def chars(*numbers):
+    return bytes(32 + number for number in numbers)
+
+
+def block_check(body, kind):
+    total, crc = sum(body), 0
+    for byte in body:
+        for nibble in (byte & 15, byte >> 4):
+            crc = (crc >> 4) ^ (((crc ^ nibble) & 15) * 0o10201)
+    return {
+        1: chars((total + ((total & 192) >> 6)) & 63),
+        2: chars((total >> 6) & 63, total & 63),
+        3: chars(crc >> 12, (crc >> 6) & 63, crc & 63),
+    }[kind]
+
+
+def decode(field):
+    """Reads a field whose prefixes are the usual #, & and ~."""
+    decoded = b""
+    for count, high, quoted, bare in re.findall(rb"(?:~(.))?(&)?(?:#(.)|(.))", field):
+        byte = bare[0] if bare else quoted[0] ^ 64 if 63 <= quoted[0] <= 95 else quoted[0]
+        decoded += bytes([byte | (128 if high else 0)]) * (count[0] - 32 if count else 1)
+    return decoded
+
+
+def encode(contents):
+    """Writes a field with ! for control characters and % for the eighth bit."""
+    field = b""
+    for byte in contents:
+        low = byte & 127
+        field += b"%" * (byte >> 7)
+        field += b"!%c" % (low ^ 64) if low < 32 or low == 127 else b"!" * (low in b"!%") + bytes([low])
+    return field
+
+
+class PlainKermit(ToolTest):
+    check, unread = 1, b""
+
+    def put(self, sequence, kind, field=b""):
+        body = chars(len(field) + 2 + self.check, sequence % 64) + kind + field
+        os.write(self.port, b"\x01" + body + block_check(body, self.check) + b"\r")
+
+    def get(self):
+        """Returns the next packet's sequence number, kind, field and length."""
+        while b"\r" not in self.unread:
+            self.assertTrue(select.select([self.port], [], [], TIME_LIMIT)[0])
+            self.unread += os.read(self.port, 65536)
+        line, self.unread = self.unread.split(b"\r", 1)
+        self.assertRegex(line, rb"\A\x01[ -~]+\Z")
+        body, check = line[1:-self.check], line[-self.check:]
+        self.assertEqual(check, block_check(body, self.check))
+        if body[0] == 32:
+            self.assertEqual(body[5:6], block_check(body[:5], 1))
+            self.assertEqual(body[3:5], chars(*divmod(len(body) - 6 + self.check, 95)))
+        else:
+            self.assertEqual(body[0] - 32, len(line) - 2)
+        return body[1] - 32, body[2:3], body[6 if body[0] == 32 else 3:], len(line) - 2
+
+    def test_it_receives_long_packets_from_the_tool(self):
+        self.write({"A": CONTENTS})
+        sender, self.port = self.start(["-t", "90"], "send", ["A"])
+        self.assertEqual(self.get()[:2], (0, b"S"))
+        self.put(0, b"Y", b"~z @-#Y3~\"!" + chars(2, 10))
+        self.check = 3
+
+        packets = []
+        while not packets or packets[-1][1] != b"B":
+            packets.append(self.get())
+            self.put(packets[-1][0], b"Y")
+
+        sequences, kinds, fields, lengths = zip(*packets)
+        self.assertEqual(list(sequences), list(range(1, len(packets) + 1)))
+        self.assertRegex(b"".join(kinds), rb"\AFD+ZB\Z")
+        self.assertEqual(b"".join(map(decode, fields)), b"A" + CONTENTS)
+        self.assertEqual(max(lengths), 200)
+        self.assertEqual(self.result(sender), (0, "complete A\n", ""))
+
+    def test_it_sends_each_packet_twice_with_its_own_prefixes_and_an_unsafe_name(self):
+        receiver, self.port = self.start(["-t", "90"], "receive", ["inbox"])
+        self.put(0, b"S", b"~\" @-!%2")
+        self.assertEqual(self.get()[:3], (0, b"Y", b"~z @-#Y2 \"!*R"))
+        self.check = 2
+
+        pieces = [(b"D", encode(CONTENTS[at:at + 30])) for at in range(0, len(CONTENTS), 30)]
+        packets = [(b"F", b"../DK0:A.MAC"), *pieces, (b"Z", b""), (b"B", b"")]
+        for sequence, (kind, field) in enumerate(packets, 1):
+            for _ in range(2):
+                self.put(sequence, kind, field)
+                while (answer := self.get())[1] == b"N":  # On a busy machine, the tool may time out.
+                    pass
+                self.assertEqual(answer[:3], (sequence % 64, b"Y", b""))
+
+        self.assertEqual(self.result(receiver), (0, "complete _._DK0_A.MAC\n", ""))
+        self.assertEqual(self.received(), {"_._DK0_A.MAC": CONTENTS})

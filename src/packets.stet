@@ -86,6 +86,18 @@ pub fn to_number(high: u8, low: u8) -> Size? { (try to_digit(high)) * 95 + (try 
 pub fn write(packet: Packet, mark: ControlCharacter, format: Format) -> List<u8> {
   require packet.field.size <= format.room()
 
+  // **Only what was accepted.** A space in place of the length begins a long packet.
+  spec written = result[format.padding + 1..result.size - 1]
+  claim result.size >= format.padding + 6
+  claim if written[0] == ' ' {
+    format.long_limit is some(limit) and written.size - 1 <= limit
+  } else {
+    written.size - 1 <= format.short_limit
+  }
+
+  // **Nothing for the line to swallow.** All that's added to the field is printable ASCII.
+  claim every character in written { 32 <= character <= 126 or packet.field.has(character) }
+
   var body = header(packet, format)
   body.extend(packet.field)
   body.extend(check_of(body, format.check))
@@ -138,6 +150,8 @@ fn long_length(body: [u8]) -> Size? {
 const kermit_crc = crc.Crc.of(0x8408)
 
 fn check_of(bytes: [u8], check: Check) -> List<u8> {
+  claim result.size == check.size() and every character in result { 32 <= character <= 95 }
+
   match check {
     :sum6 => {
       sum = sum_of(bytes)

@@ -1,6 +1,6 @@
 // The end of a transfer that receives files.
 
-import ./escaping { unescape }
+import ./escaping { is_whole, meaning, unescape }
 import ./link { Link }
 import ./offers { Offer }
 import ./packets { Packet, Sequence, next_sequence, previous_sequence }
@@ -44,6 +44,44 @@ export fn Receiver.timeout_seconds(self) -> Int { @link.timeout_seconds() }
 // Takes an event from the line. A receiver that has finished still answers a repeat of the last
 // packet, so keep calling this until a timeout, in case its answer was lost.
 export fn Receiver.handle(edit self, event: Event) -> Step {
+  spec arrived = (old @link).read(event)
+  spec is_next = old @phase is :in_file and arrived?.sequence == old @expected
+
+  // **Stored once.** Only the next data packet is stored, and then it's no longer the next.
+  claim (result.file is :store(_))
+    == (is_next
+      and arrived is some(packet)
+      and packet.kind is :file_data
+      and is_whole(packet.field, old @link.terms.incoming))
+  claim if result.file is :store(bytes) and arrived is some(packet) {
+    bytes == meaning(packet.field, old @link.terms.incoming)
+      and @expected == (old @expected + 1) % 64
+      and result.packet == @last_ack
+  }
+
+  claim if old @phase is not :awaiting_offer | :stopped(_)
+      and arrived is some(packet)
+      and packet.kind is :file_name | :file_data | :end_of_file | :end_of_batch
+      and (packet.sequence + 1) % 64 == old @expected {
+    result.file is :nothing
+      and result.packet == old @last_ack
+      and @phase == old @phase
+      and @expected == old @expected
+      and @last_ack == old @last_ack
+  }
+
+  // **No false success.** Only a plain ending, in its turn, completes a file. Every other way out
+  // of one interrupts it, and a stop is final.
+  claim (result.file is :complete)
+    == (is_next
+      and arrived is some(packet)
+      and packet.kind is :end_of_file
+      and packet.field.is_empty())
+  claim (result.file is :complete | :interrupted)
+    == (old @phase is :in_file and @phase is not :in_file)
+  claim (result.file is :open(_)) == (old @phase is not :in_file and @phase is :in_file)
+  claim if old @phase is :stopped(_) { @phase == old @phase }
+
   if @phase is :stopped(_) { return Step {} }
 
   packet = @link.read(event) else return @ask_again()
@@ -57,7 +95,12 @@ export fn Receiver.handle(edit self, event: Event) -> Step {
 }
 
 // Stops the transfer, as when the disk is full or the user gives up.
-export fn Receiver.cancel(edit self) -> Step { @stop(:canceled) }
+export fn Receiver.cancel(edit self) -> Step {
+  claim result.file == if old @phase is :in_file { :interrupted } else { :nothing }
+  claim @phase is :finished | :stopped(_)
+
+  @stop(:canceled)
+}
 
 // A repeated offer is answered afresh, since the sender may have been restarted with other
 // settings.
@@ -100,7 +143,7 @@ fn Receiver.take_in_order(edit self, packet: Packet) -> Step {
     // Kermit abandons a file with a D here. Anything else that's here is no promise of a whole
     // file.
     (:in_file, :end_of_file) =>
-      @acknowledge(:between_files, if bytes.is_empty() { :complete } else { :interrupted })
+      @acknowledge(:between_files, if packet.field.is_empty() { :complete } else { :interrupted })
     else => @stop(:unexpected_packet)
   }
 }
@@ -136,4 +179,14 @@ fn Receiver.stop(edit self, take problem: Problem) -> Step {
 
   @phase = :stopped(problem)
   step
+}
+
+// **Stored once,** as the caller sees it. Whatever the receiver has been through, if it stores a
+// packet, then the same packet again gets the same answer and stores nothing.
+pub fn stores_a_repeat_once(edit receiver: Receiver, event: Event) -> Bool {
+  claim result
+
+  first = receiver.handle(event)
+  second = receiver.handle(event)
+  first.file is not :store(_) or (second.file is :nothing and second.packet == first.packet)
 }

@@ -2,6 +2,9 @@
 
 pub module
 
+// A panic would abort the caller in the middle of a rescue.
+must only panic explicitly
+
 import ./src/packets
 import ./src/receiver
 import ./src/sender

@@ -47,6 +47,7 @@ pub table Check.size(self) -> Int {
 }
 
 pub data Packet { sequence: Sequence, kind: Kind, field: List<u8> = [] }
+  where field.size <= longest_long
 
 // How packets are written for the other end. The defaults are Kermit's, for an end that hasn't yet
 // said what it wants.

@@ -63,6 +63,19 @@ pub type Sender {
   has_ignored_ack: Bool = false,
   is_batch_declined: Bool = false,
 }
+  claim if @phase is :awaiting_ack(flight) { flight.suits(@backlog) }
+
+// **No false success.** A plain ending is sent only once the caller has ended the file, and every
+// byte that it supplied has been acknowledged.
+spec fn Flight.suits(self, backlog: Backlog) -> Bool {
+  match self {
+    :ending => backlog.is_ended and backlog.acknowledged == backlog.bytes.size
+    :piece(versions) => every piece in versions {
+      backlog.acknowledged + piece.count <= backlog.bytes.size
+    }
+    :offer | :name | :abandonment | :goodbye => true
+  }
+}
 
 export fn Sender.new(settings: Settings) -> Sender { Sender { link: Link.new(settings) } }
 
@@ -103,6 +116,8 @@ export fn Sender.begin_file(edit self, name: [u8]) -> Step fails Refusal {
 
 // Takes a copy of the file's next bytes, of which there may be any number.
 export fn Sender.supply(edit self, bytes: [u8]) -> Step fails Refusal {
+  claim if succeeds { result.file is not :complete }
+
   if @phase is not :awaiting_data { fail :out_of_turn }
   if not @link.can_carry(bytes) { return @stop(:eighth_bit_unavailable) }
 
@@ -112,6 +127,8 @@ export fn Sender.supply(edit self, bytes: [u8]) -> Step fails Refusal {
 
 // Says that all of the file has been supplied. A later step says whether it all arrived.
 export fn Sender.end_file(edit self) -> Step fails Refusal {
+  claim if succeeds { result.file is not :complete }
+
   if @phase is not :awaiting_data { fail :out_of_turn }
   @backlog.is_ended = true
   @continue_file()
@@ -120,6 +137,8 @@ export fn Sender.end_file(edit self) -> Step fails Refusal {
 // Says that the rest of the file can't be read. Both ends report it interrupted, and the batch goes
 // on.
 export fn Sender.abandon_file(edit self) -> Step fails Refusal {
+  claim if succeeds { result.file is not :complete }
+
   if @phase is not :awaiting_data { fail :out_of_turn }
   @send_abandonment()
 }
@@ -131,10 +150,25 @@ export fn Sender.finish(edit self) -> Step fails Refusal {
 }
 
 // Stops the transfer at once.
-export fn Sender.cancel(edit self) -> Step { @stop(:canceled) }
+export fn Sender.cancel(edit self) -> Step {
+  claim result.file is not :complete
+  claim @phase is :finished | :stopped(_)
+
+  @stop(:canceled)
+}
 
 // Takes an event from the line. With no packet in flight, only the other end's error matters.
 export fn Sender.handle(edit self, event: Event) -> Step {
+  // **No false success.** A file is complete only when its plain ending is acknowledged, by an ACK
+  // that doesn't decline it. A stop is final.
+  claim (result.file is :complete)
+    == (old @phase is :awaiting_ack(:ending)
+      and (old @link).read(event) is some(packet)
+      and packet.kind is :ack
+      and packet.sequence == old @sequence
+      and packet.field.first() is not some('X' | 'Z'))
+  claim if old @phase is :stopped(_) { @phase == old @phase }
+
   arrived = @link.read(event)
   if arrived is some(packet) and packet.kind is :error {
     return @stop(@link.read_problem(packet.field))
@@ -156,11 +190,14 @@ export fn Sender.handle(edit self, event: Event) -> Step {
 }
 
 fn Sender.take_ack(edit self, flight: Flight, field: [u8]) -> Step {
+  proved require flight.suits(@backlog)
+
   // A receiver declines the file with an X, and the whole batch with a Z. The answers to an offer
   // and to a name hold other things, which may begin with those letters.
   is_declined = flight is :piece(_) | :ending | :abandonment and field.first() is some('X' | 'Z')
   if flight is :piece(versions) and not is_declined {
     piece = @stored_version(versions, field) else return @send_again()
+    @phase = :awaiting_data  // The piece is no longer in flight.
     @backlog.acknowledged += piece.count
     @pacer.note_success(piece.size, @link.room())
   }
@@ -216,6 +253,8 @@ fn Sender.continue_file(edit self) -> Step {
 }
 
 fn Sender.send_piece(edit self, earlier_versions: [Piece]) -> Step {
+  proved require every piece in earlier_versions { piece.count <= @backlog.unsent().size }
+
   escaped = escape(@backlog.unsent(), @link.terms.outgoing, @data_size())
   piece = Piece { size: escaped.field.size, count: escaped.count }
   @send(:piece(earlier_versions + [piece]), :file_data, escaped.field)
@@ -231,6 +270,7 @@ fn Sender.leave_file(edit self) -> Step {
 
 fn Sender.send(edit self, flight: Flight, kind: Kind, field: [u8] = []) -> Step {
   require field.size <= @link.room()
+  proved require flight.suits(@backlog)
 
   @last_packet = @link.write(@sequence, kind, field)
   @phase = :awaiting_ack(flight)

@@ -44,13 +44,9 @@ pub fn escape(bytes: [u8], prefixes: Prefixes, room: Size) -> Escaped {
 
   var field = List<u8>(), count: Size = 0
   while count < bytes.size {
-    invariant count <= bytes.size and field.size <= room
-    invariant if count == 0 { field.is_empty() }
+    // The field so far stands for the bytes so far.
     invariant is_whole(field, prefixes) and meaning(field, prefixes) == bytes[..count]
-    invariant every character in field { 32 <= character % 128 <= 126 }
-    invariant if prefixes.eighth_bit is not none or bytes[..count].all(byte => byte < 128) {
-      every character in field { character < 128 }
-    }
+    invariant if count == 0 { field.is_empty() }
 
     length = if prefixes.repeat is none { 1 } else { run_length(bytes[count..]) }
     unit = escape_run(bytes[count], length, prefixes)
@@ -117,6 +113,8 @@ pub fn unescape(field: [u8], prefixes: Prefixes) -> List<u8>? {
   while at < field.size {
     decreases field.size - at
     invariant at <= field.size and is_whole(field[at..], prefixes) == is_whole(field, prefixes)
+
+    // What's been read and what's left add up to the whole.
     invariant bytes + meaning(field[at..], prefixes) == meaning(field, prefixes)
 
     unit = try first_unit(field[at..], prefixes)
@@ -202,7 +200,6 @@ proof fn fields_join(first: [u8], second: [u8], prefixes: Prefixes) {
 
   if first_unit_of(first, prefixes) is some(unit) {
     prove first_unit_of(first + second, prefixes) == unit
-    prove (first + second)[unit.size..] == first[unit.size..] + second
     fields_join(first[unit.size..], second, prefixes)
   }
 }

@@ -71,3 +71,8 @@ test "a repeated opening packet is read with the weakest check" {
 test "a kind of packet that this library lacks isn't taken for damage" {
   expect read(line("#!A'"), soh, :sum6)?.kind == :unknown
 }
+
+test "a packet that's cut short anywhere is damaged" {
+  whole = write(data_packet(each(30, 120)), soh, Format { long_limit: 200 })
+  for size in 0..whole.size - 1 { expect read(whole[..size], soh, :sum6) is none }
+}

@@ -135,3 +135,9 @@ test "a repeat of another length gets the receipt of what was stored" {
   expect receiver.hear(2, "D", "ab#M") == Step { file: :store("ab\r".bytes), packet: receipt }
   expect receiver.hear(2, "D", "a") == Step { packet: receipt }
 }
+
+test "an error message that wasn't escaped is kept as it came" {
+  var receiver = receiver_in_file()
+  _ = receiver.hear(2, "E", "bad block #")
+  expect receiver.status() == :stopped(:other_end("bad block #"))
+}

@@ -52,3 +52,12 @@ test "a prefix that has another job is turned down" {
   offer = answer(Offer.of(Settings {}), theirs)
   expect offer.eighth_bit == :unwilling and offer.repeat is none
 }
+
+test "ends that both ask for an eighth-bit prefix use it only if it's the same one, and free" {
+  mine = Offer.of(Settings {})
+  expect agree(mine, Offer { eighth_bit: :asks('&') }).outgoing.eighth_bit == '&'
+
+  theirs = each(Offer { eighth_bit: :asks('%') }, Offer { control: '&', eighth_bit: :willing })
+  terms = agree(mine, theirs)
+  expect terms.outgoing.eighth_bit is none and not terms.carries_eighth_bit
+}

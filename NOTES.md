@@ -3,6 +3,9 @@
 ## Open questions
 - SPEC.md says "Kermit-style". This library takes that to mean Kermit's own packets, one at a time,
   so that the other end can be the Kermit that an old machine already has. Is that what's wanted?
+- Shorter retries are offered by bit 32 of a second capability character, which Kermit leaves
+  unassigned. If an old Kermit is confused by it, turn `allows_shorter_retries` off. Should it be off
+  by default?
 
 ## Rules that must always hold
 1. **Exact bytes.** A file arrives with every byte as it was, including its old line endings.
@@ -13,3 +16,24 @@
    accept.
 5. **No false success.** An interrupted file is never reported complete, at either end.
 6. **Errors shrink packets.** Packets get shorter when errors rise, and a dead line ends the transfer.
+
+## Other rules
+- Until the other end's offer is accepted, packets are at most 20 long, and have this end's own padding
+  and terminator. An offer of less than 10 stops the transfer.
+- A receiver takes the sender's check if it's no stronger than `best_check`. Otherwise both use the
+  six-bit one.
+- By default the line isn't trusted with the eighth bit. If the other end has no prefix for it, a byte
+  above 127 stops the sender, and a name that has one is refused.
+- The library never strips parity. That's the port's job, or `rescue -7`'s.
+- A name that's empty or doesn't fit in one packet is refused, and never cut short.
+- Data starts at 64 characters a packet, halves at each error, and grows by a quarter after four clean
+  packets.
+- An end puts up with `max_retries` errors in a row, and that includes waiting for the other to start.
+- The sender never takes a NAK for an ACK. If the ACK of a file's ending never arrives, it reports the
+  file interrupted, even though the receiver may have all of it.
+- If the ACK of the batch's end never arrives, the sender stops with `too_many_retries`. The files that
+  it reported complete are still complete.
+- A receiver may decline a file or the rest of the batch, with Kermit's X or Z, and the sender then
+  reports that file interrupted. This library's own receiver can only cancel the whole transfer.
+- `rescue` keeps a received name's first 199 bytes, and turns whatever isn't a letter, a digit or an
+  inner `.` or `-` into `_`. If the name is taken, it adds `.1`, `.2` and so on.

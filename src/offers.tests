@@ -13,6 +13,17 @@ test "an old machine's short offer turns every feature off" {
   expect Offer.read("H( @-#") == Offer { short_limit: 40, timeout_seconds: 8 }
 }
 
+test "a length that's blank or left out is 80" {
+  expect Offer.read(each("", " ", " * @-#Y3~"))?.short_limit == 80
+}
+
+test "shorter retries are read only from a second capability character" {
+  expect Offer.read("~* @-#Y1~!@")?.shorter_retries == true
+
+  // Here the same character is a window size of 32.
+  expect Offer.read(each("~* @-#Y1~ @", "~* @-#Y1~\"@*R"))?.shorter_retries == false
+}
+
 test "an offer's padding, terminator and prefixes are read" {
   expect Offer.read("~ #?*!%2`") == Offer {
     short_limit: 94,

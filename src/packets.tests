@@ -56,6 +56,16 @@ test "a dropped byte or a flipped bit is always noticed" {
   }
 }
 
+test "a long packet whose header has the wrong check is refused, even if its last check is right" {
+  check = each(Check.all)
+  start = " !D {Char(u8(32 + 1 + check.size()))}"
+  for header_check in u8(32)..=126 {
+    body = concat([start, [header_check], "x"])
+    packet = read(concat([[soh], body, check_of(body, check)]), soh, check)
+    expect (packet is not none) == ([header_check] == check_of(start, :sum6))
+  }
+}
+
 test "noise and half a packet before the mark are skipped, and the terminator is optional" {
   ack = Packet { sequence: 1, kind: :ack }
   expect read(concat(["login: ", [soh], "+!FMO", line("#!Y?"), "\n>"]), soh, :sum6) == ack

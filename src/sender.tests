@@ -77,6 +77,13 @@ test "an eighth bit that can't be carried stops the transfer" {
   expect sender.status() == :stopped(:eighth_bit_unavailable)
 }
 
+test "an eighth bit is found however late it comes" {
+  bytes = concat(["x".repeat(each(1, 100, 20_000)), [0x80], "x".repeat(each(0, 100))])
+  var sender = sender_in_file()
+  expect sender.supply(bytes).file == :interrupted
+  expect sender.status() == :stopped(:eighth_bit_unavailable)
+}
+
 test "damage, silence and any NAK bring the same packet again" {
   var sender = sender_with_last_piece()
   expect sender.handle(each(Event.damaged, :timeout, :packet("noise"))) == sends(2, "D", "x")
@@ -131,6 +138,42 @@ test "the receiver's error interrupts the file" {
   var sender = if each(true, false) { sender_in_file() } else { sender_with_last_piece() }
   expect sender.hear(9, "E", "disk full") == Step { file: :interrupted }
   expect sender.status() == :stopped(:other_end("disk full"))
+}
+
+// Each stage that a file goes through, from its name to its ending.
+type Stage = name | data_wanted | piece | ending | abandonment
+
+fn sender_at(stage: Stage) -> Sender {
+  var sender = sender_between_files()
+  _ = sender.begin_file("A")
+  if stage is not :name { _ = sender.hear(1, "Y") }
+  match stage {
+    :name | :data_wanted => {}
+    :piece => _ = sender.supply(full_piece)
+    :ending => _ = sender.end_file()
+    :abandonment => _ = sender.abandon_file()
+  }
+
+  sender
+}
+
+test "a file that was begun is interrupted once, at whatever stage the sender stops" {
+  var sender = sender_at(each(Stage.all))
+  step = if each(true, false) { sender.cancel() } else { sender.hear(9, "E", "disk full") }
+  expect step.file == :interrupted
+  expect sender.cancel() == Step {}
+}
+
+test "a dead line interrupts a file at every stage that has a packet in flight" {
+  var sender = sender_at(each(Stage.name, :piece, :ending, :abandonment))
+  for _ in 0..2 { expect sender.handle(:timeout).file == :nothing }
+  expect sender.handle(:timeout).file == :interrupted
+}
+
+test "the opening packet has this end's own padding, mark and terminator" {
+  var sender = Sender.new(Settings { padding: 3, mark: 2, terminator: '\n' })
+  body = packet(0, "S", "~*#@*#&3~#@!*R")[1..].trim_end()
+  expect sender.start().packet == concat([[0, 0, 0, 2], body, "\n"])
 }
 
 test "an unusable answer stops the transfer" {

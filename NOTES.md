@@ -6,6 +6,9 @@
 - Shorter retries are offered by bit 32 of a second capability character, which Kermit leaves
   unassigned. If an old Kermit is confused by it, turn `allows_shorter_retries` off. Should it be off
   by default?
+- Rule 1 can't hold against damage that passes a packet's check, and Kermit's opening packets have only
+  the six-bit one (README.md, "What the checks miss"). Two ends of this library could confirm the terms
+  or a whole file's checksum under the CRC, but that's another addition to Kermit. Is it wanted?
 
 ## Rules that must always hold
 1. **Exact bytes.** A file arrives with every byte as it was, including its old line endings.

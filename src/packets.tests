@@ -86,3 +86,51 @@ test "a packet that's cut short anywhere is damaged" {
   whole = write(data_packet(each(30, 120)), soh, Format { long_limit: 200 })
   for size in 0..whole.size - 1 { expect read(whole[..size], soh, :sum6) is none }
 }
+
+// README.md gives the limits that the rest of these tests measure.
+
+const source_text = "      DO 10 I = 1, N#M#J   10 TOTAL = TOTAL + X(I)#M#J      END#M#J"
+
+// Flips each pair of bits in a field of source text, and returns how many in 1000 go unnoticed.
+fn missed_pairs_per_thousand(check: Check) -> Int {
+  packet = Packet { sequence: 2, kind: :file_data, field: source_text.bytes }
+  whole = write(packet, soh, Format { check })
+  field_start = 2 + short_header
+  var pairs = 0, missed = 0
+  for first in 0..7 * source_text.size {
+    for second in 0..first {
+      var damaged = copy whole
+      for bit in [first, second] { damaged[field_start + bit / 7] ^= u8(1 << (bit % 7)) }
+      pairs += 1
+      if read(damaged, soh, check) is not none { missed += 1 }
+    }
+  }
+
+  (1000 * missed).ceil_div(pairs)
+}
+
+test "the sums often miss two flipped bits in source text, and the CRC doesn't" {
+  expect Check.all.map(check => missed_pairs_per_thousand(check)) == [77, 59, 0]
+}
+
+test "only the six-bit check can miss one changed byte in a field" {
+  (check, expected) = each((Check.sum6, 67), (Check.sum12, 0), (Check.crc16, 0))
+  packet = Packet { sequence: 2, kind: :file_data, field: source_text.bytes }
+  whole = write(packet, soh, Format { check })
+  var missed = 0
+  for at in 2 + short_header..2 + short_header + source_text.size {
+    for byte in u8(0)..128 {
+      var damaged = copy whole
+      damaged[at] = byte
+      if damaged != whole and read(damaged, soh, check) is not none { missed += 1 }
+    }
+  }
+
+  expect missed == expected  // Of about 8500 changes.
+}
+
+test "the CRC misses two flipped bits that are 32767 bits apart" {
+  var damaged = write(data_packet(5000), soh, Format { check: :crc16, long_limit: longest_long })
+  for bit in [0, 32767] { damaged[10 + bit / 8] ^= u8(1 << (bit % 8)) }
+  expect read(damaged, soh, :crc16) is not none
+}

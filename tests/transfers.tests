@@ -140,3 +140,14 @@ test "wherever a transfer is interrupted, only whole files are complete" (
     }
   }
 }
+
+// This is a limit of Kermit's, which README.md and NOTES.md describe.
+test "one changed byte in the opening packet can pass its check, and spoil a complete file" {
+  var bench = Bench([File { name: ['A'], bytes: "of a\r".bytes }])
+  bench.advance()
+  edit opening = bench.to_receiver[0]
+  opening[opening.find('#') else panic("the offer names its control prefix")] = 'f'
+  bench.run()
+  expect bench.senders_outcomes == [:complete] and bench.receivers_outcomes == [:complete]
+  expect bench.stored[0].bytes == "o a#M".bytes
+}

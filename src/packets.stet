@@ -86,6 +86,7 @@ pub fn to_number(high: u8, low: u8) -> Size? { (try to_digit(high)) * 95 + (try 
 // Returns a packet as it goes on the line, with its padding and its terminator.
 pub fn write(packet: Packet, mark: ControlCharacter, format: Format) -> List<u8> {
   require packet.field.size <= format.room()
+  claim result == framed(packet, mark, format)
 
   // **Only what was accepted.** A space in place of the length begins a long packet.
   spec written = result[format.padding + 1..result.size - 1]
@@ -121,6 +122,8 @@ fn header(packet: Packet, format: Format) -> List<u8> {
 
 // Returns the packet that begins at the line's last mark, or none if it's damaged.
 pub fn read(line: [u8], mark: ControlCharacter, agreed: Check) -> Packet? {
+  claim result == packet_in(line, mark, agreed)
+
   body = line[(try line.find_last(mark)) + 1..]
   [length, sequence, letter, ..] = body else return none
   kind = Kind.all.first_where(each_kind => each_kind.letter == letter) else Kind.unknown
@@ -151,6 +154,7 @@ fn long_length(body: [u8]) -> Size? {
 const kermit_crc = crc.Crc.of(0x8408)
 
 fn check_of(bytes: [u8], check: Check) -> List<u8> {
+  claim result == block_check(bytes, check)
   claim result.size == check.size() and every character in result { 32 <= character <= 95 }
 
   match check {
@@ -171,9 +175,113 @@ fn check_of(bytes: [u8], check: Check) -> List<u8> {
 
 // The low 16 bits of the bytes' sum, which are more than a check uses.
 fn sum_of(bytes: [u8]) -> u32 {
+  claim result == bytes.sum() % 65536
+
   var sum: u16 = 0
-  for byte in bytes { sum +%= u16(byte) }
+  for at, byte in bytes {
+    invariant sum == bytes[..at].sum() % 65536
+
+    sum +%= u16(byte)
+  }
+
   sum
 }
 
 fn six_bits(number: u32) -> u8 { to_character(number % 64) }
+
+// The rest of this file defines Kermit's packets for the claims, independently of the code above.
+
+spec fn block_check(bytes: [u8], check: Check) -> [u8] {
+  opaque
+
+  claim result.size == check.size() and every character in result { 32 <= character <= 95 }
+
+  sum = bytes.sum()
+  register = crc.Crc.register_after(0, 0x8408, bytes, bytes.size)
+  match check {
+    :sum6 => [u8(32 + (sum + sum % 256 / 64) % 64)]
+    :sum12 => [u8(32 + sum / 64 % 64), u8(32 + sum % 64)]
+    :crc16 => [u8(32 + register / 4096 % 64), u8(32 + register / 64 % 64), u8(32 + register % 64)]
+  }
+}
+
+// `rest` counts the field and the check.
+spec fn header_of(sequence: Sequence, letter: u8, rest: Int, is_long: Bool) -> [u8] {
+  require 0 <= rest <= if is_long { 9024 } else { 92 }
+
+  if not is_long { return [u8(32 + 2 + rest), u8(32 + sequence), letter] }
+  start: [u8] = [' ', u8(32 + sequence), letter, u8(32 + rest / 95), u8(32 + rest % 95)]
+  start + block_check(start, :sum6)
+}
+
+spec fn body_of(packet: Packet, format: Format) -> [u8] {
+  require packet.field.size <= format.room()
+
+  rest = packet.field.size + format.check.size()
+  start = header_of(packet.sequence, packet.kind.letter, rest, 2 + rest > format.short_limit)
+    + packet.field
+  start + block_check(start, format.check)
+}
+
+// A packet as it goes on the line.
+pub spec fn framed(packet: Packet, mark: ControlCharacter, format: Format) -> [u8] {
+  require packet.field.size <= format.room()
+
+  List.filled(format.padding, format.pad_character)
+    + [mark]
+    + body_of(packet, format)
+    + [format.terminator]
+}
+
+// The sound packet that begins at a line's last mark, if there is one.
+pub spec fn packet_in(line: [u8], mark: ControlCharacter, agreed: Check) -> Packet? {
+  opaque
+
+  packet_starting(line[(try line.find_last(mark)) + 1..], agreed)
+}
+
+// A packet is sound if it has just the header and the check that it would be written with, and is
+// followed by nothing or by a control character.
+spec fn packet_starting(body: [u8], agreed: Check) -> Packet? {
+  is_long = body.size > 0 and body[0] == ' '
+  start = if is_long { 6 } else { 3 }
+  if body.size < start or not 32 <= body[1] <= 95 { return none }
+
+  sequence = body[1] - 32
+  check = if body[2] == 'S' { Check.sum6 } else { agreed }
+  rest = if is_long { (body[3] - 32) * 95 + body[4] - 32 } else { body[0] - 32 - 2 }
+  end = start + rest
+  if not check.size() <= rest <= (if is_long { 9024 } else { 92 }) or end > body.size {
+    return none
+  }
+
+  field = body[start..end - check.size()]
+  is_sound = body[..start] == header_of(sequence, body[2], rest, is_long)
+    and body[end - check.size()..end] == block_check(body[..end - check.size()], check)
+    and (end == body.size or not 32 <= body[end] % 128 <= 126)
+  if is_sound { Packet { sequence, kind: kind_of(body[2]), field } } else { none }
+}
+
+spec fn kind_of(letter: u8) -> Kind {
+  match letter {
+    'S' => :send_init
+    'F' => :file_name
+    'D' => :file_data
+    'Z' => :end_of_file
+    'B' => :end_of_batch
+    'Y' => :ack
+    'N' => :nak
+    'E' => :error
+    else => :unknown
+  }
+}
+
+// What's written is read back, after any noise, and with or without its terminator.
+pub proof fn reads_back(packet: Packet, mark: ControlCharacter, format: Format, noise: [u8]) {
+  require packet.field.size <= format.room() and not packet.field.has(mark)
+  require packet.kind is not :send_init or format.check is :sum6
+
+  spec line = noise + framed(packet, mark, format)
+  claim packet_in(line[..line.size - 1], mark, format.check) == packet
+  claim if format.terminator != mark { packet_in(line, mark, format.check) == packet }
+}

@@ -38,6 +38,11 @@ const shorter_retries = 32
 const default_long_limit = 500
 
 pub fn Offer.of(settings: Settings) -> Offer {
+  // The other end is told what this one needs. `offers_keep_to_settings` covers the features.
+  claim result.padding == settings.padding and result.pad_character == 0
+  claim result.terminator == settings.terminator
+  claim result.timeout_seconds == settings.timeout_seconds
+
   length = settings.max_packet_length
   Offer {
     short_limit: min(length, longest_short),
@@ -59,6 +64,17 @@ pub fn Offer.of(settings: Settings) -> Offer {
 // Returns the offer as a packet's field. If it doesn't fit in `room`, its last features are left
 // out.
 pub fn Offer.field(self, room: Size) -> List<u8> {
+  claim result.size <= room
+  claim if @pad_character == 0 {
+    every character in result { 32 <= character <= 126 }
+  }
+
+  // The other end reads the same offer. One that was cut has lost only features.
+  claim if @pad_character == 0 and room >= 14 { offer_in(result) == self }
+  claim if @pad_character == 0 and room >= 7 {
+    offer_in(result) is some(cut) and cut.is_cut_from(self)
+  }
+
   var field: List<u8> = [
     to_character(@short_limit),
     to_character(@timeout_seconds else 0),
@@ -102,6 +118,8 @@ fn Offer.capability_fields(self) -> List<u8> {
 // Returns none if the offer can't be honored: its packets are too short to hold a byte, or its
 // control prefix is one that can't be read back. A feature that isn't understood is left unused.
 pub fn Offer.read(field: [u8]) -> Offer? {
+  claim result == offer_in(field)
+
   var offer = Offer {}
   if given(field, 0) is some(length) { offer.short_limit = try ShortLimit.of(try to_digit(length)) }
   if digit_at(field, 1) is some(seconds) { offer.timeout_seconds = Seconds.of(seconds) }
@@ -158,4 +176,82 @@ fn read_long_limit(field: [u8]) -> LongLimit? {
   // The window size comes between the capabilities and the length.
   high = field.get(last_capability + 2) else return default_long_limit
   LongLimit.of(try to_number(high, try field.get(last_capability + 3)))
+}
+
+// The rest of this file defines Kermit's offers for the claims, independently of the code above.
+
+// **Only what was accepted.** The offer that a field makes, if it's usable. A feature is there only
+// if its own character asks for it.
+pub spec fn offer_in(field: [u8]) -> Offer? {
+  opaque
+
+  length = character_at(field, 0)
+  control = character_at(field, 5)
+  if length != ' ' and not 32 + 10 <= length <= 126 { return none }
+  if control != ' ' and not is_prefix(control) { return none }
+
+  seconds = number_at(field, 1)
+  pad = character_at(field, 3)
+  terminator = number_at(field, 4)
+  eighth_bit = character_at(field, 6)
+  repeat = character_at(field, 8)
+  Offer {
+    short_limit: if length == ' ' { 80 } else { length - 32 },
+    timeout_seconds: if seconds == 0 { none } else { seconds },
+    padding: number_at(field, 2),
+    pad_character: if '?' <= pad <= '_' { pad ^ 64 } else { 0 },
+    terminator: if 1 <= terminator <= 31 { u8(terminator) } else { 13 },
+    control: if control == ' ' { '#' } else { control },
+    eighth_bit: match eighth_bit {
+      'Y' => :willing
+      else => if is_prefix(eighth_bit) { :asks(eighth_bit) } else { :unwilling }
+    },
+    check: match character_at(field, 7) {
+      '3' => :crc16
+      '2' => :sum12
+      else => :sum6
+    },
+    repeat: if is_prefix(repeat) { repeat } else { none },
+    long_limit: if number_at(field, 9) / 2 % 2 == 1 { long_limit_from(field, 9) } else { none },
+    shorter_retries: number_at(field, 9) % 2 == 1 and number_at(field, 10) / 32 % 2 == 1,
+  }
+}
+
+// `at` is that of a capability character. The last of those is even, and is followed by the window
+// size and the length.
+spec fn long_limit_from(field: [u8], at: Int) -> LongLimit? {
+  decreases field.size - at
+
+  if number_at(field, at) % 2 == 1 { return long_limit_from(field, at + 1) }
+  if at + 2 >= field.size { return 500 }
+  if at + 3 >= field.size or at < 0 { return none }
+  if not (32 <= field[at + 2] <= 126 and 32 <= field[at + 3] <= 126) { return none }
+  limit = (field[at + 2] - 32) * 95 + field[at + 3] - 32
+  if limit >= 10 { limit } else { none }
+}
+
+spec fn character_at(field: [u8], at: Int) -> u8 {
+  if 0 <= at < field.size { field[at] } else { ' ' }
+}
+
+spec fn number_at(field: [u8], at: Int) -> Int {
+  character = character_at(field, at)
+  if 32 <= character <= 126 { character - 32 } else { 0 }
+}
+
+spec fn is_prefix(character: u8) -> Bool { 33 <= character <= 62 or 96 <= character <= 126 }
+
+// Whether this is the same as `whole`, apart from leaving out features that come last in a field.
+pub spec fn Offer.is_cut_from(self, whole: Offer) -> Bool {
+  (@check is :sum6 or @check == whole.check)
+    and (@repeat is none or @repeat == whole.repeat)
+    and (@long_limit is none or @long_limit == whole.long_limit)
+    and (not @shorter_retries or whole.shorter_retries)
+    and whole == Offer {
+      ..self,
+      check: whole.check,
+      repeat: whole.repeat,
+      long_limit: whole.long_limit,
+      shorter_retries: whole.shorter_retries,
+    }
 }

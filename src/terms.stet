@@ -3,7 +3,7 @@
 import ./escaping { Prefix, Prefixes }
 import ./offers { Offer }
 import ./packets { Format }
-import ./settings { Seconds }
+import ./settings { Seconds, Settings }
 
 // The terms of a transfer, as one end sees them. The defaults hold until both offers are known.
 pub data Terms {
@@ -108,4 +108,28 @@ pub proof fn ends_agree(sender: Offer, receiver: Offer) {
   claim agree(sender, receiver).outgoing == agree(receiver, sender).incoming
   claim agree(sender, receiver).format.check == agree(receiver, sender).format.check
   claim agree(sender, receiver).shorter_retries == agree(receiver, sender).shorter_retries
+}
+
+// Whether these terms use only what the caller's settings allow.
+pub spec fn Terms.keep_to(self, settings: Settings) -> Bool {
+  @format.short_limit <= settings.max_packet_length
+    and (if @format.long_limit is some(limit) { max(limit, 95) <= settings.max_packet_length })
+    and @format.check.size() <= settings.best_check.size()
+    and (if @shorter_retries { settings.allows_shorter_retries })
+    and (if @outgoing.repeat is not none { settings.allows_repeat_counts })
+    and (if @outgoing.eighth_bit is not none { settings.eighth_bit is not :refused })
+    and (if @trusts_eighth_bit() { settings.eighth_bit is not :required })
+}
+
+// Whether a byte above 127 may go on the line as it is.
+pub spec fn Terms.trusts_eighth_bit(self) -> Bool {
+  @carries_eighth_bit and @outgoing.eighth_bit is none
+}
+
+// Whatever the other end offers, neither a sender nor a receiver goes beyond its own settings.
+pub proof fn offers_keep_to_settings(settings: Settings, theirs: Offer, cut: Offer) {
+  claim agree(Offer.of(settings), theirs).keep_to(settings)
+  claim if cut.is_cut_from(answer(Offer.of(settings), theirs)) {
+    agree(cut, theirs).keep_to(settings)
+  }
 }

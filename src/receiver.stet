@@ -2,7 +2,7 @@
 
 import ./escaping { is_whole, meaning, unescape }
 import ./link { Link }
-import ./offers { Offer }
+import ./offers { Offer, offer_in }
 import ./packets { Packet, Sequence, next_sequence, previous_sequence }
 import ./receipts
 import ./settings { Settings }
@@ -25,6 +25,34 @@ pub type Receiver {
   // The answer to the packet before the expected one, in case that comes again.
   last_ack: List<u8> = [],
 }
+  // **Only what was accepted.** `handle` says where the terms come from.
+  claim every pub method { @link.settings == old @link.settings }
+  claim every pub method except [handle] { @link.terms == old @link.terms }
+  claim @link.terms.keep_to(@link.settings)
+  claim if @phase is :awaiting_offer { @link.is_opening() }
+
+  claim if @phase is not :awaiting_offer | :stopped(_) {
+    @last_answer() is some(packet)
+      and packet.kind is :ack
+      and (packet.sequence + 1) % 64 == @expected
+  }
+
+// The packet that `last_ack` is. The answer to an offer is a short packet with the six-bit check,
+// since the sender doesn't yet know of anything better.
+spec fn Receiver.last_answer(self) -> Packet? {
+  if @phase is not :awaiting_first_file { return @link.written(@last_ack) }
+  @link.terms.without_features().written(@last_ack, @link.settings.mark)
+}
+
+// Whether a call may have returned this step. Its only packets are the last ACK, a NAK of the
+// packet that's expected, and the error that a receiver stops with.
+spec fn Receiver.may_return(self, step: Step) -> Bool {
+  written = @link.written(step.packet)
+  if step.packet.is_empty() { return true }
+  if @phase is :stopped(_) { return written?.kind == :error }
+  written == Packet { sequence: @expected, kind: :nak, field: [] }
+    or (@phase is not :awaiting_offer and step.packet == @last_ack)
+}
 
 // Makes a receiver, which waits for the sender to speak first.
 export fn Receiver.new(settings: Settings) -> Receiver { Receiver { link: Link.new(settings) } }
@@ -44,8 +72,26 @@ export fn Receiver.timeout_seconds(self) -> Int { @link.timeout_seconds() }
 // Takes an event from the line. A receiver that has finished still answers a repeat of the last
 // packet, so keep calling this until a timeout, in case its answer was lost.
 export fn Receiver.handle(edit self, event: Event) -> Step {
-  spec arrived = (old @link).read(event)
+  spec arrived = (old @link).arrived(event)
   spec is_next = old @phase is :in_file and arrived?.sequence == old @expected
+  claim @may_return(result)
+
+  // **Only what was accepted.** The terms change only when an offer is answered, and are then those
+  // of the offer that was read and the answer that was written.
+  claim if old @phase is :awaiting_offer | :awaiting_first_file
+      and arrived is some(packet)
+      and packet.kind is :send_init
+      and packet.sequence == 0
+      and offer_in(packet.field) is some(theirs) {
+    @phase is :awaiting_first_file
+      and @expected == 1
+      and result.packet == @last_ack
+      and @last_answer() is some(reply)
+      and offer_in(reply.field) is some(mine)
+      and @link.terms == agree(mine, theirs)
+  } else {
+    @link.terms == old @link.terms
+  }
 
   // **Stored once.** Only the next data packet is stored, and then it's no longer the next.
   claim (result.file is :store(_))
@@ -96,6 +142,7 @@ export fn Receiver.handle(edit self, event: Event) -> Step {
 
 // Stops the transfer, as when the disk is full or the user gives up.
 export fn Receiver.cancel(edit self) -> Step {
+  claim @may_return(result)
   claim result.file == if old @phase is :in_file { :interrupted } else { :nothing }
   claim @phase is :finished | :stopped(_)
 
@@ -114,12 +161,14 @@ fn Receiver.open(edit self, packet: Packet) -> Step {
   // The answer has to suit the sender, but can't use the features that it's about to agree to.
   @link.terms = agree(Offer { short_limit: mine.short_limit }, theirs)
   field = mine.field(@link.room())
-  @expected = 0
-  step = @acknowledge(:awaiting_first_file, :nothing, field)
+  @last_ack = @link.write(0, :ack, field)
 
   // The answer may have been cut to fit, and the sender knows only what's left of it.
   @link.terms = agree(Offer.read(field) else panic("our own offer is usable"), theirs)
-  step
+  @expected = 1
+  @phase = :awaiting_first_file
+  @link.clear_errors()
+  Step { packet: @last_ack }
 }
 
 fn Receiver.take_in_order(edit self, packet: Packet) -> Step {
@@ -155,6 +204,8 @@ fn Receiver.acknowledge(
   field: [u8] = [],
 ) -> Step {
   require field.size <= @link.room()
+  proved require @link.terms.can_pass(field)
+  proved require phase is :in_file | :between_files | :finished
 
   @last_ack = @link.write(@expected, :ack, field)
   @expected = next_sequence(@expected)

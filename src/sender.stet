@@ -2,9 +2,9 @@
 
 import ./escaping { escape }
 import ./link { Link }
-import ./offers { Offer }
+import ./offers { Offer, offer_in }
 import ./pacing { Pacer }
-import ./packets { Kind, Sequence, next_sequence }
+import ./packets { Kind, Packet, Sequence, next_sequence }
 import ./receipts
 import ./settings { Settings }
 import ./steps { Event, Problem, Status, Step }
@@ -65,6 +65,24 @@ pub type Sender {
 }
   claim if @phase is :awaiting_ack(flight) { flight.suits(@backlog) }
 
+  // **Only what was accepted.** `handle` says where the terms come from.
+  claim every pub method { @link.settings == old @link.settings }
+  claim every pub method except [handle] { @link.terms == old @link.terms }
+  claim @link.terms.keep_to(@link.settings)
+  claim if @phase is :unstarted | :awaiting_ack(:offer) {
+    @link.is_opening() and @backlog.bytes.is_empty()
+  }
+
+  // What's in flight is written by those terms, and is the packet that its phase calls for.
+  claim if @phase is :awaiting_ack(flight) {
+    @link.written(@last_packet) is some(packet)
+      and packet.sequence == @sequence
+      and flight.is_carried_by(packet, @link)
+  }
+
+  // **Nothing for the line to swallow.**
+  claim @link.can_carry(@backlog.bytes)
+
 // **No false success.** A plain ending is sent only once the caller has ended the file, and every
 // byte that it supplied has been acknowledged.
 spec fn Flight.suits(self, backlog: Backlog) -> Bool {
@@ -74,6 +92,27 @@ spec fn Flight.suits(self, backlog: Backlog) -> Bool {
       backlog.acknowledged + piece.count <= backlog.bytes.size
     }
     :offer | :name | :abandonment | :goodbye => true
+  }
+}
+
+spec fn Flight.is_carried_by(self, packet: Packet, link: Link) -> Bool {
+  match self {
+    :offer => packet.kind is :send_init and offer_in(packet.field) == Offer.of(link.settings)
+    :name => packet.kind is :file_name
+    :piece(_) => packet.kind is :file_data
+    :ending => packet.kind is :end_of_file and packet.field.is_empty()
+    :abandonment => packet.kind is :end_of_file and packet.field == ['D']
+    :goodbye => packet.kind is :end_of_batch and packet.field.is_empty()
+  }
+}
+
+// Whether a call may have returned this step. Its only packets are the one that's in flight, and
+// the error that a sender stops with.
+spec fn Sender.may_return(self, step: Step) -> Bool {
+  step.packet.is_empty() or match @phase {
+    :awaiting_ack(_) => step.packet == @last_packet
+    :stopped(_) => @link.written(step.packet)?.kind == :error
+    :unstarted | :between_files | :awaiting_data | :finished => false
   }
 }
 
@@ -98,12 +137,16 @@ export fn Sender.data_size(self) -> Size { min(@pacer.size, @link.room()) }
 
 // Opens the transfer, by offering this end's settings.
 export fn Sender.start(edit self) -> Step fails Refusal {
+  claim if succeeds { @may_return(result) }
+
   if @phase is not :unstarted { fail :out_of_turn }
   @send(:offer, :send_init, Offer.of(@link.settings).field(@link.room()))
 }
 
 // Begins a file. If its name is refused, try another, or go on to the next file.
 export fn Sender.begin_file(edit self, name: [u8]) -> Step fails Refusal {
+  claim if succeeds { @may_return(result) }
+
   if @phase is not :between_files { fail :out_of_turn }
   if name.is_empty() { fail :empty_name }
   if not @link.can_carry(name) { fail :name_needs_eighth_bit }
@@ -116,6 +159,7 @@ export fn Sender.begin_file(edit self, name: [u8]) -> Step fails Refusal {
 
 // Takes a copy of the file's next bytes, of which there may be any number.
 export fn Sender.supply(edit self, bytes: [u8]) -> Step fails Refusal {
+  claim if succeeds { @may_return(result) }
   claim if succeeds { result.file is not :complete }
 
   if @phase is not :awaiting_data { fail :out_of_turn }
@@ -127,6 +171,7 @@ export fn Sender.supply(edit self, bytes: [u8]) -> Step fails Refusal {
 
 // Says that all of the file has been supplied. A later step says whether it all arrived.
 export fn Sender.end_file(edit self) -> Step fails Refusal {
+  claim if succeeds { @may_return(result) }
   claim if succeeds { result.file is not :complete }
 
   if @phase is not :awaiting_data { fail :out_of_turn }
@@ -137,6 +182,7 @@ export fn Sender.end_file(edit self) -> Step fails Refusal {
 // Says that the rest of the file can't be read. Both ends report it interrupted, and the batch goes
 // on.
 export fn Sender.abandon_file(edit self) -> Step fails Refusal {
+  claim if succeeds { @may_return(result) }
   claim if succeeds { result.file is not :complete }
 
   if @phase is not :awaiting_data { fail :out_of_turn }
@@ -145,12 +191,15 @@ export fn Sender.abandon_file(edit self) -> Step fails Refusal {
 
 // Ends the batch.
 export fn Sender.finish(edit self) -> Step fails Refusal {
+  claim if succeeds { @may_return(result) }
+
   if @phase is not :between_files { fail :out_of_turn }
   @send(:goodbye, :end_of_batch)
 }
 
 // Stops the transfer at once.
 export fn Sender.cancel(edit self) -> Step {
+  claim @may_return(result)
   claim result.file is not :complete
   claim @phase is :finished | :stopped(_)
 
@@ -159,13 +208,24 @@ export fn Sender.cancel(edit self) -> Step {
 
 // Takes an event from the line. With no packet in flight, only the other end's error matters.
 export fn Sender.handle(edit self, event: Event) -> Step {
+  spec ack = (old self).ack_in(event)
+  claim @may_return(result)
+
+  // **Only what was accepted.** The terms change only when the offer is answered.
+  claim @link.terms
+    == if old @phase is :awaiting_ack(:offer)
+        and ack is some(answer)
+        and offer_in(answer.field) is some(theirs) {
+          agree(Offer.of(@link.settings), theirs)
+        } else {
+          old @link.terms
+        }
+
   // **No false success.** A file is complete only when its plain ending is acknowledged, by an ACK
   // that doesn't decline it. A stop is final.
   claim (result.file is :complete)
     == (old @phase is :awaiting_ack(:ending)
-      and (old @link).read(event) is some(packet)
-      and packet.kind is :ack
-      and packet.sequence == old @sequence
+      and ack is some(packet)
       and packet.field.first() is not some('X' | 'Z'))
   claim if old @phase is :stopped(_) { @phase == old @phase }
 
@@ -189,19 +249,26 @@ export fn Sender.handle(edit self, event: Event) -> Step {
   }
 }
 
+// The ACK of the packet in flight, if that's what arrived.
+spec fn Sender.ack_in(self, event: Event) -> Packet? {
+  packet = try @link.arrived(event)
+  if packet.kind is :ack and packet.sequence == @sequence { packet } else { none }
+}
+
 fn Sender.take_ack(edit self, flight: Flight, field: [u8]) -> Step {
-  proved require flight.suits(@backlog)
+  proved require @phase == :awaiting_ack(flight)
 
   // A receiver declines the file with an X, and the whole batch with a Z. The answers to an offer
   // and to a name hold other things, which may begin with those letters.
   is_declined = flight is :piece(_) | :ending | :abandonment and field.first() is some('X' | 'Z')
   if flight is :piece(versions) and not is_declined {
     piece = @stored_version(versions, field) else return @send_again()
-    @phase = :awaiting_data  // The piece is no longer in flight.
     @backlog.acknowledged += piece.count
     @pacer.note_success(piece.size, @link.room())
   }
 
+  // Nothing is in flight now.
+  @phase = if flight is :offer | :goodbye { :between_files } else { :awaiting_data }
   if is_declined and field[0] == 'Z' { @is_batch_declined = true }
   @sequence = next_sequence(@sequence)
   @link.clear_errors()
@@ -227,9 +294,10 @@ fn Sender.stored_version(self, versions: Versions, field: [u8]) -> Piece? {
 }
 
 fn Sender.take_answer(edit self, field: [u8]) -> Step {
+  proved require @phase is :between_files and @backlog.bytes.is_empty()
+
   theirs = Offer.read(field) else return @stop(:unusable_offer)
   @link.terms = agree(Offer.of(@link.settings), theirs)
-  @phase = :between_files
   Step {}
 }
 
@@ -270,7 +338,9 @@ fn Sender.leave_file(edit self) -> Step {
 
 fn Sender.send(edit self, flight: Flight, kind: Kind, field: [u8] = []) -> Step {
   require field.size <= @link.room()
-  proved require flight.suits(@backlog)
+  proved require flight.suits(@backlog) and @link.terms.can_pass(field)
+  proved require flight.is_carried_by(Packet { sequence: @sequence, kind, field }, @link)
+  proved require if flight is :offer { @phase is :unstarted }
 
   @last_packet = @link.write(@sequence, kind, field)
   @phase = :awaiting_ack(flight)

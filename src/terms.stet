@@ -2,7 +2,7 @@
 
 import ./escaping { Prefix, Prefixes }
 import ./offers { Offer }
-import ./packets { Format }
+import ./packets { ControlCharacter, Format, Packet, framed, packet_in }
 import ./settings { Seconds, Settings }
 
 // The terms of a transfer, as one end sees them. The defaults hold until both offers are known.
@@ -121,6 +121,11 @@ pub spec fn Terms.keep_to(self, settings: Settings) -> Bool {
     and (if @trusts_eighth_bit() { settings.eighth_bit is not :required })
 }
 
+// What the other end can read before it has heard this one's answer.
+pub spec fn Terms.without_features(self) -> Terms {
+  Terms { format: Format { ..@format, check: :sum6, long_limit: none } }
+}
+
 // Whether a byte above 127 may go on the line as it is.
 pub spec fn Terms.trusts_eighth_bit(self) -> Bool {
   @carries_eighth_bit and @outgoing.eighth_bit is none
@@ -131,5 +136,45 @@ pub proof fn offers_keep_to_settings(settings: Settings, theirs: Offer, cut: Off
   claim agree(Offer.of(settings), theirs).keep_to(settings)
   claim if cut.is_cut_from(answer(Offer.of(settings), theirs)) {
     agree(cut, theirs).keep_to(settings)
+  }
+}
+
+// **Nothing for the line to swallow.** Whether these characters may go on the line.
+pub spec fn Terms.can_pass(self, characters: [u8]) -> Bool {
+  every character in characters {
+    32 <= character % 128 <= 126 and (character < 128 or @trusts_eighth_bit())
+  }
+}
+
+// The packet that these bytes are, if they're exactly one packet, written by these terms.
+pub spec fn Terms.written(self, bytes: [u8], mark: ControlCharacter) -> Packet? {
+  opaque
+
+  if bytes.is_empty() { return none }
+  packet = try packet_in(bytes[..bytes.size - 1], mark, @format.check)
+  is_by_terms = packet.field.size <= @format.room()
+    and @can_pass(packet.field)
+    and (packet.kind is not :send_init or @format.check is :sum6)
+    and bytes == framed(packet, mark, @format)
+  if is_by_terms { packet } else { none }
+}
+
+// What `written` means on the line.
+pub proof fn written_suits_the_line(terms: Terms, bytes: [u8], mark: ControlCharacter) {
+  require terms.written(bytes, mark) is not none
+
+  spec format = terms.format
+  spec body = bytes[format.padding + 1..bytes.size - 1]
+
+  claim bytes.size >= format.padding + 6
+  claim bytes[..format.padding].all(byte => byte == format.pad_character)
+  claim bytes[format.padding] == mark and bytes[bytes.size - 1] == format.terminator
+  claim terms.can_pass(body)
+
+  // A space in place of the length begins a long packet.
+  claim if body[0] == ' ' {
+    format.long_limit is some(limit) and body.size - 1 <= limit
+  } else {
+    body.size - 1 <= format.short_limit
   }
 }

@@ -1,6 +1,6 @@
 // The end of a transfer that sends files. It has one packet in flight at a time.
 
-import ./escaping { escape }
+import ./escaping { escape, is_whole, meaning }
 import ./link { Link }
 import ./offers { Offer, offer_in }
 import ./pacing { Pacer }
@@ -77,11 +77,39 @@ pub type Sender {
   claim if @phase is :awaiting_ack(flight) {
     @link.written(@last_packet) is some(packet)
       and packet.sequence == @sequence
-      and flight.is_carried_by(packet, @link)
+      and flight.is_carried_by(packet, @link, @unsent())
   }
 
   // **Nothing for the line to swallow.**
   claim @link.can_carry(@backlog.bytes)
+
+  // **Exact bytes.** No other call touches the backlog, and one that's refused changes nothing.
+  claim every pub method except [begin_file, supply, handle] { @unsent() == (old self).unsent() }
+  claim every pub method except [end_file] {
+    if @backlog.is_ended { old @backlog.is_ended }
+  }
+  claim every pub method except [handle] { @sequence == old @sequence }
+  claim every pub method {
+    if fails { self == old self }
+  }
+
+internal spec fn Sender.unsent(self) -> [u8] { @backlog.bytes[@backlog.acknowledged..] }
+
+internal spec fn Sender.in_flight(self) -> Packet? {
+  if @phase is :awaiting_ack(_) { @link.written(@last_packet) } else { none }
+}
+
+// Whether this field is a version of the data packet in flight, and stands for the next bytes.
+internal spec fn Sender.has_sent(self, field: [u8]) -> Bool {
+  @phase is :awaiting_ack(:piece(versions)) and is_version(field, versions, @link, @unsent())
+}
+
+// Whether an ACK says that the receiver stored this version of the data packet.
+internal spec fn Sender.is_confirmed(self, field: [u8], ack: Packet) -> Bool {
+  @has_sent(field)
+    and ack.field.first() is not some('X' | 'Z')
+    and if @link.terms.shorter_retries { receipts.read(ack.field) == field.size }
+}
 
 // **No false success.** A plain ending is sent only once the caller has ended the file, and every
 // byte that it supplied has been acknowledged.
@@ -95,15 +123,29 @@ spec fn Flight.suits(self, backlog: Backlog) -> Bool {
   }
 }
 
-spec fn Flight.is_carried_by(self, packet: Packet, link: Link) -> Bool {
+spec fn Flight.is_carried_by(self, packet: Packet, link: Link, unsent: [u8]) -> Bool {
   match self {
     :offer => packet.kind is :send_init and offer_in(packet.field) == Offer.of(link.settings)
     :name => packet.kind is :file_name
-    :piece(_) => packet.kind is :file_data
+    :piece(versions) => packet.kind is :file_data
+      and is_version(packet.field, versions, link, unsent)
+      and (versions.size == 1 or link.terms.shorter_retries)
+      and every later in 0..versions.size {
+        every earlier in 0..later { versions[earlier].size > versions[later].size }
+      }
     :ending => packet.kind is :end_of_file and packet.field.is_empty()
     :abandonment => packet.kind is :end_of_file and packet.field == ['D']
     :goodbye => packet.kind is :end_of_batch and packet.field.is_empty()
   }
+}
+
+// **Exact bytes.** Whether a field stands for the next bytes, and is listed with their true count.
+spec fn is_version(field: [u8], versions: [Piece], link: Link, unsent: [u8]) -> Bool {
+  bytes = meaning(field, link.terms.outgoing)
+  is_whole(field, link.terms.outgoing)
+    and bytes.size > 0
+    and bytes.is_prefix_of(unsent)
+    and versions.any(piece => piece.size == field.size and piece.count == bytes.size)
 }
 
 // Whether a call may have returned this step. Its only packets are the one that's in flight, and
@@ -147,6 +189,16 @@ export fn Sender.start(edit self) -> Step fails Refusal {
 export fn Sender.begin_file(edit self, name: [u8]) -> Step fails Refusal {
   claim if succeeds { @may_return(result) }
 
+  // The whole name is sent, and nothing is left of an earlier file.
+  claim if succeeds {
+    @in_flight() is some(packet)
+      and packet.kind is :file_name
+      and is_whole(packet.field, @link.terms.outgoing)
+      and meaning(packet.field, @link.terms.outgoing) == name
+      and @unsent().is_empty()
+      and not @backlog.is_ended
+  }
+
   if @phase is not :between_files { fail :out_of_turn }
   if name.is_empty() { fail :empty_name }
   if not @link.can_carry(name) { fail :name_needs_eighth_bit }
@@ -161,6 +213,14 @@ export fn Sender.begin_file(edit self, name: [u8]) -> Step fails Refusal {
 export fn Sender.supply(edit self, bytes: [u8]) -> Step fails Refusal {
   claim if succeeds { @may_return(result) }
   claim if succeeds { result.file is not :complete }
+  claim succeeds == (old @phase is :awaiting_data)
+  claim if succeeds {
+    if @link.terms.carries_eighth_bit or bytes.all(byte => byte < 128) {
+      @unsent() == (old self).unsent() + bytes and @phase is not :stopped(_)
+    } else {
+      @phase is :stopped(:eighth_bit_unavailable)
+    }
+  }
 
   if @phase is not :awaiting_data { fail :out_of_turn }
   if not @link.can_carry(bytes) { return @stop(:eighth_bit_unavailable) }
@@ -220,6 +280,34 @@ export fn Sender.handle(edit self, event: Event) -> Step {
         } else {
           old @link.terms
         }
+
+  // **Exact bytes.** The backlog loses just the bytes of the version that was stored.
+  claim every field: List<u8> {
+    if ack is some(packet) and (old self).is_confirmed(field, packet) {
+      (old self).unsent() == meaning(field, @link.terms.outgoing) + @unsent()
+        and @sequence == (old @sequence + 1) % 64
+        and @phase is :awaiting_data | :awaiting_ack(:piece(_) | :ending)
+    }
+  }
+
+  // Only an ACK moves the sender on, and until then it can still account for each version.
+  claim @sequence == old @sequence or (ack is not none and @sequence == (old @sequence + 1) % 64)
+  claim if @sequence == old @sequence or old @phase is not :awaiting_ack(:piece(_)) {
+    @unsent() == (old self).unsent()
+  }
+
+  claim every field: List<u8> {
+    if (old self).has_sent(field) and @sequence == old @sequence {
+      @has_sent(field) or @phase is :stopped(_)
+    }
+  }
+
+  // A piece is left behind only if it was declined, or a receipt that was agreed names a version.
+  claim if old @phase is :awaiting_ack(:piece(versions)) and @sequence != old @sequence {
+    @phase is :awaiting_ack(:abandonment)
+      or not @link.terms.shorter_retries
+      or versions.any(piece => ack is some(packet) and receipts.read(packet.field) == piece.size)
+  }
 
   // **No false success.** A file is complete only when its plain ending is acknowledged, by an ACK
   // that doesn't decline it. A stop is final.
@@ -321,7 +409,12 @@ fn Sender.continue_file(edit self) -> Step {
 }
 
 fn Sender.send_piece(edit self, earlier_versions: [Piece]) -> Step {
-  proved require every piece in earlier_versions { piece.count <= @backlog.unsent().size }
+  proved require not @unsent().is_empty()
+  proved require earlier_versions.is_empty()
+    or (@link.terms.shorter_retries
+      and @phase is :awaiting_ack(:piece(versions))
+      and versions == earlier_versions
+      and versions.all(piece => piece.size > @data_size()))
 
   escaped = escape(@backlog.unsent(), @link.terms.outgoing, @data_size())
   piece = Piece { size: escaped.field.size, count: escaped.count }
@@ -339,7 +432,7 @@ fn Sender.leave_file(edit self) -> Step {
 fn Sender.send(edit self, flight: Flight, kind: Kind, field: [u8] = []) -> Step {
   require field.size <= @link.room()
   proved require flight.suits(@backlog) and @link.terms.can_pass(field)
-  proved require flight.is_carried_by(Packet { sequence: @sequence, kind, field }, @link)
+  proved require flight.is_carried_by(Packet { sequence: @sequence, kind, field }, @link, @unsent())
   proved require if flight is :offer { @phase is :unstarted }
 
   @last_packet = @link.write(@sequence, kind, field)

@@ -7,7 +7,7 @@ import ./pacing { Pacer }
 import ./packets { Kind, Packet, Sequence, next_sequence }
 import ./receipts
 import ./settings { Settings }
-import ./steps { Event, Problem, Status, Step }
+import ./steps { Event, FileAction, Problem, Status, Step }
 import ./terms { agree }
 
 // Why a call was refused. It has changed nothing.
@@ -93,6 +93,14 @@ pub type Sender {
     if fails { self == old self }
   }
 
+  // Only `begin_file` enters a file, and nothing undoes the end of a transfer.
+  claim every pub method except [begin_file] {
+    if @is_in_file() { (old self).is_in_file() }
+  }
+  claim every pub method {
+    if old @phase is :finished | :stopped(_) { @phase == old @phase }
+  }
+
 internal spec fn Sender.unsent(self) -> [u8] { @backlog.bytes[@backlog.acknowledged..] }
 
 internal spec fn Sender.in_flight(self) -> Packet? {
@@ -158,6 +166,23 @@ spec fn Sender.may_return(self, step: Step) -> Bool {
   }
 }
 
+// **No false success.** A file gets its outcome in the step that leaves it, and in no other.
+spec fn Sender.reports(self, file: FileAction, before: Sender) -> Bool {
+  if before.is_in_file() and not @is_in_file() {
+    file is :complete | :interrupted
+  } else {
+    file is :nothing
+  }
+}
+
+internal spec fn Sender.is_in_file(self) -> Bool {
+  @phase is not :unstarted
+    | :awaiting_ack(:offer | :goodbye)
+    | :between_files
+    | :finished
+    | :stopped(_)
+}
+
 export fn Sender.new(settings: Settings) -> Sender { Sender { link: Link.new(settings) } }
 
 export fn Sender.status(self) -> Status {
@@ -179,7 +204,7 @@ export fn Sender.data_size(self) -> Size { min(@pacer.size, @link.room()) }
 
 // Opens the transfer, by offering this end's settings.
 export fn Sender.start(edit self) -> Step fails Refusal {
-  claim if succeeds { @may_return(result) }
+  claim if succeeds { @may_return(result) and @reports(result.file, old self) }
 
   if @phase is not :unstarted { fail :out_of_turn }
   @send(:offer, :send_init, Offer.of(@link.settings).field(@link.room()))
@@ -187,11 +212,13 @@ export fn Sender.start(edit self) -> Step fails Refusal {
 
 // Begins a file. If its name is refused, try another, or go on to the next file.
 export fn Sender.begin_file(edit self, name: [u8]) -> Step fails Refusal {
-  claim if succeeds { @may_return(result) }
+  claim if succeeds { @may_return(result) and @reports(result.file, old self) }
 
   // The whole name is sent, and nothing is left of an earlier file.
   claim if succeeds {
-    @in_flight() is some(packet)
+    @is_in_file()
+      and not (old self).is_in_file()
+      and @in_flight() is some(packet)
       and packet.kind is :file_name
       and is_whole(packet.field, @link.terms.outgoing)
       and meaning(packet.field, @link.terms.outgoing) == name
@@ -211,7 +238,7 @@ export fn Sender.begin_file(edit self, name: [u8]) -> Step fails Refusal {
 
 // Takes a copy of the file's next bytes, of which there may be any number.
 export fn Sender.supply(edit self, bytes: [u8]) -> Step fails Refusal {
-  claim if succeeds { @may_return(result) }
+  claim if succeeds { @may_return(result) and @reports(result.file, old self) }
   claim if succeeds { result.file is not :complete }
   claim succeeds == (old @phase is :awaiting_data)
   claim if succeeds {
@@ -231,7 +258,7 @@ export fn Sender.supply(edit self, bytes: [u8]) -> Step fails Refusal {
 
 // Says that all of the file has been supplied. A later step says whether it all arrived.
 export fn Sender.end_file(edit self) -> Step fails Refusal {
-  claim if succeeds { @may_return(result) }
+  claim if succeeds { @may_return(result) and @reports(result.file, old self) }
   claim if succeeds { result.file is not :complete }
 
   if @phase is not :awaiting_data { fail :out_of_turn }
@@ -242,7 +269,7 @@ export fn Sender.end_file(edit self) -> Step fails Refusal {
 // Says that the rest of the file can't be read. Both ends report it interrupted, and the batch goes
 // on.
 export fn Sender.abandon_file(edit self) -> Step fails Refusal {
-  claim if succeeds { @may_return(result) }
+  claim if succeeds { @may_return(result) and @reports(result.file, old self) }
   claim if succeeds { result.file is not :complete }
 
   if @phase is not :awaiting_data { fail :out_of_turn }
@@ -251,7 +278,7 @@ export fn Sender.abandon_file(edit self) -> Step fails Refusal {
 
 // Ends the batch.
 export fn Sender.finish(edit self) -> Step fails Refusal {
-  claim if succeeds { @may_return(result) }
+  claim if succeeds { @may_return(result) and @reports(result.file, old self) }
 
   if @phase is not :between_files { fail :out_of_turn }
   @send(:goodbye, :end_of_batch)
@@ -259,7 +286,7 @@ export fn Sender.finish(edit self) -> Step fails Refusal {
 
 // Stops the transfer at once.
 export fn Sender.cancel(edit self) -> Step {
-  claim @may_return(result)
+  claim @may_return(result) and @reports(result.file, old self)
   claim result.file is not :complete
   claim @phase is :finished | :stopped(_)
 
@@ -269,7 +296,7 @@ export fn Sender.cancel(edit self) -> Step {
 // Takes an event from the line. With no packet in flight, only the other end's error matters.
 export fn Sender.handle(edit self, event: Event) -> Step {
   spec ack = (old self).ack_in(event)
-  claim @may_return(result)
+  claim @may_return(result) and @reports(result.file, old self)
 
   // **Only what was accepted.** The terms change only when the offer is answered.
   claim @link.terms
@@ -310,12 +337,11 @@ export fn Sender.handle(edit self, event: Event) -> Step {
   }
 
   // **No false success.** A file is complete only when its plain ending is acknowledged, by an ACK
-  // that doesn't decline it. A stop is final.
+  // that doesn't decline it.
   claim (result.file is :complete)
     == (old @phase is :awaiting_ack(:ending)
       and ack is some(packet)
       and packet.field.first() is not some('X' | 'Z'))
-  claim if old @phase is :stopped(_) { @phase == old @phase }
 
   arrived = @link.read(event)
   if arrived is some(packet) and packet.kind is :error {

@@ -106,3 +106,6 @@ pub spec fn Link.arrived(self, event: Event) -> Packet? {
 }
 
 pub spec fn Link.written(self, bytes: [u8]) -> Packet? { @terms.written(bytes, @settings.mark) }
+
+// How many more errors in a row will be put up with.
+pub spec fn Link.retries_left(self) -> Int { @settings.max_retries - @errors_in_a_row }

@@ -126,7 +126,26 @@ export fn Receiver.handle(edit self, event: Event) -> Step {
   claim (result.file is :complete | :interrupted)
     == (old @phase is :in_file and @phase is not :in_file)
   claim (result.file is :open(_)) == (old @phase is not :in_file and @phase is :in_file)
-  claim if old @phase is :stopped(_) { @phase == old @phase }
+  claim if old @phase is :finished | :stopped(_) { @phase == old @phase }
+
+  // **A dead line ends the transfer.** Each error uses up a retry, and only an ACK restores them.
+  claim if arrived is none and old @phase is not :finished | :stopped(_) {
+    if (old @link).retries_left() > 0 {
+      @phase == old @phase
+        and @link.written(result.packet)?.kind == :nak
+        and @link.retries_left() == (old @link).retries_left() - 1
+    } else {
+      @phase is :stopped(:too_many_retries)
+    }
+  }
+
+  claim if not result.packet.is_empty()
+      and result.packet == @last_ack
+      and @phase is not :awaiting_offer | :stopped(_) {
+    @link.retries_left() == @link.settings.max_retries
+  } else {
+    @link.retries_left() <= (old @link).retries_left()
+  }
 
   if @phase is :stopped(_) { return Step {} }
 

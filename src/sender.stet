@@ -93,6 +93,15 @@ pub type Sender {
     if fails { self == old self }
   }
 
+  // **Errors shrink packets.** A new data packet keeps to the size that the errors have left.
+  claim every pub method {
+    if @in_flight() is some(packet)
+        and packet.kind is :file_data
+        and @in_flight() != (old self).in_flight() {
+      packet.field.size <= @data_size()
+    }
+  }
+
   // Only `begin_file` enters a file, and nothing undoes the end of a transfer.
   claim every pub method except [begin_file] {
     if @is_in_file() { (old self).is_in_file() }
@@ -137,6 +146,7 @@ spec fn Flight.is_carried_by(self, packet: Packet, link: Link, unsent: [u8]) -> 
     :name => packet.kind is :file_name
     :piece(versions) => packet.kind is :file_data
       and is_version(packet.field, versions, link, unsent)
+      and packet.field.size == versions[versions.size - 1].size
       and (versions.size == 1 or link.terms.shorter_retries)
       and every later in 0..versions.size {
         every earlier in 0..later { versions[earlier].size > versions[later].size }
@@ -296,6 +306,8 @@ export fn Sender.cancel(edit self) -> Step {
 // Takes an event from the line. With no packet in flight, only the other end's error matters.
 export fn Sender.handle(edit self, event: Event) -> Step {
   spec ack = (old self).ack_in(event)
+  spec is_error =
+    old @phase is :awaiting_ack(_) and (old @link).arrived(event)?.kind is none | some(:nak)
   claim @may_return(result) and @reports(result.file, old self)
 
   // **Only what was accepted.** The terms change only when the offer is answered.
@@ -342,6 +354,31 @@ export fn Sender.handle(edit self, event: Event) -> Step {
     == (old @phase is :awaiting_ack(:ending)
       and ack is some(packet)
       and packet.field.first() is not some('X' | 'Z'))
+
+  // **Errors shrink packets,** once the offer is answered. With receipts, that includes the retry.
+  claim if is_error and @phase is :awaiting_ack(flight) and flight is not :offer {
+    @data_size() <= max(16, (old self).data_size() / 2)
+      and if flight is :piece(_) and @link.terms.shorter_retries {
+        @in_flight() is some(packet) and packet.field.size <= @data_size()
+      }
+  }
+
+  // **A dead line ends the transfer.** Each error uses up a retry, and only progress restores them.
+  claim if is_error {
+    if (old @link).retries_left() > 0 {
+      @phase is :awaiting_ack(_)
+        and result.packet == @last_packet
+        and @link.retries_left() == (old @link).retries_left() - 1
+    } else {
+      @phase is :stopped(:too_many_retries)
+    }
+  }
+
+  claim if @sequence == old @sequence {
+    @link.retries_left() <= (old @link).retries_left()
+  } else {
+    @link.retries_left() == @link.settings.max_retries
+  }
 
   arrived = @link.read(event)
   if arrived is some(packet) and packet.kind is :error {

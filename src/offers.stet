@@ -69,11 +69,8 @@ pub fn Offer.field(self, room: Size) -> List<u8> {
     every character in result { 32 <= character <= 126 }
   }
 
-  // The other end reads the same offer. One that was cut has lost only features.
-  claim if @pad_character == 0 and room >= 14 { offer_in(result) == self }
-  claim if @pad_character == 0 and room >= 7 {
-    offer_in(result) is some(cut) and cut.is_cut_from(self)
-  }
+  // The other end reads the same offer, apart from the features that didn't fit.
+  claim if @pad_character == 0 and room >= 7 { offer_in(result) == @cut_to(room) }
 
   var field: List<u8> = [
     to_character(@short_limit),
@@ -241,17 +238,15 @@ spec fn number_at(field: [u8], at: Int) -> Int {
 
 spec fn is_prefix(character: u8) -> Bool { 33 <= character <= 62 or 96 <= character <= 126 }
 
-// Whether this is the same as `whole`, apart from leaving out features that come last in a field.
-pub spec fn Offer.is_cut_from(self, whole: Offer) -> Bool {
-  (@check is :sum6 or @check == whole.check)
-    and (@repeat is none or @repeat == whole.repeat)
-    and (@long_limit is none or @long_limit == whole.long_limit)
-    and (not @shorter_retries or whole.shorter_retries)
-    and whole == Offer {
-      ..self,
-      check: whole.check,
-      repeat: whole.repeat,
-      long_limit: whole.long_limit,
-      shorter_retries: whole.shorter_retries,
-    }
+// What's left of an offer in a field of `room` characters. Fourteen hold any offer.
+pub spec fn Offer.cut_to(self, room: Int) -> Offer {
+  whole_size =
+    10 + (if @shorter_retries { 1 } else { 0 }) + (if @long_limit is none { 0 } else { 3 })
+  Offer {
+    ..self,
+    check: if room >= 8 { @check } else { :sum6 },
+    repeat: if room >= 9 { @repeat } else { none },
+    long_limit: if room >= whole_size { @long_limit } else { none },
+    shorter_retries: room >= whole_size and @shorter_retries,
+  }
 }

@@ -7,7 +7,7 @@ import ./packets { Packet, Sequence, next_sequence, previous_sequence }
 import ./receipts
 import ./settings { Settings }
 import ./steps { Event, FileAction, Problem, Status, Step }
-import ./terms { Terms, agree, answer }
+import ./terms { Terms, agree, answer, reply_to }
 
 type Phase =
   | awaiting_offer
@@ -29,7 +29,8 @@ pub type Receiver {
   claim every pub method { @link.settings == old @link.settings }
   claim every pub method except [handle] { @link.terms == old @link.terms }
   claim @link.terms.keep_to(@link.settings)
-  claim if @phase is :awaiting_offer { @link.is_opening() }
+  claim if @phase is :awaiting_offer { @link.is_opening() and @expected == 0 }
+  claim if @phase is :awaiting_first_file { @expected == 1 }
 
   claim if @phase is not :awaiting_offer | :stopped(_) {
     @last_answer() is some(packet)
@@ -88,6 +89,7 @@ export fn Receiver.handle(edit self, event: Event) -> Step {
       and result.packet == @last_ack
       and @last_answer() is some(reply)
       and offer_in(reply.field) is some(mine)
+      and mine == reply_to(theirs, @link.settings)
       and @link.terms == agree(mine, theirs)
   } else {
     @link.terms == old @link.terms
@@ -105,6 +107,25 @@ export fn Receiver.handle(edit self, event: Event) -> Step {
       and result.packet == @last_ack
   }
 
+  // The ACK of data has a receipt for what was stored if those were agreed, and is otherwise empty.
+  claim if result.file is :store(_) and arrived is some(packet) {
+    @last_answer() is some(ack)
+      and if @link.terms.shorter_retries {
+        receipts.read(ack.field) == packet.field.size
+      } else {
+        ack.field.is_empty()
+      }
+  }
+
+  // A name is passed on whole.
+  claim if result.file is :open(name) {
+    arrived is some(packet)
+      and packet.kind is :file_name
+      and packet.sequence == old @expected
+      and name == meaning(packet.field, @link.terms.incoming)
+  }
+
+  // A repeat is answered as before.
   claim if old @phase is not :awaiting_offer | :stopped(_)
       and arrived is some(packet)
       and packet.kind is :file_name | :file_data | :end_of_file | :end_of_batch

@@ -132,11 +132,15 @@ pub spec fn Terms.trusts_eighth_bit(self) -> Bool {
 }
 
 // Whatever the other end offers, neither a sender nor a receiver goes beyond its own settings.
-pub proof fn offers_keep_to_settings(settings: Settings, theirs: Offer, cut: Offer) {
+pub proof fn offers_keep_to_settings(settings: Settings, theirs: Offer) {
   claim agree(Offer.of(settings), theirs).keep_to(settings)
-  claim if cut.is_cut_from(answer(Offer.of(settings), theirs)) {
-    agree(cut, theirs).keep_to(settings)
-  }
+  claim agree(reply_to(theirs, settings), theirs).keep_to(settings)
+}
+
+// A receiver's answer, as far as it fits in a short packet that both ends accept.
+pub spec fn reply_to(theirs: Offer, settings: Settings) -> Offer {
+  mine = answer(Offer.of(settings), theirs)
+  mine.cut_to(min(mine.short_limit, theirs.short_limit) - 3)
 }
 
 // **Nothing for the line to swallow.** Whether these characters may go on the line.

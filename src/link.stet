@@ -102,6 +102,10 @@ pub spec fn Link.is_opening(self) -> Bool {
 
 pub spec fn Link.arrived(self, event: Event) -> Packet? {
   :packet(line) = event else return none
+  @packet_on(line)
+}
+
+pub spec fn Link.packet_on(self, line: [u8]) -> Packet? {
   packet_in(line, @settings.mark, @terms.format.check)
 }
 

@@ -19,9 +19,9 @@ type Phase =
 
 // Receives one batch of files.
 pub type Receiver {
-  link: Link,
+  internal readonly link: Link,
   phase: Phase = :awaiting_offer,
-  expected: Sequence = 0,
+  internal readonly expected: Sequence = 0,
   // The answer to the packet before the expected one, in case that comes again.
   last_ack: List<u8> = [],
 }
@@ -38,9 +38,18 @@ pub type Receiver {
       and (packet.sequence + 1) % 64 == @expected
   }
 
+internal spec fn Receiver.awaits_offer(self) -> Bool { @phase is :awaiting_offer }
+
+internal spec fn Receiver.is_past_opening(self) -> Bool {
+  @phase is :in_file | :between_files | :finished
+}
+
+internal spec fn Receiver.is_in_file(self) -> Bool { @phase is :in_file }
+internal spec fn Receiver.is_stopped(self) -> Bool { @phase is :stopped(_) }
+
 // The packet that `last_ack` is. The answer to an offer is a short packet with the six-bit check,
 // since the sender doesn't yet know of anything better.
-spec fn Receiver.last_answer(self) -> Packet? {
+internal spec fn Receiver.last_answer(self) -> Packet? {
   if @phase is not :awaiting_first_file { return @link.written(@last_ack) }
   @link.terms.without_features().written(@last_ack, @link.settings.mark)
 }

@@ -54,9 +54,9 @@ fn Backlog.unsent(self) -> [u8] { @bytes[@acknowledged..] }
 
 // Sends one batch of files. `status` says which call it needs next.
 pub type Sender {
-  link: Link,
+  internal readonly link: Link,
   phase: Phase = :unstarted,
-  sequence: Sequence = 0,
+  internal readonly sequence: Sequence = 0,
   last_packet: List<u8> = [],
   backlog: Backlog = Backlog {},
   pacer: Pacer = Pacer.new(),
@@ -110,6 +110,9 @@ pub type Sender {
     if old @phase is :finished | :stopped(_) { @phase == old @phase }
   }
 
+internal spec fn Sender.is_started(self) -> Bool { @phase is not :unstarted }
+internal spec fn Sender.is_stopped(self) -> Bool { @phase is :stopped(_) }
+internal spec fn Sender.is_ended(self) -> Bool { @backlog.is_ended }
 internal spec fn Sender.unsent(self) -> [u8] { @backlog.bytes[@backlog.acknowledged..] }
 
 internal spec fn Sender.in_flight(self) -> Packet? {
@@ -401,7 +404,7 @@ export fn Sender.handle(edit self, event: Event) -> Step {
 }
 
 // The ACK of the packet in flight, if that's what arrived.
-spec fn Sender.ack_in(self, event: Event) -> Packet? {
+internal spec fn Sender.ack_in(self, event: Event) -> Packet? {
   packet = try @link.arrived(event)
   if packet.kind is :ack and packet.sequence == @sequence { packet } else { none }
 }

@@ -2,7 +2,7 @@
 
 import ./escaping { Prefix, Prefixes }
 import ./offers { Offer }
-import ./packets { ControlCharacter, Format, Packet, framed, packet_in }
+import ./packets { Check, ControlCharacter, Format, Packet, framed, packet_in }
 import ./settings { Seconds, Settings }
 
 // The terms of a transfer, as one end sees them. The defaults hold until both offers are known.
@@ -180,5 +180,20 @@ pub proof fn written_suits_the_line(terms: Terms, bytes: [u8], mark: ControlChar
     format.long_limit is some(limit) and body.size - 1 <= limit
   } else {
     body.size - 1 <= format.short_limit
+  }
+}
+
+// An end that reads with another check may miss a packet or misread its field, but never takes it
+// for another kind or number.
+pub proof fn reads_as_written(terms: Terms, bytes: [u8], mark: ControlCharacter, check: Check) {
+  claim if terms.written(bytes, mark) is some(packet) {
+    bytes.size > 0
+      and if check == terms.format.check or packet.kind is :send_init {
+        packet_in(bytes[..bytes.size - 1], mark, check) == packet
+      } else {
+        if packet_in(bytes[..bytes.size - 1], mark, check) is some(misread) {
+          misread.kind == packet.kind and misread.sequence == packet.sequence
+        }
+      }
   }
 }

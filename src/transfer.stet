@@ -1,0 +1,272 @@
+// Proves the rules of a whole batch, by joining a real sender and a real receiver. It's no part of
+// the library that's built.
+//
+// A Transfer keeps the record that the two callers would, and has a method for each call that they
+// can make. Its claims hold after any calls in any order. An end may be given almost any event, so
+// the line can lose, repeat, delay, echo, damage and invent packets. What it can't do is forge the
+// packet that an end is waiting for, by damage that passes the check or by holding an old packet
+// until its number comes round again. That's the `proved require` of each `tell_` method.
+
+import ./escaping { meaning }
+import ./link { Link }
+import ./offers { Offer, offer_in }
+import ./packets { Packet }
+import ./receiver { Receiver }
+import ./sender { Sender }
+import ./settings { Settings }
+import ./steps { Event, Step }
+import ./terms { agree, reads_as_written, reply_to }
+
+// The file that was begun last, as the sender's caller gave it.
+pub data Given { name: List<u8> = [], bytes: List<u8> = [], is_ended: Bool = false }
+
+// What the receiver's caller has been told since that file was begun.
+pub data Taken { name: List<u8>? = none, bytes: List<u8> = [], is_complete: Bool = false }
+
+pub type Transfer {
+  pub readonly sender: Sender,
+  pub readonly receiver: Receiver,
+  pub readonly given: Given = Given {},
+  pub readonly taken: Taken = Taken {},
+  // Whether the sender has reported the file complete.
+  pub readonly is_confirmed: Bool = false,
+  // What each end has written since the sender last moved on, as the other would read it undamaged.
+  packets: ProofOnly<List<Packet>> = proof_only([]),
+  answers: ProofOnly<List<Packet>> = proof_only([]),
+  last_stored: ProofOnly<List<u8>> = proof_only([]),
+}
+  // **Exact bytes, stored once.**
+  claim @taken.name is none or @taken.name == @given.name
+  claim @taken.bytes.is_prefix_of(@given.bytes)
+
+  // **No false success.**
+  claim if @taken.is_complete {
+    @given.is_ended and @taken.name == @given.name and @taken.bytes == @given.bytes
+  }
+  claim if @is_confirmed { @taken.is_complete }
+
+  // The rest say why those stay true.
+  claim @sender.link.settings.mark == @receiver.link.settings.mark
+  claim if not @receiver.is_stopped() { @is_receiver_ready() and @are_packets_harmless() }
+  claim if not @sender.is_stopped() {
+    @do_terms_match() and @is_file_tracked() and @are_packets_current() and @is_in_step()
+  }
+
+pub fn Transfer.new(sender: Settings, receiver: Settings) -> Transfer {
+  require sender.mark == receiver.mark
+
+  Transfer { sender: Sender.new(sender), receiver: Receiver.new(receiver) }
+}
+
+pub fn Transfer.start(edit self) -> Step {
+  step = @sender.start()
+  @packets = proof_only(@packets + reading(step, @receiver.link))
+  step
+}
+
+pub fn Transfer.begin_file(edit self, name: [u8]) -> Step {
+  step = @sender.begin_file(name)
+  @given = Given { name }
+  @taken = Taken {}
+  @is_confirmed = false
+  @packets = proof_only(@packets + reading(step, @receiver.link))
+  step
+}
+
+pub fn Transfer.supply(edit self, bytes: [u8]) -> Step {
+  step = @sender.supply(bytes)
+  @given.bytes.extend(bytes)
+  @packets = proof_only(@packets + reading(step, @receiver.link))
+  step
+}
+
+pub fn Transfer.end_file(edit self) -> Step {
+  step = @sender.end_file()
+  @given.is_ended = true
+  @packets = proof_only(@packets + reading(step, @receiver.link))
+  step
+}
+
+pub fn Transfer.abandon_file(edit self) -> Step {
+  step = @sender.abandon_file()
+  @packets = proof_only(@packets + reading(step, @receiver.link))
+  step
+}
+
+pub fn Transfer.finish(edit self) -> Step {
+  step = @sender.finish()
+  @packets = proof_only(@packets + reading(step, @receiver.link))
+  step
+}
+
+// The error packets of these two aren't recorded, since an end may be given an error at any time.
+pub fn Transfer.cancel_sender(edit self) -> Step { @sender.cancel() }
+pub fn Transfer.cancel_receiver(edit self) -> Step { @receiver.cancel() }
+
+pub fn Transfer.tell_sender(edit self, event: Event) -> Step {
+  proved require if @sender.ack_in(event) is some(ack) { @answers.has(ack) }
+
+  spec sequence = @sender.sequence
+  step = @sender.handle(event)
+  if step.file is :complete { @is_confirmed = true }
+
+  spec has_moved_on = @sender.sequence != sequence
+  proof reads_as_written(
+    @sender.link.terms, step.packet, @sender.link.settings.mark, @receiver.link.terms.format.check,
+  )
+  prove every packet in reading(step, @receiver.link) { packet.sequence == @sender.sequence }
+  prove every packet in reading(step, @receiver.link) {
+    if @sender.is_stopped() {
+      packet.kind is :error
+    } else {
+      packet.kind == @sender.in_flight()?.kind
+    }
+  }
+
+  prove if has_moved_on { (old self).is_ahead() and not (old @sender).is_stopped() }
+  prove if not @receiver.is_stopped() and not @sender.is_stopped() {
+    every packet in reading(step, @receiver.link) { packet == @sender.in_flight() }
+  }
+
+  prove if not @sender.is_stopped()
+      and @receiver.expected == @sender.sequence
+      and @sender.is_in_file() {
+    @given.bytes == @taken.bytes + @sender.unsent()
+  }
+
+  @packets = proof_only((if has_moved_on { [] } else { @packets }) + reading(step, @receiver.link))
+  @answers = proof_only(if has_moved_on { [] } else { @answers })
+  step
+}
+
+pub fn Transfer.tell_receiver(edit self, event: Event) -> Step {
+  proved require if @receiver.link.arrived(event) is some(packet) { not @is_forged(packet) }
+
+  spec arrived = @receiver.link.arrived(event)
+  step = @receiver.handle(event)
+  match step.file {
+    :open(name) => @taken.name = name
+    :store(bytes) => {
+      @taken.bytes.extend(bytes)
+      @last_stored = proof_only(arrived?.field else [])
+    }
+    :complete => @taken.is_complete = true
+    :nothing | :interrupted => {}
+  }
+
+  proof reads_as_written(
+    @receiver.link.terms, step.packet, @sender.link.settings.mark, @sender.link.terms.format.check,
+  )
+  proof reads_as_written(
+    @receiver.link.terms.without_features(),
+    step.packet,
+    @sender.link.settings.mark,
+    @sender.link.terms.format.check,
+  )
+  @answers = proof_only(@answers + reading(step, @sender.link))
+  step
+}
+
+spec fn Transfer.is_forged(self, packet: Packet) -> Bool {
+  match packet.kind {
+    :ack | :nak | :error => false
+    :send_init => not @sender.is_started() or offer_in(packet.field) != @offer()
+    else => packet.sequence == @receiver.expected and not @packets.has(packet)
+  }
+}
+
+// What an end reads from a step's packet, if the line passes it unchanged.
+spec fn reading(step: Step, reader: Link) -> [Packet] {
+  if step.packet.is_empty() { return [] }
+  packet = reader.packet_on(step.packet[..step.packet.size - 1]) else return []
+  [packet]
+}
+
+spec fn Transfer.offer(self) -> Offer { Offer.of(@sender.link.settings) }
+spec fn Transfer.reply(self) -> Offer { reply_to(@offer(), @receiver.link.settings) }
+
+// Whether the receiver has taken the packet that's in flight.
+spec fn Transfer.is_ahead(self) -> Bool { @receiver.expected == (@sender.sequence + 1) % 64 }
+
+spec fn Transfer.is_receiver_ready(self) -> Bool {
+  if @receiver.awaits_offer() { return @sender.sequence == 0 }
+  @receiver.link.terms == agree(@reply(), @offer())
+    and if @receiver.is_in_file() { @taken.name is not none and not @taken.is_complete }
+}
+
+// Whether the receiver may take any packet that's on its way, even if the sender has since stopped.
+spec fn Transfer.are_packets_harmless(self) -> Bool {
+  every packet in @packets {
+    packet.sequence == @sender.sequence
+      and if packet.sequence == @receiver.expected { @is_harmless(packet) }
+  }
+}
+
+spec fn Transfer.is_harmless(self, packet: Packet) -> Bool {
+  bytes = meaning(packet.field, @receiver.link.terms.incoming)
+  match packet.kind {
+    :file_name => bytes == @given.name and not @taken.is_complete
+    :file_data => (@taken.bytes + bytes).is_prefix_of(@given.bytes)
+    :end_of_file if packet.field.is_empty() => @given.is_ended and @taken.bytes == @given.bytes
+    else => true
+  }
+}
+
+spec fn Transfer.do_terms_match(self) -> Bool {
+  if not @sender.is_started() or @sender.in_flight()?.kind == :send_init {
+    @sender.sequence == 0 and not @receiver.is_past_opening() and @given == Given {}
+  } else {
+    @sender.link.terms == agree(@offer(), @reply())
+      and (@receiver.is_past_opening() or @receiver.is_stopped() or @sender.sequence == 1)
+  }
+}
+
+spec fn Transfer.is_file_tracked(self) -> Bool {
+  if not @sender.is_in_file() { return not @receiver.is_in_file() }
+  if @sender.is_ended() != @given.is_ended { return false }
+
+  flight = @sender.in_flight() else return not @given.is_ended
+  if flight.kind is :file_name {
+    @given.bytes.is_empty()
+      and not @given.is_ended
+      and meaning(flight.field, @sender.link.terms.outgoing) == @given.name
+  }
+}
+
+// Whether each packet that's on its way is a version of the one in flight.
+spec fn Transfer.are_packets_current(self) -> Bool {
+  flight = @sender.in_flight()
+  @receiver.is_stopped() or every packet in @packets {
+    if packet.kind is :file_data { @sender.has_sent(packet.field) } else { packet == flight }
+  }
+}
+
+// Whether the receiver is either waiting for the sender's packet, or has truly acknowledged it.
+spec fn Transfer.is_in_step(self) -> Bool {
+  if not @is_ahead() {
+    return @receiver.expected == @sender.sequence
+      and not @answers.any(answer => answer.kind is :ack and answer.sequence == @sender.sequence)
+      and if @sender.is_in_file() { @given.bytes == @taken.bytes + @sender.unsent() }
+  }
+
+  @sender.in_flight() is not none
+    and (@receiver.is_stopped() or (@receiver.last_answer() is some(ack) and @is_truthful(ack)))
+    and every answer in @answers {
+      if answer.kind is :ack and answer.sequence == @sender.sequence { @is_truthful(answer) }
+    }
+}
+
+// Whether the sender may believe this ACK of the packet in flight.
+spec fn Transfer.is_truthful(self, ack: Packet) -> Bool {
+  flight = @sender.in_flight() else return false
+  match flight.kind {
+    :send_init => offer_in(ack.field) == @reply()
+    :file_data => @sender.is_confirmed(@last_stored, ack)
+      and @given.bytes
+        == @taken.bytes
+          + @sender.unsent()[meaning(@last_stored, @sender.link.terms.outgoing).size..]
+    :file_name => @taken.bytes.is_empty() and @sender.unsent().is_empty()
+    :end_of_file => not @receiver.is_in_file() and if flight.field.is_empty() { @taken.is_complete }
+    else => true
+  }
+}

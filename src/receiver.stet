@@ -45,6 +45,7 @@ internal spec fn Receiver.is_past_opening(self) -> Bool {
 }
 
 internal spec fn Receiver.is_in_file(self) -> Bool { @phase is :in_file }
+internal spec fn Receiver.is_finished(self) -> Bool { @phase is :finished }
 internal spec fn Receiver.is_stopped(self) -> Bool { @phase is :stopped(_) }
 
 // The packet that `last_ack` is. The answer to an offer is a short packet with the six-bit check,

@@ -61,7 +61,7 @@ pub type Sender {
   backlog: Backlog = Backlog {},
   pacer: Pacer = Pacer.new(),
   has_ignored_ack: Bool = false,
-  is_batch_declined: Bool = false,
+  internal readonly is_batch_declined: Bool = false,
 }
   claim if @phase is :awaiting_ack(flight) { flight.suits(@backlog) }
 
@@ -111,6 +111,7 @@ pub type Sender {
   }
 
 internal spec fn Sender.is_started(self) -> Bool { @phase is not :unstarted }
+internal spec fn Sender.is_finished(self) -> Bool { @phase is :finished }
 internal spec fn Sender.is_stopped(self) -> Bool { @phase is :stopped(_) }
 internal spec fn Sender.is_ended(self) -> Bool { @backlog.is_ended }
 internal spec fn Sender.unsent(self) -> [u8] { @backlog.bytes[@backlog.acknowledged..] }
@@ -146,7 +147,7 @@ spec fn Flight.suits(self, backlog: Backlog) -> Bool {
 spec fn Flight.is_carried_by(self, packet: Packet, link: Link, unsent: [u8]) -> Bool {
   match self {
     :offer => packet.kind is :send_init and offer_in(packet.field) == Offer.of(link.settings)
-    :name => packet.kind is :file_name
+    :name => packet.kind is :file_name and is_whole(packet.field, link.terms.outgoing)
     :piece(versions) => packet.kind is :file_data
       and is_version(packet.field, versions, link, unsent)
       and packet.field.size == versions[versions.size - 1].size

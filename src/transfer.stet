@@ -7,7 +7,7 @@
 // packet that an end is waiting for, by damage that passes the check or by holding an old packet
 // until its number comes round again. That's the `proved require` of each `tell_` method.
 
-import ./escaping { meaning }
+import ./escaping { is_whole, meaning }
 import ./link { Link }
 import ./offers { Offer, offer_in }
 import ./packets { Packet }
@@ -47,10 +47,12 @@ pub type Transfer {
 
   // The rest say why those stay true.
   claim @sender.link.settings.mark == @receiver.link.settings.mark
+  claim not @sender.is_batch_declined
   claim if not @receiver.is_stopped() { @is_receiver_ready() and @are_packets_harmless() }
   claim if not @sender.is_stopped() {
     @do_terms_match() and @is_file_tracked() and @are_packets_current() and @is_in_step()
   }
+  claim if not @sender.is_stopped() and not @receiver.is_stopped() { @do_stages_match() }
 
 pub fn Transfer.new(sender: Settings, receiver: Settings) -> Transfer {
   require sender.mark == receiver.mark
@@ -105,6 +107,24 @@ pub fn Transfer.cancel_receiver(edit self) -> Step { @receiver.cancel() }
 
 pub fn Transfer.tell_sender(edit self, event: Event) -> Step {
   proved require if @sender.ack_in(event) is some(ack) { @answers.has(ack) }
+  spec flight = (old @sender).in_flight()
+  claim @receiver == old @receiver
+
+  // A timeout brings a retry that the receiver can read, and an ACK moves the sender on.
+  claim if flight is not none
+      and event is :timeout
+      and (old @sender).link.retries_left() > 0
+      and not @receiver.is_stopped() {
+    @sender.sequence == old @sender.sequence
+      and @sender.in_flight() is some(retry)
+      and retry.kind == flight?.kind
+      and reading(result, @receiver.link) == [retry]
+      and @packets.has(retry)
+  }
+
+  claim if flight is not none and (old @sender).ack_in(event) is not none {
+    @sender.sequence == (old @sender.sequence + 1) % 64 and not @sender.is_stopped()
+  }
 
   spec sequence = @sender.sequence
   step = @sender.handle(event)
@@ -141,9 +161,27 @@ pub fn Transfer.tell_sender(edit self, event: Event) -> Step {
 
 pub fn Transfer.tell_receiver(edit self, event: Event) -> Step {
   proved require if @receiver.link.arrived(event) is some(packet) { not @is_forged(packet) }
+  spec arrived = (old @receiver).link.arrived(event)
+  spec is_in_flight = arrived is not none
+    and arrived == (old @sender).in_flight()
+    and not (old @receiver).is_stopped()
+  claim @sender == old @sender
 
-  spec arrived = @receiver.link.arrived(event)
+  // The packet in flight gets an ACK that the sender can read.
+  claim if is_in_flight {
+    not @receiver.is_stopped()
+      and reading(result, @sender.link) is [ack]
+      and ack.kind is :ack
+      and ack.sequence == @sender.sequence
+      and @answers.has(ack)
+  }
+
+  prove if is_in_flight and arrived is some(packet) and packet.kind is not :send_init {
+    is_whole(packet.field, @receiver.link.terms.incoming)
+  }
+
   step = @receiver.handle(event)
+  prove if is_in_flight { not @receiver.is_stopped() and @is_ahead() }
   match step.file {
     :open(name) => @taken.name = name
     :store(bytes) => {
@@ -163,8 +201,25 @@ pub fn Transfer.tell_receiver(edit self, event: Event) -> Step {
     @sender.link.settings.mark,
     @sender.link.terms.format.check,
   )
+  prove if is_in_flight {
+    reading(step, @sender.link) is [ack] and ack == @receiver.last_answer()
+  }
+
   @answers = proof_only(@answers + reading(step, @sender.link))
   step
+}
+
+// Ends that did nothing would keep the rules too. But whatever has gone before, one retry over a
+// clean line gets the sender's packet across, and neither it nor its answer counts as forged.
+pub fn Transfer.retry_cleanly(edit self) {
+  proved require @sender.in_flight() is not none and @sender.link.retries_left() > 0
+  proved require not @receiver.is_stopped()
+  claim @sender.sequence == (old @sender.sequence + 1) % 64
+  claim not @sender.is_stopped() and not @receiver.is_stopped()
+
+  retry = @tell_sender(:timeout).packet
+  answer = @tell_receiver(:packet(retry[..retry.size - 1])).packet
+  _ = @tell_sender(:packet(answer[..answer.size - 1]))
 }
 
 spec fn Transfer.is_forged(self, packet: Packet) -> Bool {
@@ -256,6 +311,18 @@ spec fn Transfer.is_in_step(self) -> Bool {
     }
 }
 
+// Whether the receiver is at the stage that suits the sender's next packet.
+spec fn Transfer.do_stages_match(self) -> Bool {
+  kind = @sender.in_flight()?.kind
+  if @is_ahead() {
+    return @receiver.is_in_file() == (kind is some(:file_name | :file_data))
+      and @receiver.is_finished() == (kind == :end_of_batch)
+  }
+
+  @receiver.is_in_file() == (@sender.is_in_file() and kind != :file_name)
+    and @receiver.is_finished() == @sender.is_finished()
+}
+
 // Whether the sender may believe this ACK of the packet in flight.
 spec fn Transfer.is_truthful(self, ack: Packet) -> Bool {
   flight = @sender.in_flight() else return false
@@ -266,7 +333,9 @@ spec fn Transfer.is_truthful(self, ack: Packet) -> Bool {
         == @taken.bytes
           + @sender.unsent()[meaning(@last_stored, @sender.link.terms.outgoing).size..]
     :file_name => @taken.bytes.is_empty() and @sender.unsent().is_empty()
-    :end_of_file => not @receiver.is_in_file() and if flight.field.is_empty() { @taken.is_complete }
+    :end_of_file => ack.field.is_empty()
+      and not @receiver.is_in_file()
+      and if flight.field.is_empty() { @taken.is_complete }
     else => true
   }
 }

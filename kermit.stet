@@ -3,7 +3,7 @@
 pub module
 
 // A panic would abort the caller in the middle of a rescue.
-must only panic explicitly
+must not panic
 
 import ./src/packets
 import ./src/receiver

@@ -12,6 +12,7 @@ pub type Link { pub readonly settings: Settings, pub terms: Terms, errors_in_a_r
 // nothing longer than an opening packet.
 pub fn Link.new(settings: Settings) -> Link {
   claim result.settings == settings and result.is_opening()
+  claim result.retries_left() == settings.max_retries
 
   format = Format {
     short_limit: opening_length,

@@ -13,3 +13,8 @@ test "until terms are agreed, a packet has this end's own padding and is at most
   expect link.write_problem(0, :eighth_bit_unavailable)
     == concat([[0, 0], packet(0, "E", "can't send 8-bit ")])
 }
+
+test "a message keeps its printable ASCII, and nothing else" {
+  link = Link.new(Settings {})
+  expect link.read_problem([31, ' ', '~', 127, 0xc1]) == :other_end("? ~??")
+}

@@ -40,3 +40,10 @@ test "small packets don't earn large ones" {
   for _ in 0..100 { pacer.note_success(10, 1000) }
   expect pacer.size == 64
 }
+
+test "a packet counts toward growth once it's half of the size" {
+  (sent, size) = each((31, 64), (32, 80))
+  var pacer = Pacer.new()
+  for _ in 0..4 { pacer.note_success(sent, 1000) }
+  expect pacer.size == size
+}

@@ -359,6 +359,13 @@ export fn Sender.handle(edit self, event: Event) -> Step {
       and ack is some(packet)
       and packet.field.first() is not some('X' | 'Z'))
 
+  // A file with a piece that was declined is abandoned.
+  claim if old @phase is :awaiting_ack(:piece(_))
+      and ack is some(packet)
+      and packet.field.first() is some('X' | 'Z') {
+    @phase is :awaiting_ack(:abandonment)
+  }
+
   // **Errors shrink packets,** once the offer is answered. With receipts, that includes the retry.
   claim if is_error and @phase is :awaiting_ack(flight) and flight is not :offer {
     @data_size() <= max(16, (old self).data_size() / 2)

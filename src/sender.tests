@@ -228,3 +228,30 @@ test "an ACK whose receipt names no version counts as damage" {
   var sender = sender_with_two_versions()
   expect sender.hear(2, "Y", each("", "= 3", "+ E")) == sends(2, "D", digits[..16])
 }
+
+test "a batch can be declined in the answer to an abandonment" {
+  var sender = sender_at(:abandonment)
+  expect sender.hear(2, "Y", "Z") == Step { ..sends(3, "B"), file: :interrupted }
+}
+
+test "each new packet has one stale ACK ignored" {
+  var sender = sender_with_last_piece()
+  expect sender.hear(1, "Y") == Step {}
+  expect sender.hear(2, "Y") == sends(3, "Z")
+  expect sender.hear(2, "Y") == Step {}
+}
+
+test "a sender waits through 20 errors for the receiver to start" {
+  var sender = Sender.new(Settings {})
+  opening = sender.start()
+  for _ in 0..20 { expect sender.handle(:timeout) == opening }
+  expect sender.handle(:timeout) == sends(0, "E", "too many retries")
+}
+
+test "packets have the receiver's padding and terminator, but the sender's control prefix" {
+  var sender = Sender.new(Settings { max_packet_length: 20, padding: 5 })
+  _ = sender.start()
+  _ = sender.hear(0, "Y", "H(\"?*!")
+  padded = concat([[127, 127], packet(1, "F", "!##").trim_end(), "\n"])
+  expect sender.begin_file("!#") == Step { packet: padded }
+}

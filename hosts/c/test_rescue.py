@@ -119,6 +119,20 @@ class BothEnds(ToolTest):
         self.transfer(["A"])
         self.assertEqual(self.received(), {"A": b"old", "A.1": b"new"})
 
+    def test_a_partial_file_is_not_overwritten_either(self):
+        earlier = {"A": b"old", "A.1.partial": b"ol"}
+        for name, contents in earlier.items():
+            (self.inbox / name).write_bytes(contents)
+        self.write({"A": b"new"})
+        self.transfer(["A"])
+        self.assertEqual(self.received(), {**earlier, "A.2": b"new"})
+
+    def test_a_name_is_made_safe_and_cut_to_199_bytes(self):
+        files = {"-a-b": b"1", ".a.b": b"2", "a b\x1b$": b"3", "N" * 250: b"4"}
+        self.write(files)
+        self.transfer([f"./{name}" for name in files])
+        self.assertEqual(self.received(), {"_a-b": b"1", "_a.b": b"2", "a_b__": b"3", "N" * 199: b"4"})
+
     def test_a_bad_setting_is_refused(self):
         for options in (["-l", "19"], ["-l", "9025"], ["-m", "13"], ["-t", "x"], ["-7", "-8"]):
             process, _ = self.start(options, "receive", ["inbox"])

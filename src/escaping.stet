@@ -46,7 +46,6 @@ pub fn escape(bytes: [u8], prefixes: Prefixes, room: Size) -> Escaped {
   while count < bytes.size {
     // The field so far stands for the bytes so far.
     invariant is_whole(field, prefixes) and meaning(field, prefixes) == bytes[..count]
-    invariant if count == 0 { field.is_empty() }
 
     length = if prefixes.repeat is none { 1 } else { run_length(bytes[count..]) }
     unit = escape_run(bytes[count], length, prefixes)

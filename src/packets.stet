@@ -178,12 +178,7 @@ fn sum_of(bytes: [u8]) -> u32 {
   claim result == bytes.sum() % 65536
 
   var sum: u16 = 0
-  for at, byte in bytes {
-    invariant sum == bytes[..at].sum() % 65536
-
-    sum +%= u16(byte)
-  }
-
+  for byte in bytes { sum +%= u16(byte) }
   sum
 }
 

@@ -1,6 +1,6 @@
 // Whole transfers between the library's two ends.
 
-import kermit { Settings }
+import kermit { Sender, Settings }
 import ./bench { Bench, File, Line, sample_file }
 
 const noisy = Line {
@@ -139,6 +139,20 @@ test "wherever a transfer is interrupted, only whole files are complete" (
       if outcome is :complete { expect bench.receivers_outcomes[at] == :complete }
     }
   }
+}
+
+// Gives the receiver the offer of a sender that was then killed. The answer is left on the line.
+fn hear_earlier_sender(edit bench: Bench, settings: Settings) {
+  var earlier = Sender(settings)
+  bench.follow_receiver(bench.receiver.handle(:packet(earlier.start().packet)))
+}
+
+test "a restarted sender that reads the answer to the earlier offer doesn't spoil a file" {
+  file = File { name: ['A'], bytes: "if (a && b) x = &y;\n".bytes }
+  var bench = Bench([file], sender: Settings { eighth_bit: :if_asked })
+  hear_earlier_sender(edit bench, Settings {})
+  bench.run()
+  expect bench.stored == [] and bench.senders_outcomes != [:complete]
 }
 
 // This is a limit of Kermit's, which README.md and NOTES.md describe.

@@ -22,10 +22,11 @@ class ToolTest(unittest.TestCase):
         self.inbox = self.folder / "inbox"
         self.inbox.mkdir()
 
-    def start(self, options, command, arguments, **popen):
+    def start(self, options, command, arguments, prepare=lambda far, near: None, **popen):
         """Returns the tool's process, and the far end of its port."""
         far, near = os.openpty()
         tty.setraw(near)
+        prepare(far, near)
         self.addCleanup(os.close, far)
         self.addCleanup(os.close, near)
         words = [RESCUE, "-t", "1", *options, command, os.ttyname(near), *arguments]
@@ -47,10 +48,10 @@ class ToolTest(unittest.TestCase):
 
 
 class BothEnds(ToolTest):
-    def transfer(self, names, options=(), line=lambda data: data, **receiver_popen):
+    def transfer(self, names, options=(), line=lambda data: data, prepare=lambda far, near: None, **receiver_popen):
         """Passes what each end writes through `line`, and returns the sender's and receiver's results."""
         receiver, right = self.start(options, "receive", ["inbox"], **receiver_popen)
-        sender, left = self.start(options, "send", names)
+        sender, left = self.start(options, "send", names, prepare)
         deadline = time.monotonic() + TIME_LIMIT
         while (sender.poll() is None or receiver.poll() is None) and time.monotonic() < deadline:
             for end in select.select([left, right], [], [], 0.05)[0]:
@@ -70,6 +71,16 @@ class BothEnds(ToolTest):
         sender, receiver = self.transfer(files, ["-7", "-m", "2"], line)
         self.assertEqual(sender[:2], (0, report))
         self.assertEqual(receiver, (0, report, ""))
+        self.assertEqual(self.received(), files)
+
+    def test_an_answer_left_in_the_port_by_an_earlier_transfer_is_not_believed(self):
+        def leave_answer(far, near):
+            os.write(far, b"\x011 Y~! @-#&3~#@!*R3\r")  # It asks for an eighth-bit prefix.
+            select.select([near], [], [], TIME_LIMIT)
+
+        files = {"A": b"caf\xe9"}
+        self.write(files)
+        self.assertEqual(self.transfer(files, ["-8"], prepare=leave_answer), ((0, "complete A\n", ""),) * 2)
         self.assertEqual(self.received(), files)
 
     def test_a_large_file_in_the_longest_packets(self):

@@ -105,6 +105,19 @@ export fn Receiver.handle(edit self, event: Event) -> Step {
     @link.terms == old @link.terms
   }
 
+  // **Exact bytes.** A sender that was restarted may take the earlier answer for its own. So the
+  // receiver goes on only by terms that the sender would also get from that one.
+  claim if old @phase is :awaiting_first_file
+      and @phase is :awaiting_first_file
+      and arrived is some(packet)
+      and packet.kind is :send_init
+      and packet.sequence == 0
+      and offer_in(packet.field) is some(theirs)
+      and (old self).last_answer() is some(reply)
+      and offer_in(reply.field) is some(earlier) {
+    @link.terms == agree(earlier, theirs)
+  }
+
   // **Stored once.** Only the next data packet is stored, and then it's no longer the next.
   claim (result.file is :store(_))
     == (is_next

@@ -1,6 +1,6 @@
 // Whole transfers between the library's two ends.
 
-import kermit { Sender, Settings }
+import kermit { PacketLength, Sender, Settings }
 import ./bench { Bench, File, Line, sample_file }
 
 const noisy = Line {
@@ -153,6 +153,38 @@ test "a restarted sender that reads the answer to the earlier offer doesn't spoi
   hear_earlier_sender(edit bench, Settings {})
   bench.run()
   expect bench.stored == [] and bench.senders_outcomes != [:complete]
+}
+
+// Keeps the features, and gives every end the same mark and terminator, and some patience.
+fn on_default_line(settings: Settings) -> Settings {
+  Settings { ..settings, mark: 1, terminator: '\r', max_retries: 20 }
+}
+
+test "whichever earlier answer a restarted sender reads, nothing wrong is stored" (
+  earlier_senders: List<Settings>,
+  sender: Settings,
+  receiver: Settings,
+  lost_answers: u8,
+) {
+  file = File { name: ['A'], bytes: "a && b ~#c      \r\n\u{e9}".bytes }
+  var bench = Bench([file], sender: on_default_line(sender), receiver: on_default_line(receiver))
+  for earlier in earlier_senders { hear_earlier_sender(edit bench, on_default_line(earlier)) }
+  for _ in 0..Int(lost_answers) % (earlier_senders.size + 1) { _ = bench.to_sender.pop_front() }
+  bench.run()
+
+  for stored in bench.stored { expect file.bytes.starts_with(stored.bytes) }
+  if (bench.senders_outcomes + bench.receivers_outcomes).has(:complete) { expect bench.is_intact() }
+}
+
+test "a sender that's restarted with the same features passes its batch" (
+  earlier: Settings,
+  max_packet_length: PacketLength,
+) {
+  first = Settings { ..on_default_line(earlier), eighth_bit: :required }
+  var bench = Bench(batch(1), sender: Settings { ..first, max_packet_length, timeout_seconds: 3 })
+  hear_earlier_sender(edit bench, first)
+  bench.run()
+  expect bench.is_intact()
 }
 
 // This is a limit of Kermit's, which README.md and NOTES.md describe.

@@ -23,6 +23,8 @@
 ## Other rules
 - Until the other end's offer is accepted, packets are at most 20 long, and have this end's own padding
   and terminator. An offer of less than 10 stops the transfer.
+- Until the first name, a receiver answers each offer afresh. If an earlier answer would give the sender
+  other terms, as after a restart with other features, it stops with `changed_offer`.
 - A receiver takes the sender's check if it's no stronger than `best_check`. Otherwise both use the
   six-bit one.
 - By default the line isn't trusted with the eighth bit. If the other end has no prefix for it, a byte

@@ -24,12 +24,16 @@ pub type Receiver {
   internal readonly expected: Sequence = 0,
   // The answer to the packet before the expected one, in case that comes again.
   last_ack: List<u8> = [],
+  // Each different answer that has been given to an offer. The sender may have read any of them.
+  internal readonly answers: List<Offer> = [],
 }
   // **Only what was accepted.** `handle` says where the terms come from.
   claim every pub method { @link.settings == old @link.settings }
   claim every pub method except [handle] { @link.terms == old @link.terms }
   claim @link.terms.keep_to(@link.settings)
-  claim if @phase is :awaiting_offer { @link.is_opening() and @expected == 0 }
+  claim if @phase is :awaiting_offer {
+    @link.is_opening() and @expected == 0 and @answers.is_empty()
+  }
   claim if @phase is :awaiting_first_file { @expected == 1 }
 
   claim if @phase is not :awaiting_offer | :stopped(_) {
@@ -94,28 +98,23 @@ export fn Receiver.handle(edit self, event: Event) -> Step {
       and packet.kind is :send_init
       and packet.sequence == 0
       and offer_in(packet.field) is some(theirs) {
-    @phase is :awaiting_first_file
-      and @expected == 1
-      and result.packet == @last_ack
-      and @last_answer() is some(reply)
-      and offer_in(reply.field) is some(mine)
-      and mine == reply_to(theirs, @link.settings)
-      and @link.terms == agree(mine, theirs)
+    // **Exact bytes.** Whichever answer the sender reads, the two ends get matching terms.
+    if (old @answers).all(
+      earlier => agree(earlier, theirs) == agree(reply_to(theirs, @link.settings), theirs)
+    ) {
+      @phase is :awaiting_first_file
+        and @expected == 1
+        and result.packet == @last_ack
+        and @last_answer() is some(reply)
+        and offer_in(reply.field) is some(mine)
+        and mine == reply_to(theirs, @link.settings)
+        and @link.terms == agree(mine, theirs)
+        and @answers == if (old @answers).has(mine) { old @answers } else { old @answers + [mine] }
+    } else {
+      @phase is :stopped(:changed_offer) and @link.terms == old @link.terms
+    }
   } else {
-    @link.terms == old @link.terms
-  }
-
-  // **Exact bytes.** A sender that was restarted may take the earlier answer for its own. So the
-  // receiver goes on only by terms that the sender would also get from that one.
-  claim if old @phase is :awaiting_first_file
-      and @phase is :awaiting_first_file
-      and arrived is some(packet)
-      and packet.kind is :send_init
-      and packet.sequence == 0
-      and offer_in(packet.field) is some(theirs)
-      and (old self).last_answer() is some(reply)
-      and offer_in(reply.field) is some(earlier) {
-    @link.terms == agree(earlier, theirs)
+    @link.terms == old @link.terms and @answers == old @answers
   }
 
   // **Stored once.** Only the next data packet is stored, and then it's no longer the next.
@@ -222,12 +221,20 @@ fn Receiver.open(edit self, packet: Packet) -> Step {
   mine = answer(Offer.of(@link.settings), theirs)
 
   // The answer has to suit the sender, but can't use the features that it's about to agree to.
-  @link.terms = agree(Offer { short_limit: mine.short_limit }, theirs)
-  field = mine.field(@link.room())
-  @last_ack = @link.write(0, :ack, field)
+  plain_terms = agree(Offer { short_limit: mine.short_limit }, theirs)
+  field = mine.field(plain_terms.format.room())
 
   // The answer may have been cut to fit, and the sender knows only what's left of it.
-  @link.terms = agree(Offer.read(field) else panic("our own offer is usable"), theirs)
+  reply = Offer.read(field) else panic("our own offer is usable")
+  agreed = agree(reply, theirs)
+
+  // Nothing in an answer says which offer it's for, so the sender may go by an earlier one.
+  if @answers.any(earlier => agree(earlier, theirs) != agreed) { return @stop(:changed_offer) }
+  @answers.push_unique(reply)
+
+  @link.terms = plain_terms
+  @last_ack = @link.write(0, :ack, field)
+  @link.terms = agreed
   @expected = 1
   @phase = :awaiting_first_file
   @link.clear_errors()

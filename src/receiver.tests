@@ -82,6 +82,17 @@ test "a sender that restarts with another offer gets new terms" {
   expect receiver.hear(1, "F", "~$A") == ack(1, :open("~$A".bytes))
 }
 
+test "an offer that would get other terms from any earlier answer stops the transfer" {
+  var receiver = Receiver.new(Settings {})
+  _ = receiver.hear(0, "S", offer + "Y")
+  _ = receiver.hear(0, "S", offer + "&")
+
+  // The second answer agrees to any prefix, but the first asks for an ampersand.
+  expect receiver.hear(0, "S", offer + "%")
+    == Step { packet: packet(1, "E", "the offer changed, so start both ends") }
+  expect receiver.status() == :stopped(:changed_offer)
+}
+
 test "an answer that's cut to fit the sender's packets agrees only to what it says" {
   var receiver = Receiver.new(Settings {})
   expect receiver.hear(0, "S", "** @-#Y3~").packet == packet(0, "Y", "~* @-#&")

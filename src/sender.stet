@@ -216,7 +216,8 @@ export fn Sender.timeout_seconds(self) -> Int { @link.timeout_seconds() }
 // The most characters of escaped data that the next packet may hold. It follows the line's errors.
 export fn Sender.data_size(self) -> Size { min(@pacer.size, @link.room()) }
 
-// Opens the transfer, by offering this end's settings.
+// Opens the transfer, by offering this end's settings. First discard whatever the port has
+// received, since an answer that's left from an earlier transfer would be taken for this one's.
 export fn Sender.start(edit self) -> Step fails Refusal {
   claim if succeeds { @may_return(result) and @reports(result.file, old self) }
 

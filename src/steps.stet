@@ -50,6 +50,8 @@ pub type Problem =
   | unexpected_packet
   // The file has a byte above 127, which neither the line nor a prefix can carry.
   | eighth_bit_unavailable
+  // The sender started again with other features, and might go by the answer to its earlier offer.
+  | changed_offer
 
 // Describes the problem to a person.
 export fn Problem.message(self) -> Text {
@@ -61,5 +63,6 @@ export fn Problem.message(self) -> Text {
     :unusable_offer => "unusable offer"
     :unexpected_packet => "unexpected packet"
     :eighth_bit_unavailable => "can't send 8-bit data without an eighth-bit prefix"
+    :changed_offer => "the offer changed, so start both ends again"
   }
 }

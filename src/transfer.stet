@@ -246,6 +246,7 @@ spec fn Transfer.is_ahead(self) -> Bool { @receiver.expected == (@sender.sequenc
 spec fn Transfer.is_receiver_ready(self) -> Bool {
   if @receiver.awaits_offer() { return @sender.sequence == 0 }
   @receiver.link.terms == agree(@reply(), @offer())
+    and @receiver.answers == [@reply()]
     and if @receiver.is_in_file() { @taken.name is not none and not @taken.is_complete }
 }
 

@@ -153,6 +153,7 @@ test "a restarted sender that reads the answer to the earlier offer doesn't spoi
   hear_earlier_sender(edit bench, Settings {})
   bench.run()
   expect bench.stored == [] and bench.senders_outcomes != [:complete]
+  expect bench.receiver.status() == :stopped(:changed_offer)
 }
 
 // Keeps the features, and gives every end the same mark and terminator, and some patience.

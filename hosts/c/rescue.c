@@ -157,6 +157,7 @@ static bool send_files(char **paths, int count) {
   Outgoing out = {.paths = paths};
   kermit_Sender sender;
   kermit_Sender_new(&settings, &sender);
+  tcflush(port.fd, TCIFLUSH);  // An answer that's already here was to some other offer.
   while (!is_over(kermit_Sender_status(&sender))) {
     kermit_Step step = next_sender_step(&sender, &out);
     if (step.file.kind != kermit_FileAction_nothing) {

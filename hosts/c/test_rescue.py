@@ -83,6 +83,13 @@ class BothEnds(ToolTest):
         self.assertEqual(self.transfer(files, ["-8"], prepare=leave_answer), ((0, "complete A\n", ""),) * 2)
         self.assertEqual(self.received(), files)
 
+    def test_blank_lines_between_packets_are_not_errors(self):
+        files = {"A": random.Random(5).randbytes(5000)}
+        self.write(files)
+        results = self.transfer(files, line=lambda data: data.replace(b"\r", b"\r\n\r\n"))
+        self.assertEqual(results, ((0, "complete A\n", ""),) * 2)
+        self.assertEqual(self.received(), files)
+
     def test_a_large_file_in_the_longest_packets(self):
         files = {"DISK.IMG": random.Random(2).randbytes(20_000_000) + bytes(20_000_000)}
         self.write(files)
@@ -148,3 +155,22 @@ class BothEnds(ToolTest):
         for options in (["-l", "19"], ["-l", "9025"], ["-m", "13"], ["-t", "x"], ["-7", "-8"]):
             process, _ = self.start(options, "receive", ["inbox"])
             self.assertEqual(self.result(process)[0], 2)
+
+
+class OneEnd(ToolTest):
+    """The far end is gone, so the tool has to give up by itself, within a few seconds."""
+
+    def assert_gives_up(self, process, message="too many retries", meanwhile=lambda: time.sleep(0.1)):
+        deadline = time.monotonic() + 30
+        while process.poll() is None and time.monotonic() < deadline:
+            meanwhile()
+        self.assertIsNotNone(process.poll(), "it's still waiting")
+        self.assertEqual(self.result(process), (1, "", f"stopped: {message}\n"))
+
+    def test_stray_bytes_do_not_hold_off_the_timeout(self):
+        def hiss():
+            os.write(far, b"\xff")
+            time.sleep(0.4)
+
+        process, far = self.start(["-r", "1"], "receive", ["inbox"])
+        self.assert_gives_up(process, meanwhile=hiss)

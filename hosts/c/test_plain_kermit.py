@@ -3,6 +3,7 @@
 import os
 import re
 import select
+import time
 
 from test_rescue import TIME_LIMIT, ToolTest
 
@@ -47,9 +48,12 @@ def encode(contents):
 class PlainKermit(ToolTest):
     check, unread = 1, b""
 
-    def put(self, sequence, kind, field=b""):
+    def packet(self, sequence, kind, field=b""):
         body = chars(len(field) + 2 + self.check, sequence % 64) + kind + field
-        os.write(self.port, b"\x01" + body + block_check(body, self.check) + b"\r")
+        return b"\x01" + body + block_check(body, self.check) + b"\r"
+
+    def put(self, sequence, kind, field=b""):
+        os.write(self.port, self.packet(sequence, kind, field))
 
     def get(self):
         """Returns the next packet's sequence number, kind, field and length."""
@@ -85,6 +89,15 @@ class PlainKermit(ToolTest):
         self.assertEqual(b"".join(map(decode, fields)), b"A" + CONTENTS)
         self.assertEqual(max(lengths), 200)
         self.assertEqual(self.result(sender), (0, "complete A\n", ""))
+
+    def test_its_packet_may_take_longer_than_the_timeout_on_a_slow_line(self):
+        _, self.port = self.start(["-t", "90"], "receive", ["inbox"])
+        self.put(0, b"S", b"~# @-#")  # A timeout of 3 seconds.
+        self.assertEqual(self.get()[:2], (0, b"Y"))
+        for byte in self.packet(1, b"F", b"N" * 40):
+            os.write(self.port, bytes([byte]))
+            time.sleep(0.1)  # As at 110 baud.
+        self.assertEqual(self.get()[:2], (1, b"Y"))
 
     def test_it_sends_each_packet_twice_with_its_own_prefixes_and_an_unsafe_name(self):
         receiver, self.port = self.start(["-t", "90"], "receive", ["inbox"])

@@ -90,6 +90,22 @@ class BothEnds(ToolTest):
         self.assertEqual(results, ((0, "complete A\n", ""),) * 2)
         self.assertEqual(self.received(), files)
 
+    def test_nothing_between_packets_costs_a_retry(self):
+        rng = random.Random(6)
+
+        def chatter():
+            size = rng.choice([0, 1, 5, 100, 3000])
+            return bytes(rng.choice([13, 10, rng.randrange(2, 256)]) for _ in range(size))
+
+        def line(data):
+            return b"".join(chatter() + b"\x01" if byte == 1 else bytes([byte]) for byte in data)
+
+        files = {"A": rng.randbytes(10_000), "B": b""}
+        self.write(files)
+        results = self.transfer(files, ["-r", "0", "-t", "90"], line)
+        self.assertEqual(results, ((0, "complete A\ncomplete B\n", ""),) * 2)
+        self.assertEqual(self.received(), files)
+
     def test_a_large_file_in_the_longest_packets(self):
         files = {"DISK.IMG": random.Random(2).randbytes(20_000_000) + bytes(20_000_000)}
         self.write(files)
@@ -174,3 +190,20 @@ class OneEnd(ToolTest):
 
         process, far = self.start(["-r", "1"], "receive", ["inbox"])
         self.assert_gives_up(process, meanwhile=hiss)
+
+    def test_no_noise_holds_off_the_timeout_at_either_end(self):
+        rng = random.Random(7)
+        noise = [byte for byte in range(256) if byte not in (1, 13)]
+
+        def hiss():
+            os.write(far, bytes([rng.choice(noise)]))
+            time.sleep(pause)
+
+        # After a mark, quick noise can't be told from a long packet.
+        for command in ("send", "receive"):
+            for start, pause in ((b"", 0.01), (b"", 0.7), (b"\x01~!Dcut short", 0.7)):
+                with self.subTest(command=command, start=start, pause=pause):
+                    process, far = self.start(["-r", "1"], command, ["inbox"])
+                    select.select([far], [], [], TIME_LIMIT)
+                    os.write(far, start)
+                    self.assert_gives_up(process, meanwhile=hiss)

@@ -81,7 +81,7 @@ export fn Receiver.status(self) -> Status {
   }
 }
 
-// How long the line may be silent before the caller reports a timeout.
+// How long to wait for a packet before the caller reports a timeout.
 export fn Receiver.timeout_seconds(self) -> Int { @link.timeout_seconds() }
 
 // Takes an event from the line. A receiver that has finished still answers a repeat of the last

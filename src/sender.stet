@@ -210,7 +210,7 @@ export fn Sender.status(self) -> Status {
   }
 }
 
-// How long the line may be silent before the caller reports a timeout.
+// How long to wait for a packet before the caller reports a timeout.
 export fn Sender.timeout_seconds(self) -> Int { @link.timeout_seconds() }
 
 // The most characters of escaped data that the next packet may hold. It follows the line's errors.

@@ -2,11 +2,12 @@
 
 // What the caller saw on the line.
 pub type Event =
-  // What came up to a terminator. The library finds the mark in it, and verifies the check.
+  // What came from a mark up to a terminator. The library verifies the check. Don't report what
+  // comes between packets, such as a prompt or a blank line, since it would count as damage.
   | packet([u8])
   // The caller already knows that a packet is bad, as from a parity error or a full buffer.
   | damaged
-  // The line has been silent for `timeout_seconds`.
+  // No packet has been arriving for `timeout_seconds`. Stray bytes shouldn't put this off.
   | timeout
 
 // What happens to the current file. A sender gives only `nothing`, `complete` and `interrupted`.

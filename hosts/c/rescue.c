@@ -7,6 +7,7 @@
 #include <stdlib.h>
 #include <string.h>
 #include <termios.h>
+#include <time.h>
 #include <unistd.h>
 #include "kermit.h"
 
@@ -57,11 +58,18 @@ static void send_packet(kermit_U8List packet) {
   if (!write_all(port.fd, packet) || tcdrain(port.fd) != 0) port.is_lost = true;
 }
 
-// Returns -1 if the line stays silent or is lost.
-static int read_byte(int64_t seconds) {
+static int64_t now_ms(void) {
+  struct timespec now;
+  clock_gettime(CLOCK_MONOTONIC, &now);
+  return (int64_t)now.tv_sec * 1000 + now.tv_nsec / 1000000;
+}
+
+// Returns -1 if the deadline passes or the line is lost.
+static int read_byte(int64_t deadline) {
   if (port.at == port.size) {
     struct pollfd wait = {.fd = port.fd, .events = POLLIN};
-    if (port.is_lost || poll(&wait, 1, (int)seconds * 1000) == 0) return -1;
+    int64_t left = deadline - now_ms();
+    if (port.is_lost || left <= 0 || poll(&wait, 1, (int)left) == 0) return -1;
     ssize_t size = read(port.fd, port.input, sizeof port.input);
     port.is_lost = size <= 0;
     if (port.is_lost) return -1;
@@ -71,14 +79,24 @@ static int read_byte(int64_t seconds) {
   return port.input[port.at++] & (port.has_parity ? 127 : 255);
 }
 
-// The event is good until the next call.
+// What one character takes on the slowest line, at 50 baud.
+enum { CHARACTER_MS = 200 };
+
+// Passes over whatever comes before a mark, such as a prompt or noise. The event is good until the
+// next call.
 static kermit_Event read_event(int64_t seconds) {
-  static uint8_t line[10000];  // The longest packet, with its header and padding.
+  static uint8_t line[10000];  // The longest packet, with room to spare.
+  int64_t deadline = now_ms() + seconds * 1000;
   for (size_t size = 0; size < sizeof line;) {
-    int byte = read_byte(seconds);
+    int byte = read_byte(deadline);
     if (byte < 0) return (kermit_Event){.kind = kermit_Event_timeout};
-    if (byte != settings.terminator) line[size++] = (uint8_t)byte;
-    else if (size > 0) return (kermit_Event){.kind = kermit_Event_packet, .packet = {line, size}};
+    if (size == 0 && byte != settings.mark) continue;
+    if (byte == settings.terminator) return (kermit_Event){.kind = kermit_Event_packet, .packet = {line, size}};
+    line[size++] = (uint8_t)byte;
+
+    // A packet gets the time that it takes to arrive, but can't save any up for a silence.
+    int64_t latest = now_ms() + seconds * 1000;
+    deadline = deadline + CHARACTER_MS < latest ? deadline + CHARACTER_MS : latest;
   }
   return (kermit_Event){.kind = kermit_Event_damaged};
 }

@@ -7,6 +7,7 @@ import select
 import signal
 import subprocess
 import tempfile
+import termios
 import time
 import tty
 import unittest
@@ -14,6 +15,13 @@ from pathlib import Path
 
 RESCUE = os.path.abspath(os.environ["RESCUE"])
 TIME_LIMIT = 120
+
+
+def obey_xoff(far, near):
+    """Turns on software flow control, which is how a serial port starts."""
+    mode = termios.tcgetattr(near)
+    mode[0] |= termios.IXON
+    termios.tcsetattr(near, termios.TCSANOW, mode)
 
 
 class ToolTest(unittest.TestCase):
@@ -104,6 +112,15 @@ class BothEnds(ToolTest):
         self.write(files)
         results = self.transfer(files, ["-r", "0", "-t", "90"], line)
         self.assertEqual(results, ((0, "complete A\ncomplete B\n", ""),) * 2)
+        self.assertEqual(self.received(), files)
+
+    def test_a_stray_xoff_does_not_hang_the_transfer(self):
+        def line(data):
+            return data + b"\x13" if data.startswith(b"\x01%!Y") else data  # After the name's ACK.
+
+        files = {"A": b"a"}
+        self.write(files)
+        self.assertEqual(self.transfer(files, line=line, prepare=obey_xoff), ((0, "complete A\n", ""),) * 2)
         self.assertEqual(self.received(), files)
 
     def test_a_large_file_in_the_longest_packets(self):

@@ -1,5 +1,6 @@
 """Runs the built tool, whose path is in RESCUE, at both ends of a pair of pseudo-terminals."""
 
+import contextlib
 import os
 import random
 import resource
@@ -58,7 +59,7 @@ class ToolTest(unittest.TestCase):
 class BothEnds(ToolTest):
     def transfer(self, names, options=(), line=lambda data: data, prepare=lambda far, near: None, **receiver_popen):
         """Passes what each end writes through `line`, and returns the sender's and receiver's results."""
-        receiver, right = self.start(options, "receive", ["inbox"], **receiver_popen)
+        receiver, right = self.start(options, "receive", ["inbox"], prepare, **receiver_popen)
         sender, left = self.start(options, "send", names, prepare)
         deadline = time.monotonic() + TIME_LIMIT
         while (sender.poll() is None or receiver.poll() is None) and time.monotonic() < deadline:
@@ -119,6 +120,21 @@ class BothEnds(ToolTest):
             return data + b"\x13" if data.startswith(b"\x01%!Y") else data  # After the name's ACK.
 
         files = {"A": b"a"}
+        self.write(files)
+        self.assertEqual(self.transfer(files, line=line, prepare=obey_xoff), ((0, "complete A\n", ""),) * 2)
+        self.assertEqual(self.received(), files)
+
+    def test_a_batch_gets_through_stray_xoffs_in_either_direction(self):
+        rng = random.Random(8)
+        chosen, count = set(rng.sample(range(12), 6)), 0
+
+        def line(data):
+            nonlocal count
+            at = rng.randrange(len(data))
+            count += 1
+            return data[:at] + b"\x13" + data[at:] if count - 1 in chosen else data
+
+        files = {"A": rng.randbytes(1000)}
         self.write(files)
         self.assertEqual(self.transfer(files, line=line, prepare=obey_xoff), ((0, "complete A\n", ""),) * 2)
         self.assertEqual(self.received(), files)
@@ -224,3 +240,22 @@ class OneEnd(ToolTest):
                     select.select([far], [], [], TIME_LIMIT)
                     os.write(far, start)
                     self.assert_gives_up(process, meanwhile=hiss)
+
+    def test_either_end_gives_up_whatever_holds_its_output(self):
+        def send_xoff(far, near):
+            obey_xoff(far, near)
+            os.write(far, b"\x13")
+
+        def fill(far, near):
+            os.set_blocking(near, False)
+            for _ in range(3):  # The terminal makes more room as it moves the bytes along.
+                with contextlib.suppress(BlockingIOError):
+                    while True:
+                        os.write(near, b"x")
+                time.sleep(0.2)
+
+        for command in ("send", "receive"):
+            for prepare, message in ((send_xoff, "too many retries"), (fill, "the port was lost")):
+                with self.subTest(command=command, prepare=prepare.__name__):
+                    process, _ = self.start(["-r", "1"], command, ["inbox"], prepare)
+                    self.assert_gives_up(process, message)

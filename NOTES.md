@@ -42,5 +42,7 @@
   reports that file interrupted. This library's own receiver can only cancel the whole transfer.
 - `rescue` ignores whatever comes before a mark, so a packet whose mark is lost costs a timeout. A packet
   that has begun gets up to a fifth of a second more for each character.
+- If the port sends nothing for `-t` seconds, `rescue` overrides any XOFF. If that happens more than
+  `-r` times in a row, it stops and says that the port was lost.
 - `rescue` keeps a received name's first 199 bytes, and turns whatever isn't a letter, a digit or an
   inner `.` or `-` into `_`. If the name is taken, it adds `.1`, `.2` and so on.

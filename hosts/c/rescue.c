@@ -1,11 +1,14 @@
 // A small transfer tool. It keeps the port, the files and the clock, and the library does the rest.
 #define _DEFAULT_SOURCE
 #include <ctype.h>
+#include <errno.h>
 #include <fcntl.h>
 #include <poll.h>
+#include <signal.h>
 #include <stdio.h>
 #include <stdlib.h>
 #include <string.h>
+#include <sys/ioctl.h>
 #include <termios.h>
 #include <time.h>
 #include <unistd.h>
@@ -44,18 +47,39 @@ static bool open_port(const char *path) {
   return tcsetattr(port.fd, TCSANOW, &mode) == 0;
 }
 
-static bool write_all(int fd, kermit_U8List bytes) {
-  for (size_t at = 0; at < bytes.size;) {
-    ssize_t written = write(fd, bytes.data + at, bytes.size - at);
-    if (written <= 0) return false;
-    at += (size_t)written;
-  }
-  return true;
+// An alarm only has to interrupt the call that's waiting.
+static void wake(int signal) { (void)signal; }
+
+static int bytes_queued(void) {
+  int count;
+  return ioctl(port.fd, TIOCOUTQ, &count) == 0 ? count : 0;
 }
 
 // Waits until the packet has left, so that a slow line doesn't use up the timeout.
 static void send_packet(kermit_U8List packet) {
-  if (!write_all(port.fd, packet) || tcdrain(port.fd) != 0) port.is_lost = true;
+  int64_t stalls = 0;
+  for (size_t at = 0; !port.is_lost;) {
+    int queued = bytes_queued();
+    alarm((unsigned)settings.timeout_seconds);
+    ssize_t result = at < packet.size ? write(port.fd, packet.data + at, packet.size - at) : tcdrain(port.fd);
+    bool has_failed = result < 0 && errno != EINTR;
+    alarm(0);
+
+    if (result == 0) return;
+    if (result > 0) at += (size_t)result;
+    if (has_failed) {
+      port.is_lost = true;
+    } else if (result > 0 || bytes_queued() < queued) {
+      stalls = 0;
+    } else if (stalls++ < settings.max_retries) {
+      // Noise may have made an XOFF, or the line may have swallowed its XON. This pair undoes one.
+      tcflow(port.fd, TCOOFF);
+      tcflow(port.fd, TCOON);
+    } else {
+      tcflush(port.fd, TCOFLUSH);  // Or else closing the port would wait too.
+      port.is_lost = true;
+    }
+  }
 }
 
 static int64_t now_ms(void) {
@@ -224,6 +248,15 @@ static void close_file(Incoming *in, bool is_complete) {
   printf("%s %s\n", is_complete ? "complete" : "interrupted", is_complete ? in->name : in->partial);
 }
 
+static bool write_all(int fd, kermit_U8List bytes) {
+  for (size_t at = 0; at < bytes.size;) {
+    ssize_t written = write(fd, bytes.data + at, bytes.size - at);
+    if (written <= 0) return false;
+    at += (size_t)written;
+  }
+  return true;
+}
+
 static bool apply(Incoming *in, kermit_FileAction action) {
   switch (action.kind) {
     case kermit_FileAction_open: return create_file(in, action.open);
@@ -313,6 +346,7 @@ int main(int argc, char **argv) {
   if (!(is_sending || is_receiving) || is_line_unclear || settings.mark == settings.terminator) exit_with_usage();
 
   setvbuf(stdout, NULL, _IOLBF, 0);
+  sigaction(SIGALRM, &(struct sigaction){.sa_handler = wake}, NULL);
   if (!open_port(words[1])) {
     perror(words[1]);
     return 1;

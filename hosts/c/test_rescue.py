@@ -194,6 +194,17 @@ class BothEnds(ToolTest):
         self.transfer(["A"])
         self.assertEqual(self.received(), {**earlier, "A.2": b"new"})
 
+    def test_a_file_that_appears_during_the_transfer_is_not_overwritten(self):
+        def line(data):
+            if (self.inbox / "A.partial").exists() and not (self.inbox / "A").exists():
+                (self.inbox / "A").write_bytes(b"notes")
+            return data
+
+        self.write({"A": b"new"})
+        _, receiver = self.transfer(["A"], line=line)
+        self.assertEqual(self.received(), {"A": b"notes", "A.1": b"new"})
+        self.assertEqual(receiver, (0, "complete A.1\n", ""))
+
     def test_a_name_is_made_safe_and_cut_to_199_bytes(self):
         files = {"-a-b": b"1", ".a.b": b"2", "a b\x1b$": b"3", "N" * 250: b"4"}
         self.write(files)

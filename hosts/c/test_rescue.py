@@ -205,6 +205,31 @@ class BothEnds(ToolTest):
         self.assertEqual(self.received(), {"A": b"notes", "A.1": b"new"})
         self.assertEqual(receiver, (0, "complete A.1\n", ""))
 
+    def test_nothing_in_the_folder_is_replaced_whatever_it_is_and_whenever_it_came(self):
+        rng = random.Random(9)
+        makers = [lambda path: path.write_bytes(b"old"), lambda path: path.symlink_to("gone"), Path.mkdir]
+        files = {f"N{number}": b"N%d" % number for number in range(10, 50)}  # Each holds its own name.
+        others = {}
+
+        def put_something_in_the_way(name):
+            path = self.inbox / (name + rng.choice(["", "", ".1", ".partial", ".1.partial"]))
+            if not os.path.lexists(path):
+                rng.choice(makers)(path)
+                others[path] = path.lstat()[:2]  # Its kind and its inode.
+
+        def line(data):
+            if data[3:4] in (b"F", b"D"):  # The receiver is waiting for this packet.
+                put_something_in_the_way(data[4:7].decode())
+            return data
+
+        self.write(files)
+        _, (code, output, errors) = self.transfer(files, ["-r", "0", "-t", "90"], line)
+        self.assertEqual((code, errors), (0, ""))
+        self.assertEqual({path: path.lstat()[:2] for path in others}, others)
+        saved = [self.inbox / report.removeprefix("complete ") for report in output.splitlines()]
+        self.assertEqual([path.read_bytes() for path in saved], list(files.values()))
+        self.assertEqual(set(self.inbox.iterdir()), {*others, *saved})
+
     def test_a_name_is_made_safe_and_cut_to_199_bytes(self):
         files = {"-a-b": b"1", ".a.b": b"2", "a b\x1b$": b"3", "N" * 250: b"4"}
         self.write(files)

@@ -45,4 +45,5 @@
 - If the port sends nothing for `-t` seconds, `rescue` overrides any XOFF. If that happens more than
   `-r` times in a row, it stops and says that the port was lost.
 - `rescue` keeps a received name's first 199 bytes, and turns whatever isn't a letter, a digit or an
-  inner `.` or `-` into `_`. If the name is taken, it adds `.1`, `.2` and so on.
+  inner `.` or `-` into `_`. If the name is taken, or is by the time that the file is complete, it adds
+  `.1`, `.2` and so on.

@@ -9,6 +9,7 @@
 #include <stdlib.h>
 #include <string.h>
 #include <sys/ioctl.h>
+#include <sys/stat.h>
 #include <termios.h>
 #include <time.h>
 #include <unistd.h>
@@ -220,24 +221,48 @@ static bool send_files(char **paths, int count) {
 // A file is NAME.partial until it's complete, and stays so if it's interrupted.
 typedef struct {
   int fd;  // -1 between files.
-  char name[220], partial[230];
+  char stem[200], name[220], partial[230];
   bool has_interrupted;
 } Incoming;
 
-// Makes the name safe to use in the current folder, and numbers it so that nothing is overwritten.
+// A link that leads nowhere takes up its name too.
+static bool is_taken(const char *name) {
+  struct stat status;
+  return lstat(name, &status) == 0;
+}
+
+// Numbers the name if it's taken, either by a whole file or by a partial one.
+static void choose_name(Incoming *in) {
+  char partial[sizeof in->partial];
+  int number = 0;
+  do {
+    snprintf(in->name, sizeof in->name, number ? "%s.%d" : "%s", in->stem, number);
+    snprintf(partial, sizeof partial, "%s.partial", in->name);
+    number++;
+  } while (is_taken(in->name) || is_taken(partial));
+}
+
+// Makes the name safe to use in the current folder.
 static bool create_file(Incoming *in, kermit_U8List name) {
-  char safe[200] = "_";
-  for (size_t at = 0; at < name.size && at < sizeof safe - 1; at++) {
+  strncpy(in->stem, "_", sizeof in->stem);
+  for (size_t at = 0; at < name.size && at < sizeof in->stem - 1; at++) {
     uint8_t byte = name.data[at];
-    safe[at] = isalnum(byte) || (at > 0 && (byte == '.' || byte == '-')) ? (char)byte : '_';
+    in->stem[at] = isalnum(byte) || (at > 0 && (byte == '.' || byte == '-')) ? (char)byte : '_';
   }
-  for (int number = 0;; number++) {
-    snprintf(in->name, sizeof in->name, number ? "%s.%d" : "%s", safe, number);
-    snprintf(in->partial, sizeof in->partial, "%s.partial", in->name);
-    if (access(in->name, F_OK) != 0 && access(in->partial, F_OK) != 0) break;
-  }
+  choose_name(in);
+  snprintf(in->partial, sizeof in->partial, "%s.partial", in->name);
   in->fd = open(in->partial, O_WRONLY | O_CREAT | O_EXCL, 0666);
   return in->fd >= 0;
+}
+
+// The name may have been taken since the file began. A link never replaces anything, as a rename
+// would, but some file systems have no links.
+static bool give_final_name(Incoming *in) {
+  while (link(in->partial, in->name) != 0) {
+    if (!is_taken(in->name)) return rename(in->partial, in->name) == 0;
+    choose_name(in);
+  }
+  return unlink(in->partial) == 0;
 }
 
 static void close_file(Incoming *in, bool is_complete) {
@@ -262,7 +287,7 @@ static bool apply(Incoming *in, kermit_FileAction action) {
     case kermit_FileAction_open: return create_file(in, action.open);
     case kermit_FileAction_store: return write_all(in->fd, action.store);
     case kermit_FileAction_complete: {
-      bool is_saved = fsync(in->fd) == 0 && rename(in->partial, in->name) == 0;
+      bool is_saved = fsync(in->fd) == 0 && give_final_name(in);
       if (is_saved) close_file(in, true);
       return is_saved;
     }

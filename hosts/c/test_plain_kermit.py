@@ -99,6 +99,17 @@ class PlainKermit(ToolTest):
             time.sleep(0.1)  # As at 110 baud.
         self.assertEqual(self.get()[:2], (1, b"Y"))
 
+    def test_its_repeat_of_the_last_packet_is_answered_though_the_timeouts_differ(self):
+        receiver, self.port = self.start(["-t", "6"], "receive", ["inbox"])
+        self.put(0, b"S", b"~\" @-#")  # The tool is asked to wait only 2 seconds.
+        self.get()
+        self.put(1, b"B")
+        self.assertEqual(self.get()[:2], (1, b"Y"))  # Say that the line loses this.
+        time.sleep(5)
+        self.assertIsNone(receiver.poll(), "the tool has left")
+        self.put(1, b"B")
+        self.assertEqual(self.get()[:2], (1, b"Y"))
+
     def test_it_sends_each_packet_twice_with_its_own_prefixes_and_an_unsafe_name(self):
         receiver, self.port = self.start(["-t", "90"], "receive", ["inbox"])
         self.put(0, b"S", b"~\" @-!%2")

@@ -109,6 +109,16 @@ test "one repeated packet doesn't double all that follow" {
   expect bench.senders_packets.size < calm.senders_packets.size + 15
 }
 
+test "a finished receiver outwaits a sender that has to repeat the batch's end" (
+  sender: Settings,
+  receiver: Settings,
+) {
+  var bench = Bench([], sender: on_default_line(sender), receiver: on_default_line(receiver))
+  bench.run()
+  expect bench.receiver.status() == :finished
+  expect bench.receiver.timeout_seconds() > bench.sender.timeout_seconds()
+}
+
 type Interruption = line_dies | answers_are_lost | sender_cancels | receiver_cancels
 
 test "wherever a transfer is interrupted, only whole files are complete" (

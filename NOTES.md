@@ -36,6 +36,7 @@
 - An end puts up with `max_retries` errors in a row, and that includes waiting for the other to start.
 - The sender never takes a NAK for an ACK. If the ACK of a file's ending never arrives, it reports the
   file interrupted, even though the receiver may have all of it.
+- A finished receiver waits for a repeat one second longer than either end's timeout.
 - If the ACK of the batch's end never arrives, the sender stops with `too_many_retries`. The files that
   it reported complete are still complete.
 - A receiver may decline a file or the rest of the batch, with Kermit's X or Z, and the sender then

@@ -82,7 +82,12 @@ export fn Receiver.status(self) -> Status {
 }
 
 // How long to wait for a packet before the caller reports a timeout.
-export fn Receiver.timeout_seconds(self) -> Int { @link.timeout_seconds() }
+export fn Receiver.timeout_seconds(self) -> Int {
+  if @phase is not :finished { return @link.timeout_seconds() }
+
+  // No NAK prompts a repeat now, so this has to outlast the wait that the sender was asked for.
+  max(@link.timeout_seconds(), @link.settings.timeout_seconds) + 1
+}
 
 // Takes an event from the line. A receiver that has finished still answers a repeat of the last
 // packet, so keep calling this until a timeout, in case its answer was lost.

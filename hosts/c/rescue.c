@@ -299,7 +299,7 @@ static bool apply(Incoming *in, kermit_FileAction action) {
 // The sender repeats its last packet if the answer to that was lost.
 static void answer_repeats(kermit_Receiver *receiver) {
   for (int64_t count = 0; count < settings.max_retries; count++) {
-    kermit_Event event = read_event(kermit_Receiver_timeout_seconds(receiver) + 1);
+    kermit_Event event = read_event(kermit_Receiver_timeout_seconds(receiver));
     if (event.kind == kermit_Event_timeout) return;
     kermit_Step step = kermit_Receiver_handle(receiver, &event);
     send_packet(step.packet);

@@ -55,6 +55,11 @@ class PlainKermit(ToolTest):
     def put(self, sequence, kind, field=b""):
         os.write(self.port, self.packet(sequence, kind, field))
 
+    def hang_up(self):
+        """Closes the port, so that a finished receiver doesn't wait for a repeat."""
+        with open(os.devnull) as nothing:
+            os.dup2(nothing.fileno(), self.port)
+
     def get(self):
         """Returns the next packet's sequence number, kind, field and length."""
         while b"\r" not in self.unread:
@@ -125,5 +130,6 @@ class PlainKermit(ToolTest):
                     pass
                 self.assertEqual(answer[:3], (sequence % 64, b"Y", b""))
 
+        self.hang_up()
         self.assertEqual(self.result(receiver), (0, "complete _._DK0_A.MAC\n", ""))
         self.assertEqual(self.received(), {"_._DK0_A.MAC": CONTENTS})

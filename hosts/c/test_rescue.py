@@ -242,6 +242,20 @@ class BothEnds(ToolTest):
             self.assertEqual(self.result(process)[0], 2)
 
 
+class PortModes(ToolTest):
+    def input_flags_left(self, flags):
+        """Returns what's left of these input flags once the tool has set up its port."""
+        def set_flags(far, near):
+            termios.tcsetattr(near, termios.TCSANOW, [flags, *termios.tcgetattr(near)[1:]])
+
+        _, far = self.start([], "send", ["A"], set_flags)
+        select.select([far], [], [], TIME_LIMIT)
+        return termios.tcgetattr(far)[0]
+
+    def test_parity_is_still_checked(self):
+        self.assertEqual(self.input_flags_left(termios.INPCK), termios.INPCK)
+
+
 class OneEnd(ToolTest):
     """The far end is gone, so the tool has to give up by itself, within a few seconds."""
 

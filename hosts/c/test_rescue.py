@@ -255,6 +255,13 @@ class PortModes(ToolTest):
     def test_parity_is_still_checked(self):
         self.assertEqual(self.input_flags_left(termios.INPCK), termios.INPCK)
 
+    def test_parity_checks_and_flow_control_are_kept_and_nothing_that_changes_a_good_byte(self):
+        kept = "INPCK IGNPAR IXON IXOFF IXANY".split()
+        for name in kept + "ISTRIP PARMRK INLCR IGNCR ICRNL BRKINT".split():
+            with self.subTest(name):
+                flag = getattr(termios, name)
+                self.assertEqual(self.input_flags_left(flag), flag if name in kept else 0)
+
 
 class OneEnd(ToolTest):
     """The far end is gone, so the tool has to give up by itself, within a few seconds."""

@@ -29,7 +29,8 @@
   six-bit one.
 - By default the line isn't trusted with the eighth bit. If the other end has no prefix for it, a byte
   above 127 stops the sender, and a name that has one is refused.
-- The library never strips parity. That's the port's job, or `rescue -7`'s.
+- The library never strips parity. That's the port's job, or `rescue -7`'s. `rescue` turns stty's
+  `istrip` off.
 - A name that's empty or doesn't fit in one packet is refused, and never cut short.
 - Data starts at 64 characters a packet, halves at each error, and grows by a quarter after four clean
   packets.

@@ -36,12 +36,13 @@ static struct {
   ssize_t size, at;
 } port;
 
-// Leaves the port's speed, parity and flow control as stty set them.
+// Leaves the port's speed, parity and flow control as stty set them. It turns istrip off, since that
+// would quietly spoil eight-bit data, and -7 does its job.
 static bool open_port(const char *path) {
   port.fd = open(path, O_RDWR | O_NOCTTY);
   struct termios mode;
   if (port.fd < 0 || tcgetattr(port.fd, &mode) != 0) return false;
-  mode.c_iflag &= IXON | IXOFF;
+  mode.c_iflag &= INPCK | IGNPAR | IXON | IXOFF | IXANY;
   mode.c_oflag = mode.c_lflag = 0;
   mode.c_cc[VMIN] = 1;
   mode.c_cc[VTIME] = 0;

@@ -105,7 +105,7 @@ class PlainKermit(ToolTest):
         self.assertEqual(self.get()[:2], (1, b"Y"))
 
     def test_its_repeat_of_the_last_packet_is_answered_though_the_timeouts_differ(self):
-        receiver, self.port = self.start(["-t", "6"], "receive", ["inbox"])
+        receiver, self.port = self.start(["-t", "90"], "receive", ["inbox"])
         self.put(0, b"S", b"~\" @-#")  # The tool is asked to wait only 2 seconds.
         self.get()
         self.put(1, b"B")

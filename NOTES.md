@@ -6,9 +6,15 @@
 - Shorter retries are offered by bit 32 of a second capability character, which Kermit leaves
   unassigned. If an old Kermit is confused by it, turn `allows_shorter_retries` off. Should it be off
   by default?
-- Rule 1 can't hold against damage that passes a packet's check, and Kermit's opening packets have only
-  the six-bit one (README.md, "What the checks miss"). Two ends of this library could confirm the terms
-  or a whole file's checksum under the CRC, but that's another addition to Kermit. Is it wanted?
+- Rule 1 can't hold where the ends get different terms without knowing it. That takes damage that passes
+  an opening packet's six-bit check, or a restarted sender whose offer is lost (README.md, "What the
+  checks miss"). Two ends of this library could confirm the terms or a whole file's checksum under the
+  CRC, but that's another addition to Kermit. Is it wanted?
+- A receiver whose line may lose the eighth bit still accepts a sender that has no prefix for it, so a
+  file can lose those bits and be reported complete. Refusing would shut out the oldest Kermits, even for
+  plain text. Should it refuse, or warn?
+- A plain Kermit has to be sent the same packet again, so a long one may never cross a line that has
+  turned bad, and the file is interrupted. Should the default length be 94 in place of 1000?
 
 ## Rules that must always hold
 1. **Exact bytes.** A file arrives with every byte as it was, including its old line endings.
@@ -22,7 +28,8 @@
 
 ## Other rules
 - Until the other end's offer is accepted, packets are at most 20 long, and have this end's own padding
-  and terminator. An offer of less than 10 stops the transfer.
+  and terminator. So a terminator other than CR has to be set at both ends.
+- An offer of packets shorter than 10 stops the transfer.
 - Until the first name, a receiver answers each offer afresh. If an earlier answer would give the sender
   other terms, as after a restart with other features, it stops with `changed_offer`.
 - A receiver takes the sender's check if it's no stronger than `best_check`. Otherwise both use the

@@ -152,3 +152,11 @@ test "an error message that wasn't escaped is kept as it came" {
   _ = receiver.hear(2, "E", "bad block #")
   expect receiver.status() == :stopped(:other_end("bad block #"))
 }
+
+// This is a limit of Kermit's, which README.md and NOTES.md describe.
+test "with no prefix for them, two eighth bits that the line strips pass the six-bit check" {
+  var receiver = receiver_in_file()
+  stripped = packet(2, "D", "caf\u{e9}").map(byte => byte % 128)
+  expect receiver.handle(:packet(stripped)) == ack(2, :store("cafC)".bytes))
+  expect receiver.hear(3, "Z") == ack(3, :complete)
+}

@@ -255,3 +255,9 @@ test "packets have the receiver's padding and terminator, but the sender's contr
   padded = concat([[127, 127], packet(1, "F", "!##").trim_end(), "\n"])
   expect sender.begin_file("!#") == Step { packet: padded }
 }
+
+test "a Kermit that claims shorter retries by mistake gets its file interrupted" {
+  var sender = sender_with_two_versions()
+  for _ in 0..19 { expect sender.hear(2, "Y").file == :nothing }
+  expect sender.hear(2, "Y").file == :interrupted
+}

@@ -36,6 +36,7 @@ pub data Settings {
   padding: Digit = 0,
   // Begins each packet. It can't be negotiated, so set it at both ends if the line swallows it.
   mark: ControlCharacter = 1,
-  // What this end needs after each packet.
+  // What this end needs after each packet. It also ends this end's packets until terms are agreed,
+  // so set it at both ends.
   terminator: ControlCharacter = '\r',
 } where mark != terminator

@@ -198,7 +198,18 @@ test "a sender that's restarted with the same features passes its batch" (
   expect bench.is_intact()
 }
 
-// This is a limit of Kermit's, which README.md and NOTES.md describe.
+// The last two tests show limits of Kermit's, which README.md and NOTES.md describe.
+
+test "a restarted sender whose offer is lost can go by the earlier answer, and spoil a file" {
+  file = File { name: ['A'], bytes: "a && b".bytes }
+  var bench = Bench([file], sender: Settings { eighth_bit: :if_asked })
+  hear_earlier_sender(edit bench, Settings {})
+  _ = bench.sender.start()
+  bench.run()
+  expect bench.senders_outcomes == [:complete] and bench.receivers_outcomes == [:complete]
+  expect bench.stored[0].bytes == concat(["a ", [0xa6], " b"])
+}
+
 test "one changed byte in the opening packet can pass its check, and spoil a complete file" {
   var bench = Bench([File { name: ['A'], bytes: "of a\r".bytes }])
   bench.advance()

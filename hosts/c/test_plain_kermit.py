@@ -95,14 +95,21 @@ class PlainKermit(ToolTest):
         self.assertEqual(max(lengths), 200)
         self.assertEqual(self.result(sender), (0, "complete A\n", ""))
 
-    def test_its_packet_may_take_longer_than_the_timeout_on_a_slow_line(self):
+    def answer_to_slow(self, packet):
+        """Opens a transfer, and then sends a packet that takes longer than the timeout to arrive."""
         _, self.port = self.start(["-t", "90"], "receive", ["inbox"])
         self.put(0, b"S", b"~# @-#")  # A timeout of 3 seconds.
         self.assertEqual(self.get()[:2], (0, b"Y"))
-        for byte in self.packet(1, b"F", b"N" * 40):
+        for byte in packet:
+            self.assertFalse(select.select([self.port], [], [], 0.1)[0], "the tool cut in")  # As at 110 baud.
             os.write(self.port, bytes([byte]))
-            time.sleep(0.1)  # As at 110 baud.
-        self.assertEqual(self.get()[:2], (1, b"Y"))
+        return self.get()[:2]
+
+    def test_its_packet_may_take_longer_than_the_timeout_on_a_slow_line(self):
+        self.assertEqual(self.answer_to_slow(self.packet(1, b"F", b"N" * 40)), (1, b"Y"))
+
+    def test_its_slow_packet_is_heard_out_even_if_the_mark_is_lost(self):
+        self.assertEqual(self.answer_to_slow(self.packet(1, b"F", b"N" * 40)[1:]), (1, b"N"))
 
     def test_its_repeat_of_the_last_packet_is_answered_though_the_timeouts_differ(self):
         receiver, self.port = self.start(["-t", "90"], "receive", ["inbox"])

@@ -49,8 +49,8 @@
   it reported complete are still complete.
 - A receiver may decline a file or the rest of the batch, with Kermit's X or Z, and the sender then
   reports that file interrupted. This library's own receiver can only cancel the whole transfer.
-- `rescue` ignores whatever comes before a mark, so a packet whose mark is lost costs a timeout. A packet
-  that has begun gets up to a fifth of a second more for each character.
+- `rescue` ignores whatever comes before a mark, so a packet whose mark is lost costs a timeout. It waits
+  up to a fifth of a second longer for each character of what may be a packet.
 - If the port sends nothing for `-t` seconds, `rescue` overrides any XOFF. If that happens more than
   `-r` times in a row, it stops and says that the port was lost.
 - `rescue` keeps a received name's first 199 bytes, and turns whatever isn't a letter, a digit or an

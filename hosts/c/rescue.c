@@ -112,11 +112,20 @@ enum { CHARACTER_MS = 200 };
 // next call.
 static kermit_Event read_event(int64_t seconds) {
   static uint8_t line[10000];  // The longest packet, with room to spare.
-  int64_t deadline = now_ms() + seconds * 1000;
+  int64_t due = now_ms() + seconds * 1000, deadline = due;
+  bool has_mark = false;
   for (size_t size = 0; size < sizeof line;) {
     int byte = read_byte(deadline);
     if (byte < 0) return (kermit_Event){.kind = kermit_Event_timeout};
-    if (size == 0 && byte != settings.mark) continue;
+    if (!has_mark && iscntrl(byte & 127)) {
+      // What came before this may have been a packet that lost its mark, so it was heard out.
+      size = 0;
+      has_mark = byte == settings.mark;
+      if (!has_mark) {
+        deadline = due;
+        continue;
+      }
+    }
     if (byte == settings.terminator) return (kermit_Event){.kind = kermit_Event_packet, .packet = {line, size}};
     line[size++] = (uint8_t)byte;
 

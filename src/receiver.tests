@@ -126,6 +126,16 @@ test "a new name or the batch's end in the middle of a file interrupts it" {
     == Step { file: :interrupted, packet: packet(2, "E", "unexpected packet") }
 }
 
+test "data after a file's ending stops the transfer, though the file is complete" {
+  var receiver = Receiver.new(Settings {})
+  _ = receiver.hear(0, "S", "p! @-#Y1")
+  _ = receiver.hear(1, "F", "A")
+  expect receiver.hear(2, "D", "one") == ack(2, :store("one".bytes))
+  expect receiver.hear(3, "Z") == ack(3, :complete)
+  expect receiver.hear(4, "D", "two") == Step { packet: packet(4, "E", "unexpected packet") }
+  expect receiver.status() == :stopped(:unexpected_packet)
+}
+
 test "the sender's error interrupts the file, and its message is made safe to print" {
   var receiver = receiver_in_file()
   expect receiver.hear(40, "E", "disk#[error") == Step { file: :interrupted }

@@ -140,3 +140,17 @@ class PlainKermit(ToolTest):
         self.hang_up()
         self.assertEqual(self.result(receiver), (0, "complete _._DK0_A.MAC\n", ""))
         self.assertEqual(self.received(), {"_._DK0_A.MAC": CONTENTS})
+
+    def send_to_tool(self, offer, packets, options=()):
+        """Sends each packet once the last has been answered, and returns the tool's process."""
+        receiver, self.port = self.start(["-t", "90", *options], "receive", ["inbox"])
+        for sequence, (kind, field) in enumerate([(b"S", offer), *packets]):
+            self.put(sequence, kind, field)
+            while self.get()[1] == b"N":  # On a busy machine, the tool may time out.
+                pass
+        return receiver
+
+    def test_its_data_after_a_complete_file_stops_the_tool(self):
+        receiver = self.send_to_tool(b"p! @-#Y1", [(b"F", b"A"), (b"D", b"one"), (b"Z", b""), (b"D", b"two")])
+        self.assertEqual(self.result(receiver), (1, "complete A\n", "stopped: unexpected packet\n"))
+        self.assertEqual(self.received(), {"A": b"one"})

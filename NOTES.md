@@ -25,6 +25,7 @@
    accept.
 5. **No false success.** An interrupted file is never reported complete, at either end.
 6. **Errors shrink packets.** Packets get shorter when errors rise, and a dead line ends the transfer.
+7. **No false finish.** A transfer that stopped is never reported finished.
 
 ## Other rules
 - Until the other end's offer is accepted, packets are at most 20 long, and have this end's own padding

@@ -74,6 +74,12 @@ export fn Receiver.new(settings: Settings) -> Receiver { Receiver { link: Link.n
 
 // This is `needs_event` until the transfer has finished or stopped.
 export fn Receiver.status(self) -> Status {
+  // **No false finish.**
+  claim (result is :finished) == (@phase is :finished)
+  claim every problem: Problem {
+    (result == :stopped(problem)) == (@phase == :stopped(problem))
+  }
+
   match @phase {
     :awaiting_offer | :awaiting_first_file | :in_file | :between_files => :needs_event
     :finished => :finished
@@ -176,6 +182,17 @@ export fn Receiver.handle(edit self, event: Event) -> Step {
   claim (result.file is :open(_)) == (old @phase is not :in_file and @phase is :in_file)
   claim if old @phase is :finished | :stopped(_) { @phase == old @phase }
 
+  // **No false finish.** Only the batch's end, in its turn and outside a file, finishes a transfer.
+  claim if @status() is :finished and old @phase is not :finished {
+    old @phase is :awaiting_first_file | :between_files
+      and arrived?.kind == :end_of_batch
+      and arrived?.sequence == old @expected
+  }
+
+  claim if old @phase is not :finished | :stopped(_) {
+    (@status() is :stopped(:other_end(_))) == (arrived?.kind == :error)
+  }
+
   // **A dead line ends the transfer.** Each error uses up a retry, and only an ACK restores them.
   claim if arrived is none and old @phase is not :finished | :stopped(_) {
     if (old @link).retries_left() > 0 {
@@ -211,7 +228,8 @@ export fn Receiver.handle(edit self, event: Event) -> Step {
 export fn Receiver.cancel(edit self) -> Step {
   claim @may_return(result)
   claim result.file == if old @phase is :in_file { :interrupted } else { :nothing }
-  claim @phase is :finished | :stopped(_)
+  claim @phase
+    == if old @phase is :finished | :stopped(_) { old @phase } else { :stopped(:canceled) }
 
   @stop(:canceled)
 }

@@ -110,6 +110,9 @@ pub type Sender {
     if old @phase is :finished | :stopped(_) { @phase == old @phase }
   }
 
+  // **No false finish.** `handle` says what finishes a transfer.
+  claim every pub method except [handle] { @is_finished() == (old self).is_finished() }
+
 internal spec fn Sender.is_started(self) -> Bool { @phase is not :unstarted }
 internal spec fn Sender.is_finished(self) -> Bool { @phase is :finished }
 internal spec fn Sender.is_stopped(self) -> Bool { @phase is :stopped(_) }
@@ -200,6 +203,12 @@ internal spec fn Sender.is_in_file(self) -> Bool {
 export fn Sender.new(settings: Settings) -> Sender { Sender { link: Link.new(settings) } }
 
 export fn Sender.status(self) -> Status {
+  // **No false finish.**
+  claim (result is :finished) == (@phase is :finished)
+  claim every problem: Problem {
+    (result == :stopped(problem)) == (@phase == :stopped(problem))
+  }
+
   match @phase {
     :unstarted => :needs_start
     :awaiting_ack(_) => :needs_event
@@ -303,7 +312,7 @@ export fn Sender.finish(edit self) -> Step fails Refusal {
 export fn Sender.cancel(edit self) -> Step {
   claim @may_return(result) and @reports(result.file, old self)
   claim result.file is not :complete
-  claim @phase is :finished | :stopped(_)
+  claim if old @phase is not :finished | :stopped(_) { @status() is :stopped(:canceled) }
 
   @stop(:canceled)
 }
@@ -359,6 +368,24 @@ export fn Sender.handle(edit self, event: Event) -> Step {
     == (old @phase is :awaiting_ack(:ending)
       and ack is some(packet)
       and packet.field.first() is not some('X' | 'Z'))
+
+  // **No false finish.** Only the ACK of the batch's end finishes a transfer, unless it was
+  // declined.
+  claim if old @phase is :awaiting_ack(:goodbye) and ack is not none {
+    @status() == if old @is_batch_declined { :stopped(:declined) } else { :finished }
+  } else {
+    @is_finished() == (old self).is_finished()
+  }
+
+  claim @is_batch_declined
+    == (old @is_batch_declined
+      or (old @phase is :awaiting_ack(:piece(_) | :ending | :abandonment)
+        and ack is some(packet)
+        and packet.field.first() == 'Z'))
+
+  claim if old @phase is not :finished | :stopped(_) {
+    (@status() is :stopped(:other_end(_))) == ((old @link).arrived(event)?.kind == :error)
+  }
 
   // A file with a piece that was declined is abandoned.
   claim if old @phase is :awaiting_ack(:piece(_))

@@ -45,6 +45,9 @@ pub type Transfer {
   }
   claim if @is_confirmed { @taken.is_complete }
 
+  // **No false finish.**
+  claim if @sender.is_finished() { @receiver.is_finished() }
+
   // The rest say why those stay true.
   claim @sender.link.settings.mark == @receiver.link.settings.mark
   claim not @sender.is_batch_declined
@@ -337,6 +340,7 @@ spec fn Transfer.is_truthful(self, ack: Packet) -> Bool {
     :end_of_file => ack.field.is_empty()
       and not @receiver.is_in_file()
       and if flight.field.is_empty() { @taken.is_complete }
+    :end_of_batch => @receiver.is_finished()
     else => true
   }
 }

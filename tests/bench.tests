@@ -140,7 +140,7 @@ pub fn Bench.follow_receiver(edit self, step: Step) {
 }
 
 // Returns the copies of a packet that reach the other end.
-fn Bench.carry(edit self, packet: [u8]) -> List<List<u8>> {
+pub fn Bench.carry(edit self, packet: [u8]) -> List<List<u8>> {
   if @happens(@line.loses_packet) { return [] }
 
   var bytes = List<u8>()

@@ -137,6 +137,12 @@ pub proof fn offers_keep_to_settings(settings: Settings, theirs: Offer) {
   claim agree(reply_to(theirs, settings), theirs).keep_to(settings)
 }
 
+// A plain Kermit repeats a packet whole, so a long one may never cross a noisy line.
+pub proof fn defaults_keep_packets_short(theirs: Offer) {
+  claim agree(Offer.of(Settings {}), theirs).format.long_limit is none
+  claim agree(reply_to(theirs, Settings {}), theirs).format.long_limit is none
+}
+
 // A receiver's answer, as far as it fits in a short packet that both ends accept.
 pub spec fn reply_to(theirs: Offer, settings: Settings) -> Offer {
   mine = answer(Offer.of(settings), theirs)

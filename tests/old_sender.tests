@@ -46,3 +46,10 @@ fn crosses_noisy_line(long_limit: LongLimit, lines: Size, seed: u64) -> Bool {
 test "an old Kermit with packets of 1000 gets 100 kB to a default receiver over a noisy line" {
   expect crosses_noisy_line(1000, 5000, u64(each(0..20)))
 }
+
+test "whatever length an old Kermit offers, the defaults get its file over a noisy line" (
+  long_limit: LongLimit,
+  seed: u64,
+) {
+  expect crosses_noisy_line(long_limit, 500, seed)
+}

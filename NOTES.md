@@ -13,8 +13,6 @@
 - A receiver whose line may lose the eighth bit still accepts a sender that has no prefix for it, so a
   file can lose those bits and be reported complete. Refusing would shut out the oldest Kermits, even for
   plain text. Should it refuse, or warn?
-- A plain Kermit has to be sent the same packet again, so a long one may never cross a line that has
-  turned bad, and the file is interrupted. Should the default length be 94 in place of 1000?
 
 ## Rules that must always hold
 1. **Exact bytes.** A file arrives with every byte as it was, including its old line endings.

@@ -36,7 +36,7 @@ fn sender_with_last_piece() -> Sender {
 test "a batch is sent to an old machine" {
   var sender = Sender.new(Settings {})
   expect sender.status() == :needs_start
-  expect sender.start() == sends(0, "S", "~* @-#&3~#@!*R")
+  expect sender.start() == sends(0, "S", "~* @-#&3~!@")
   expect sender.hear(0, "Y", offer) == Step {} and sender.status() == :needs_file
   expect sender.timeout_seconds() == 8
   expect sender.begin_file("ZORK.MUD") == sends(1, "F", "ZORK.MUD")
@@ -172,7 +172,7 @@ test "a dead line interrupts a file at every stage that has a packet in flight" 
 
 test "the opening packet has this end's own padding, mark and terminator" {
   var sender = Sender.new(Settings { padding: 3, mark: 2, terminator: '\n' })
-  body = packet(0, "S", "~*#@*#&3~#@!*R")[1..].trim_end()
+  body = packet(0, "S", "~*#@*#&3~!@")[1..].trim_end()
   expect sender.start().packet == concat([[0, 0, 0, 2], body, "\n"])
 }
 
@@ -260,4 +260,22 @@ test "a Kermit that claims shorter retries by mistake gets its file interrupted"
   var sender = sender_with_two_versions()
   for _ in 0..19 { expect sender.hear(2, "Y").file == :nothing }
   expect sender.hear(2, "Y").file == :interrupted
+}
+
+test "by default no packet is longer than 94, though the receiver has long ones" {
+  var sender = Sender.new(Settings {})
+  _ = sender.start()
+  _ = sender.hear(0, "Y", "~% @-#Y3~\"!*R")
+  var step = sender.begin_file("A"), longest = 0
+  for stage in [Stage.name, :piece, :ending] {
+    if stage is :piece { step = sender.supply(digits.repeat(1000)) }
+    if stage is :ending { step = sender.end_file() }
+    while not step.packet.is_empty() {
+      longest = max(longest, step.packet.size - 3)
+      ack = Packet { sequence: sender.sequence, kind: :ack }
+      step = sender.handle(:packet(packets.write(ack, 1, packets.Format { check: :crc16 })))
+    }
+  }
+
+  expect step.file == :complete and longest == 94
 }

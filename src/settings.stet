@@ -19,8 +19,9 @@ pub type EighthBit =
 
 // The most that this end accepts. A transfer uses only what both ends accept.
 pub data Settings {
-  // Counts what follows a packet's length character. Above 94, it offers long packets.
-  max_packet_length: PacketLength = 1000,
+  // Counts what follows a packet's length character. Above 94, it offers long packets, which are
+  // faster on a clean line. But a plain Kermit may never get one across a noisy line.
+  max_packet_length: PacketLength = 94,
   best_check: Check = :crc16,
   eighth_bit: EighthBit = :required,
   allows_repeat_counts: Bool = true,

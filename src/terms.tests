@@ -6,7 +6,10 @@ fn senders_terms(sender: Settings, receiver: Settings) -> Terms {
 }
 
 test "two modern ends use every feature" {
-  terms = senders_terms(Settings {}, Settings { max_packet_length: 500, timeout_seconds: 30 })
+  terms = senders_terms(
+    Settings { max_packet_length: 1000 },
+    Settings { max_packet_length: 500, timeout_seconds: 30 },
+  )
   expect terms.format == Format { check: :crc16, short_limit: 94, long_limit: 500 }
   expect terms.outgoing == Prefixes { eighth_bit: '&', repeat: '~' }
   expect terms.carries_eighth_bit and terms.timeout_seconds == 30

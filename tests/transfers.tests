@@ -13,6 +13,7 @@ const noisy = Line {
 }
 
 const short_packets = Settings { max_packet_length: 60 }
+const long_packets = Settings { max_packet_length: 1000 }
 
 fn batch(seed: u64) -> List<File> {
   line_endings = File { name: "ENDS.TXT".bytes, bytes: "a\rb\nc\r\nd\n\re\r\0\u{1a}".bytes }
@@ -62,13 +63,14 @@ test "repeat counts are used only if both ends allow them" {
 }
 
 test "a batch crosses a noisy seven-bit line intact" (allows_shorter_retries: Bool, seed: u64) {
-  var bench = Bench(batch(seed), noisy, receiver: Settings { allows_shorter_retries }, seed: seed)
+  sender = each(Settings {}, long_packets)
+  var bench = Bench(batch(seed), noisy, sender, Settings { ..sender, allows_shorter_retries }, seed)
   bench.run()
   expect bench.is_intact()
 }
 
 test "packets grow on a clean line, shrink when errors rise, and grow again" {
-  var bench = Bench([sample_file(100_000)])
+  var bench = Bench([sample_file(100_000)], sender: long_packets, receiver: long_packets)
   bench.run_until_stored(30_000)
   expect bench.sender.data_size() == 1000 - 5 - 3
 
@@ -211,7 +213,7 @@ test "a restarted sender whose offer is lost can go by the earlier answer, and s
 }
 
 test "one changed byte in the opening packet can pass its check, and spoil a complete file" {
-  var bench = Bench([File { name: ['A'], bytes: "of a\r".bytes }])
+  var bench = Bench([File { name: ['A'], bytes: "of a\r".bytes }], sender: long_packets)
   bench.advance()
   edit opening = bench.to_receiver[0]
   opening[opening.find('#') else panic("the offer names its control prefix")] = 'f'

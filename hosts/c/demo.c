@@ -29,6 +29,7 @@ int main(void) {
   for (size_t at = 0; at < FILE_SIZE; at++) original[at] = (uint8_t)rand();
 
   kermit_Settings settings = kermit_default_settings();
+  settings.max_packet_length = 1000;  // Two ends of this library can shorten a long packet that fails.
   kermit_Sender sender;
   kermit_Receiver receiver;
   kermit_Sender_new(&settings, &sender);

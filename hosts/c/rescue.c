@@ -20,7 +20,7 @@ static const char usage[] =
     "       rescue [OPTIONS] receive PORT FOLDER\n"
     "  -7          the line has parity, so ignore the eighth bit of what arrives\n"
     "  -8          the line carries all eight bits\n"
-    "  -l LENGTH   the longest packet, from 20 to 9024\n"
+    "  -l LENGTH   the longest packet, from 20 to 9024; raise it from 94 on a clean line\n"
     "  -m CODE     the control character that begins a packet\n"
     "  -r RETRIES  how many errors in a row to put up with\n"
     "  -t SECONDS  how long to wait for a packet\n";

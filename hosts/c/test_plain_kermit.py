@@ -78,7 +78,7 @@ class PlainKermit(ToolTest):
 
     def test_it_receives_long_packets_from_the_tool(self):
         self.write({"A": CONTENTS})
-        sender, self.port = self.start(["-t", "90"], "send", ["A"])
+        sender, self.port = self.start(["-t", "90", "-l", "1000"], "send", ["A"])
         self.assertEqual(self.get()[:2], (0, b"S"))
         self.put(0, b"Y", b"~z @-#Y3~\"!" + chars(2, 10))
         self.check = 3
@@ -94,6 +94,12 @@ class PlainKermit(ToolTest):
         self.assertEqual(b"".join(map(decode, fields)), b"A" + CONTENTS)
         self.assertEqual(max(lengths), 200)
         self.assertEqual(self.result(sender), (0, "complete A\n", ""))
+
+    def test_its_long_packets_are_accepted_only_on_request(self):
+        for options, answer in (([], b"~z @-#&3~ "), (["-l", "1000"], b"~z @-#&3~\"!*R")):
+            _, self.port = self.start(["-t", "90", *options], "receive", ["inbox"])
+            self.put(0, b"S", b"~% @-#Y3~\"!*R")
+            self.assertEqual(self.get()[:3], (0, b"Y", answer))
 
     def answer_to_slow(self, packet):
         """Opens a transfer, and then sends a packet that takes longer than the timeout to arrive."""
@@ -123,7 +129,7 @@ class PlainKermit(ToolTest):
         self.assertEqual(self.get()[:2], (1, b"Y"))
 
     def test_it_sends_each_packet_twice_with_its_own_prefixes_and_an_unsafe_name(self):
-        receiver, self.port = self.start(["-t", "90"], "receive", ["inbox"])
+        receiver, self.port = self.start(["-t", "90", "-l", "1000"], "receive", ["inbox"])
         self.put(0, b"S", b"~\" @-!%2")
         self.assertEqual(self.get()[:3], (0, b"Y", b"~z @-#Y2 \"!*R"))
         self.check = 2

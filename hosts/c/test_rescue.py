@@ -233,7 +233,7 @@ class BothEnds(ToolTest):
     def test_a_name_is_made_safe_and_cut_to_199_bytes(self):
         files = {"-a-b": b"1", ".a.b": b"2", "a b\x1b$": b"3", "N" * 250: b"4"}
         self.write(files)
-        self.transfer([f"./{name}" for name in files])
+        self.transfer([f"./{name}" for name in files], ["-l", "1000"])
         self.assertEqual(self.received(), {"_a-b": b"1", "_a.b": b"2", "a_b__": b"3", "N" * 199: b"4"})
 
     def test_a_bad_setting_is_refused(self):

@@ -8,6 +8,8 @@ import time
 from test_rescue import TIME_LIMIT, ToolTest
 
 CONTENTS = bytes(range(256)) * 8 + b" " * 300 + b"#&~!%`\r\n\n\r" + b"\x8d" * 5
+WARNING = ("warning: eighth bits may be lost. Turn on the old Kermit's eighth-bit prefix, "
+           "or use -8 if the line carries all eight bits.\n")
 
 
 def chars(*numbers):
@@ -160,3 +162,24 @@ class PlainKermit(ToolTest):
         receiver = self.send_to_tool(b"p! @-#Y1", [(b"F", b"A"), (b"D", b"one"), (b"Z", b""), (b"D", b"two")])
         self.assertEqual(self.result(receiver), (1, "complete A\n", "stopped: unexpected packet\n"))
         self.assertEqual(self.received(), {"A": b"one"})
+
+    def assert_menu(self, options, offer, field, stored, errors):
+        """Sends two files, the first with this data field, and checks all that the tool does."""
+        packets = [(b"F", b"MENU.TXT"), (b"D", field), (b"Z", b""), (b"F", b"B.TXT"), (b"D", b"plain"), (b"Z", b"")]
+        receiver = self.send_to_tool(offer, [*packets, (b"B", b"")], options)
+        self.hang_up()
+        result, files = self.result(receiver), self.received()
+        for name in files:
+            (self.inbox / name).unlink()
+        self.assertEqual(files, {"MENU.TXT": stored, "B.TXT": b"plain"})
+        self.assertEqual(result, (0, "complete MENU.TXT\ncomplete B.TXT\n", errors))
+
+    def test_its_eighth_bits_are_not_lost_without_a_warning(self):
+        stripped = bytes(byte & 127 for byte in self.packet(2, b"D", b"caf\xc3\xa9"))
+        self.assertEqual(stripped, self.packet(2, b"D", b"cafC)"))
+        for offer in (b"p! @-#N1", b"p! @-#"):
+            self.assert_menu([], offer, b"cafC)", b"cafC)", WARNING)
+
+    def test_its_eighth_bits_need_no_warning_with_a_prefix_or_an_eight_bit_line(self):
+        self.assert_menu([], b"p! @-#Y1", b"caf&C&)", b"caf\xc3\xa9", "")
+        self.assert_menu(["-8"], b"p! @-#N1", b"caf\xc3\xa9", b"caf\xc3\xa9", "")

@@ -1,5 +1,6 @@
 """Runs the built tool against a plain Kermit, which shares no code with the library."""
 
+import itertools
 import os
 import re
 import select
@@ -163,16 +164,19 @@ class PlainKermit(ToolTest):
         self.assertEqual(self.result(receiver), (1, "complete A\n", "stopped: unexpected packet\n"))
         self.assertEqual(self.received(), {"A": b"one"})
 
+    def start_afresh(self):
+        """Closes the last run's port, and makes an empty folder for the next."""
+        self.doCleanups()
+        self.setUp()
+
     def assert_menu(self, options, offer, field, stored, errors):
         """Sends two files, the first with this data field, and checks all that the tool does."""
         packets = [(b"F", b"MENU.TXT"), (b"D", field), (b"Z", b""), (b"F", b"B.TXT"), (b"D", b"plain"), (b"Z", b"")]
         receiver = self.send_to_tool(offer, [*packets, (b"B", b"")], options)
         self.hang_up()
-        result, files = self.result(receiver), self.received()
-        for name in files:
-            (self.inbox / name).unlink()
-        self.assertEqual(files, {"MENU.TXT": stored, "B.TXT": b"plain"})
-        self.assertEqual(result, (0, "complete MENU.TXT\ncomplete B.TXT\n", errors))
+        self.assertEqual(self.result(receiver), (0, "complete MENU.TXT\ncomplete B.TXT\n", errors))
+        self.assertEqual(self.received(), {"MENU.TXT": stored, "B.TXT": b"plain"})
+        self.start_afresh()
 
     def test_its_eighth_bits_are_not_lost_without_a_warning(self):
         stripped = bytes(byte & 127 for byte in self.packet(2, b"D", b"caf\xc3\xa9"))
@@ -183,3 +187,15 @@ class PlainKermit(ToolTest):
     def test_its_eighth_bits_need_no_warning_with_a_prefix_or_an_eight_bit_line(self):
         self.assert_menu([], b"p! @-#Y1", b"caf&C&)", b"caf\xc3\xa9", "")
         self.assert_menu(["-8"], b"p! @-#N1", b"caf\xc3\xa9", b"caf\xc3\xa9", "")
+
+    def test_there_is_a_warning_just_when_a_prefix_was_asked_for_and_not_agreed(self):
+        prefixes = bytes([*range(33, 63), *range(96, 127)])
+        for options, control, choice in itertools.product(([], ["-7"], ["-8"]), b"#&", range(32, 127)):
+            asked = choice if choice in prefixes else None if options == ["-8"] else ord("&")
+            is_agreed = choice in prefixes + b"Y" and asked not in (control, ord("#"))
+            offer = b"pz @-%c%c1" % (control, choice)
+            with self.subTest(options=options, offer=offer):
+                receiver = self.send_to_tool(offer, [(b"F", b"A"), (b"Z", b""), (b"B", b"")], options)
+                self.hang_up()
+                self.assertEqual(self.result(receiver), (0, "complete A\n", WARNING if asked and not is_agreed else ""))
+            self.start_afresh()

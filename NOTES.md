@@ -10,9 +10,6 @@
   an opening packet's six-bit check, or a restarted sender whose offer is lost (README.md, "What the
   checks miss"). Two ends of this library could confirm the terms or a whole file's checksum under the
   CRC, but that's another addition to Kermit. Is it wanted?
-- A receiver whose line may lose the eighth bit still accepts a sender that has no prefix for it, so a
-  file can lose those bits and be reported complete. Refusing would shut out the oldest Kermits, even for
-  plain text. Should it refuse, or warn?
 
 ## Rules that must always hold
 1. **Exact bytes.** A file arrives with every byte as it was, including its old line endings.
@@ -34,7 +31,7 @@
 - A receiver takes the sender's check if it's no stronger than `best_check`. Otherwise both use the
   six-bit one.
 - By default the line isn't trusted with the eighth bit. If the other end has no prefix for it, a byte
-  above 127 stops the sender, and a name that has one is refused.
+  above 127 stops the sender, and a name that has one is refused. A receiver goes on, with a warning.
 - The library never strips parity. That's the port's job, or `rescue -7`'s. `rescue` turns stty's
   `istrip` off.
 - A name that's empty or doesn't fit in one packet is refused, and never cut short.

@@ -29,7 +29,10 @@ pub type Receiver {
 }
   // **Only what was accepted.** `handle` says where the terms come from.
   claim every pub method { @link.settings == old @link.settings }
-  claim every pub method except [handle] { @link.terms == old @link.terms }
+  claim every pub method except [handle] {
+    @link.terms == old @link.terms
+      and @is_eighth_bit_at_risk() == (old self).is_eighth_bit_at_risk()
+  }
   claim @link.terms.keep_to(@link.settings)
   claim if @phase is :awaiting_offer {
     @link.is_opening() and @expected == 0 and @answers.is_empty()
@@ -95,6 +98,15 @@ export fn Receiver.timeout_seconds(self) -> Int {
   max(@link.timeout_seconds(), @link.settings.timeout_seconds) + 1
 }
 
+// Whether either end asked for an eighth-bit prefix, and none was agreed. A file can then lose
+// those bits and still be complete, so warn the user. It's false until there are terms.
+export fn Receiver.is_eighth_bit_at_risk(self) -> Bool {
+  // `handle` says what it is once an offer has been answered.
+  claim if @answers.is_empty() { not result }
+
+  not @answers.is_empty() and not @link.terms.carries_eighth_bit
+}
+
 // Takes an event from the line. A receiver that has finished still answers a repeat of the last
 // packet, so keep calling this until a timeout, in case its answer was lost.
 export fn Receiver.handle(edit self, event: Event) -> Step {
@@ -121,11 +133,16 @@ export fn Receiver.handle(edit self, event: Event) -> Step {
         and mine == reply_to(theirs, @link.settings)
         and @link.terms == agree(mine, theirs)
         and @answers == if (old @answers).has(mine) { old @answers } else { old @answers + [mine] }
+        and @is_eighth_bit_at_risk()
+          == (@link.terms.incoming.eighth_bit is none
+            and (@link.settings.eighth_bit is :required or theirs.eighth_bit is :asks(_)))
     } else {
       @phase is :stopped(:changed_offer) and @link.terms == old @link.terms
     }
   } else {
-    @link.terms == old @link.terms and @answers == old @answers
+    @link.terms == old @link.terms
+      and @answers == old @answers
+      and @is_eighth_bit_at_risk() == (old self).is_eighth_bit_at_risk()
   }
 
   // **Stored once.** Only the next data packet is stored, and then it's no longer the next.

@@ -1,4 +1,5 @@
 import ./old_kermit { offer, packet }
+import ./settings { EighthBit }
 
 fn Receiver.hear(edit self, sequence: Int, kind: Str, field: Str = "") -> Step {
   @handle(:packet(packet(sequence, kind, field)))
@@ -171,10 +172,34 @@ test "an error message that wasn't escaped is kept as it came" {
   expect receiver.status() == :stopped(:other_end("bad block #"))
 }
 
-// This is a limit of Kermit's, which README.md and NOTES.md describe.
+// This is a limit of Kermit's, which README.md describes.
 test "with no prefix for them, two eighth bits that the line strips pass the six-bit check" {
   var receiver = receiver_in_file()
   stripped = packet(2, "D", "caf\u{e9}").map(byte => byte % 128)
   expect receiver.handle(:packet(stripped)) == ack(2, :store("cafC)".bytes))
   expect receiver.hear(3, "Z") == ack(3, :complete)
+  expect receiver.is_eighth_bit_at_risk()
+}
+
+test "eighth bits are at risk if a prefix was asked for and not agreed, even after a stop" {
+  (eighth_bit, choice, is_at_risk) = each(
+    (EighthBit.required, "", true),
+    (EighthBit.required, "Y", false),
+    (EighthBit.if_asked, "N", false),
+    (EighthBit.refused, "Y", false),
+    (EighthBit.refused, "&", true),
+  )
+
+  var receiver = Receiver.new(Settings { eighth_bit })
+  _ = receiver.hear(0, "S", offer + choice)
+  expect receiver.is_eighth_bit_at_risk() == is_at_risk
+  _ = receiver.cancel()
+  expect receiver.is_eighth_bit_at_risk() == is_at_risk
+}
+
+test "eighth bits aren't at risk before there are terms" (settings: Settings) {
+  var receiver = Receiver.new(settings)
+  expect not receiver.is_eighth_bit_at_risk()
+  _ = receiver.cancel()
+  expect not receiver.is_eighth_bit_at_risk()
 }

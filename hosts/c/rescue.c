@@ -320,11 +320,17 @@ static void answer_repeats(kermit_Receiver *receiver) {
 // Returns whether the batch ended, with every file complete.
 static bool receive_files(void) {
   Incoming in = {.fd = -1};
+  bool has_warned = false;
   kermit_Receiver receiver;
   kermit_Receiver_new(&settings, &receiver);
   while (!is_over(kermit_Receiver_status(&receiver))) {
     kermit_Event event = read_event(kermit_Receiver_timeout_seconds(&receiver));
     kermit_Step step = port.is_lost ? kermit_Receiver_cancel(&receiver) : kermit_Receiver_handle(&receiver, &event);
+    if (step.file.kind == kermit_FileAction_open && !has_warned && kermit_Receiver_is_eighth_bit_at_risk(&receiver)) {
+      fputs("warning: eighth bits may be lost. Turn on the old Kermit's eighth-bit prefix, "
+            "or use -8 if the line carries all eight bits.\n", stderr);
+      has_warned = true;
+    }
     if (!apply(&in, step.file)) {
       // The step's packet would tell the sender that this was done, so it mustn't be sent.
       perror(in.partial);

@@ -57,6 +57,12 @@ pub fn sample_file(size: Size, seed: u64 = 1) -> File {
   File { name: "FILE{seed % 100}.BIN".bytes, bytes: bytes[..size] }
 }
 
+// Mends the six-bit check of a damaged packet that has no padding.
+pub fn with_matching_check(packet: [u8]) -> List<u8> {
+  sum = packet[1..packet.size - 2].sum(byte => Int(byte))
+  packet[..packet.size - 2] + [u8(32 + (sum + sum / 64 % 4) % 64)] + packet.last_items(1)
+}
+
 pub fn Bench.run(edit self) {
   while not @is_over() { @advance() }
 }
@@ -68,6 +74,15 @@ pub fn Bench.run_until_stored(edit self, size: Size) {
 pub fn Bench.is_intact(self) -> Bool {
   all_complete = List.filled(@files.size, Outcome.complete)
   @stored == @files and @senders_outcomes == all_complete and @receivers_outcomes == all_complete
+}
+
+// Whether both ends stopped before any file, and at least one tells its user what to do.
+pub fn Bench.says_to_start_again(self) -> Bool {
+  @stored.is_empty()
+    and @senders_outcomes.is_empty()
+    and @sender.status() is :stopped(senders)
+    and @receiver.status() is :stopped(receivers)
+    and [senders, receivers].any(problem => problem.message().contains("start both ends again"))
 }
 
 fn Bench.is_over(self) -> Bool {

@@ -1,7 +1,7 @@
 // Whole transfers between the library's two ends.
 
 import kermit { PacketLength, Sender, Settings }
-import ./bench { Bench, File, Line, sample_file }
+import ./bench { Bench, File, Line, sample_file, with_matching_check }
 
 const noisy = Line {
   drops_byte: 600,
@@ -200,24 +200,22 @@ test "a sender that's restarted with the same features passes its batch" (
   expect bench.is_intact()
 }
 
-// The last two tests show limits of Kermit's, which README.md and NOTES.md describe.
-
-test "a restarted sender whose offer is lost can go by the earlier answer, and spoil a file" {
-  file = File { name: ['A'], bytes: "a && b".bytes }
-  var bench = Bench([file], sender: Settings { eighth_bit: :if_asked })
+test "a restarted sender whose offer is lost goes by the earlier answer only if the terms match" {
+  sender = each(Settings {}, Settings { eighth_bit: :if_asked })
+  var bench = Bench([File { name: ['A'], bytes: "a && b".bytes }], sender: sender)
   hear_earlier_sender(edit bench, Settings {})
   _ = bench.sender.start()
   bench.run()
-  expect bench.senders_outcomes == [:complete] and bench.receivers_outcomes == [:complete]
-  expect bench.stored[0].bytes == concat(["a ", [0xa6], " b"])
+  expect if sender == Settings {} { bench.is_intact() } else { bench.says_to_start_again() }
 }
 
-test "one changed byte in the opening packet can pass its check, and spoil a complete file" {
-  var bench = Bench([File { name: ['A'], bytes: "of a\r".bytes }], sender: long_packets)
+test "an offer whose control prefix is changed, and which passes its check, stops both ends" {
+  settings = each(Settings {}, long_packets)
+  var bench = Bench([File { name: ['A'], bytes: "of\ta\r".bytes }], Line {}, settings, settings)
   bench.advance()
   edit opening = bench.to_receiver[0]
   opening[opening.find('#') else panic("the offer names its control prefix")] = 'f'
+  opening = with_matching_check(opening)
   bench.run()
-  expect bench.senders_outcomes == [:complete] and bench.receivers_outcomes == [:complete]
-  expect bench.stored[0].bytes == "o a#M".bytes
+  expect bench.says_to_start_again()
 }

@@ -1,7 +1,7 @@
 // Whole transfers between the library's two ends.
 
-import kermit { PacketLength, Sender, Settings }
-import ./bench { Bench, File, Line, sample_file, with_matching_check }
+import kermit { PacketLength, Settings }
+import ./bench { Bench, File, Line, on_default_line, sample_file, with_matching_check }
 
 const noisy = Line {
   drops_byte: 600,
@@ -153,24 +153,13 @@ test "wherever a transfer is interrupted, only whole files are complete" (
   }
 }
 
-// Gives the receiver the offer of a sender that was then killed. The answer is left on the line.
-fn hear_earlier_sender(edit bench: Bench, settings: Settings) {
-  var earlier = Sender(settings)
-  bench.follow_receiver(bench.receiver.handle(:packet(earlier.start().packet)))
-}
-
 test "a restarted sender that reads the answer to the earlier offer doesn't spoil a file" {
   file = File { name: ['A'], bytes: "if (a && b) x = &y;\n".bytes }
   var bench = Bench([file], sender: Settings { eighth_bit: :if_asked })
-  hear_earlier_sender(edit bench, Settings {})
+  bench.hear_earlier_sender(Settings {})
   bench.run()
   expect bench.stored == [] and bench.senders_outcomes != [:complete]
   expect bench.receiver.status() == :stopped(:changed_offer)
-}
-
-// Keeps the features, and gives every end the same mark and terminator, and some patience.
-fn on_default_line(settings: Settings) -> Settings {
-  Settings { ..settings, mark: 1, terminator: '\r', max_retries: 20 }
 }
 
 test "whichever earlier answer a restarted sender reads, nothing wrong is stored" (
@@ -181,7 +170,7 @@ test "whichever earlier answer a restarted sender reads, nothing wrong is stored
 ) {
   file = File { name: ['A'], bytes: "a && b ~#c      \r\n\u{e9}".bytes }
   var bench = Bench([file], sender: on_default_line(sender), receiver: on_default_line(receiver))
-  for earlier in earlier_senders { hear_earlier_sender(edit bench, on_default_line(earlier)) }
+  for earlier in earlier_senders { bench.hear_earlier_sender(on_default_line(earlier)) }
   for _ in 0..Int(lost_answers) % (earlier_senders.size + 1) { _ = bench.to_sender.pop_front() }
   bench.run()
 
@@ -195,7 +184,7 @@ test "a sender that's restarted with the same features passes its batch" (
 ) {
   first = Settings { ..on_default_line(earlier), eighth_bit: :required }
   var bench = Bench(batch(1), sender: Settings { ..first, max_packet_length, timeout_seconds: 3 })
-  hear_earlier_sender(edit bench, first)
+  bench.hear_earlier_sender(first)
   bench.run()
   expect bench.is_intact()
 }
@@ -203,7 +192,7 @@ test "a sender that's restarted with the same features passes its batch" (
 test "a restarted sender whose offer is lost goes by the earlier answer only if the terms match" {
   sender = each(Settings {}, Settings { eighth_bit: :if_asked })
   var bench = Bench([File { name: ['A'], bytes: "a && b".bytes }], sender: sender)
-  hear_earlier_sender(edit bench, Settings {})
+  bench.hear_earlier_sender(Settings {})
   _ = bench.sender.start()
   bench.run()
   expect if sender == Settings {} { bench.is_intact() } else { bench.says_to_start_again() }

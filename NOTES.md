@@ -1,15 +1,9 @@
 # Notes
 
 ## Open questions
-- SPEC.md says "Kermit-style". This library takes that to mean Kermit's own packets, one at a time,
-  so that the other end can be the Kermit that an old machine already has. Is that what's wanted?
-- Shorter retries are offered by bit 32 of a second capability character, which Kermit leaves
-  unassigned. If an old Kermit is confused by it, turn `allows_shorter_retries` off. Should it be off
-  by default?
-- Rule 1 can't hold where the ends get different terms without knowing it. That takes damage that passes
-  an opening packet's six-bit check, or a restarted sender whose offer is lost (README.md, "What the
-  checks miss"). Two ends of this library could confirm the terms or a whole file's checksum under the
-  CRC, but that's another addition to Kermit. Is it wanted?
+- A receiver offers confirmation even to a plain Kermit, since damage can make this library's offer look
+  plain. So its answer has a second capability character, as a sender's offer does. `rescue` can't turn the
+  additions off. If an old Kermit is confused by that character, should it get an option to?
 
 ## Rules that must always hold
 1. **Exact bytes.** A file arrives with every byte as it was, including its old line endings.
@@ -17,10 +11,12 @@
    control character, and no eighth bit if the line can't carry one.
 3. **Stored once.** A repeated packet is acknowledged again, and stored only once.
 4. **Only what was accepted.** Neither end uses a feature or a packet length that the other didn't
-   accept.
+   accept. That includes confirming.
 5. **No false success.** An interrupted file is never reported complete, at either end.
 6. **Errors shrink packets.** Packets get shorter when errors rise, and a dead line ends the transfer.
 7. **No false finish.** A transfer that stopped is never reported finished.
+8. **Same terms.** Two ends that both offer to confirm their terms never store a byte under terms that
+   differ, after one changed byte or two flipped bits in an opening packet, or a restart whose offer is lost.
 
 ## Other rules
 - Until the other end's offer is accepted, packets are at most 20 long, and have this end's own padding
@@ -28,6 +24,11 @@
 - An offer of packets shorter than 10 stops the transfer.
 - Until the first name, a receiver answers each offer afresh. If an earlier answer would give the sender
   other terms, as after a restart with other features, it stops with `changed_offer`.
+- Bits 32 and 16 of a second capability character offer shorter retries and confirmation.
+- The confirmation is packet 1, of kind P. It also compares whether the eighth bit is carried, but not
+  padding, terminators or timeouts. Damage to it that passes a weak check stops the transfer.
+- An end also stops with `mismatched_terms` if only one of the two takes confirming to be agreed, or if the
+  other offers to confirm with a length below 20, or with its control prefix as its eighth-bit prefix.
 - A receiver takes the sender's check if it's no stronger than `best_check`. Otherwise both use the
   six-bit one.
 - By default the line isn't trusted with the eighth bit. If the other end has no prefix for it, a byte

@@ -97,6 +97,7 @@ pub spec fn Link.is_opening(self) -> Bool {
     incoming: plain,
     carries_eighth_bit: false,
     shorter_retries: false,
+    confirmation: false,
     timeout_seconds: none,
   }
 }

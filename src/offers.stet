@@ -22,6 +22,7 @@ pub data Offer {
   repeat: Prefix? = none,
   long_limit: LongLimit? = none,
   shorter_retries: Bool = false,
+  confirmation: Bool = false,
 }
 
 // The fields that come before the capabilities, each of which is one character.
@@ -31,8 +32,9 @@ const basic_fields = 9
 const more_capabilities = 1
 const long_packets = 2
 
-// A bit of the second capability character, which Kermit leaves unassigned.
+// Bits of the second capability character, which Kermit leaves unassigned.
 const shorter_retries = 32
+const confirmation = 16
 
 // What Kermit assumes of an end that offers long packets and gives no length.
 const default_long_limit = 500
@@ -58,6 +60,7 @@ pub fn Offer.of(settings: Settings) -> Offer {
     repeat: if settings.allows_repeat_counts { '~' } else { none },
     long_limit: if length > longest_short { length } else { none },
     shorter_retries: settings.allows_shorter_retries,
+    confirmation: settings.allows_confirmation,
   }
 }
 
@@ -89,16 +92,20 @@ pub fn Offer.field(self, room: Size) -> List<u8> {
   ]
 
   // The capabilities go whole or not at all, since without its length, one would mean the default.
-  capabilities = @capability_fields()
-  if capabilities.size <= room - basic_fields { field.extend(capabilities) }
+  if @fits(room) { field.extend(@capability_fields()) }
   field.truncate(room)
   field
 }
 
+// Whether a field of `room` characters holds the whole offer.
+pub fn Offer.fits(self, room: Size) -> Bool { @capability_fields().size <= room - basic_fields }
+
 fn Offer.capability_fields(self) -> List<u8> {
   first = if @long_limit is none { 0 } else { long_packets }
-  var fields: List<u8> = if @shorter_retries {
-    [to_character(first + more_capabilities), to_character(shorter_retries)]
+  second = (if @shorter_retries { shorter_retries } else { 0 })
+    + (if @confirmation { confirmation } else { 0 })
+  var fields: List<u8> = if second != 0 {
+    [to_character(first + more_capabilities), to_character(second)]
   } else {
     [to_character(first)]
   }
@@ -134,8 +141,11 @@ pub fn Offer.read(field: [u8]) -> Offer? {
   if given(field, 7) is some(choice) { offer.check = read_check(choice) }
   if given(field, 8) is some(repeat) { offer.repeat = Prefix.of(repeat) }
   offer.long_limit = read_long_limit(field)
-  offer.shorter_retries = has_capability(field, basic_fields, more_capabilities)
-    and has_capability(field, basic_fields + 1, shorter_retries)
+  if has_capability(field, basic_fields, more_capabilities) {
+    offer.shorter_retries = has_capability(field, basic_fields + 1, shorter_retries)
+    offer.confirmation = has_capability(field, basic_fields + 1, confirmation)
+  }
+
   offer
 }
 
@@ -211,6 +221,7 @@ pub spec fn offer_in(field: [u8]) -> Offer? {
     repeat: if is_prefix(repeat) { repeat } else { none },
     long_limit: if number_at(field, 9) / 2 % 2 == 1 { long_limit_from(field, 9) } else { none },
     shorter_retries: number_at(field, 9) % 2 == 1 and number_at(field, 10) / 32 % 2 == 1,
+    confirmation: number_at(field, 9) % 2 == 1 and number_at(field, 10) / 16 % 2 == 1,
   }
 }
 
@@ -240,13 +251,15 @@ spec fn is_prefix(character: u8) -> Bool { 33 <= character <= 62 or 96 <= charac
 
 // What's left of an offer in a field of `room` characters. Fourteen hold any offer.
 pub spec fn Offer.cut_to(self, room: Int) -> Offer {
-  whole_size =
-    10 + (if @shorter_retries { 1 } else { 0 }) + (if @long_limit is none { 0 } else { 3 })
+  whole_size = 10
+    + (if @shorter_retries or @confirmation { 1 } else { 0 })
+    + (if @long_limit is none { 0 } else { 3 })
   Offer {
     ..self,
     check: if room >= 8 { @check } else { :sum6 },
     repeat: if room >= 9 { @repeat } else { none },
     long_limit: if room >= whole_size { @long_limit } else { none },
     shorter_retries: room >= whole_size and @shorter_retries,
+    confirmation: room >= whole_size and @confirmation,
   }
 }

@@ -1,13 +1,13 @@
+const plain = Settings { allows_shorter_retries: false, allows_confirmation: false }
+
 test "the default settings make an ordinary Kermit offer" {
-  expect Offer.of(Settings {}).field(77) == "~* @-#&3~!@".bytes
-  expect Offer.of(Settings { allows_shorter_retries: false }).field(77) == "~* @-#&3~ ".bytes
+  expect Offer.of(Settings {}).field(77) == "~* @-#&3~!P".bytes
+  expect Offer.of(plain).field(77) == "~* @-#&3~ ".bytes
 }
 
 test "long packets are offered on request" {
-  long = Settings { max_packet_length: 1000 }
-  expect Offer.of(long).field(77) == "~* @-#&3~#@!*R".bytes
-  expect Offer.of(Settings { ..long, allows_shorter_retries: false }).field(77)
-    == "~* @-#&3~\"!*R".bytes
+  expect Offer.of(Settings { max_packet_length: 1000 }).field(77) == "~* @-#&3~#P!*R".bytes
+  expect Offer.of(Settings { ..plain, max_packet_length: 1000 }).field(77) == "~* @-#&3~\"!*R".bytes
 }
 
 test "an offer reads back as it was made" (settings: Settings) {

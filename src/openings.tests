@@ -11,6 +11,10 @@ const file = File {
   bytes: concat(["START:\tMOVE A,#1 ; x&y ~z\r\n", List.filled_by(256, byte => u8(byte))]),
 }
 
+fn confirming(settings: Settings) -> Settings {
+  Settings { ..on_default_line(settings), allows_confirmation: true }
+}
+
 fn do_terms_match(senders: Terms, receivers: Terms) -> Bool {
   senders.outgoing == receivers.incoming
     and senders.incoming == receivers.outgoing
@@ -85,13 +89,13 @@ test "no changed byte or pair of flipped bits in a default opening does harm, wh
   }
 }
 
-test "with any settings, no such damage that passes the check does harm" (
+test "between any ends that confirm, no such damage that passes the check does harm" (
   opening: Opening,
   sender: Settings,
   receiver: Settings,
 ) {
   set_time_limit(120s)
-  (bench, padded) = intercept(opening, on_default_line(sender), on_default_line(receiver))
+  (bench, padded) = intercept(opening, confirming(sender), confirming(receiver))
   packet = padded[padded.find_or_end(1)..]
   undamaged = resume(bench, opening, packet)
   for damaged in damaged_copies(packet) {
@@ -105,7 +109,7 @@ test "a restarted sender whose offer is lost gets no file opened under other ter
   sender: Settings,
   receiver: Settings,
 ) {
-  var bench = Bench([file], sender: on_default_line(sender), receiver: on_default_line(receiver))
+  var bench = Bench([file], sender: confirming(sender), receiver: confirming(receiver))
   bench.hear_earlier_sender(on_default_line(earlier))
   _ = bench.sender.start()
   bench.run()

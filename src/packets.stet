@@ -26,6 +26,7 @@ const long_header = 5
 
 pub table Kind | letter: u8 {
   send_init    | 'S'
+  confirmation | 'P'  // The library's own, with a letter that Kermit doesn't use.
   file_name    | 'F'
   file_data    | 'D'
   end_of_file  | 'Z'
@@ -260,6 +261,7 @@ spec fn packet_starting(body: [u8], agreed: Check) -> Packet? {
 spec fn kind_of(letter: u8) -> Kind {
   match letter {
     'S' => :send_init
+    'P' => :confirmation
     'F' => :file_name
     'D' => :file_data
     'Z' => :end_of_file

@@ -1,5 +1,6 @@
 // The end of a transfer that receives files.
 
+import ./confirmation { confirms }
 import ./escaping { is_whole, meaning, unescape }
 import ./link { Link }
 import ./offers { Offer, offer_in }
@@ -7,10 +8,11 @@ import ./packets { Packet, Sequence, next_sequence, previous_sequence }
 import ./receipts
 import ./settings { Settings }
 import ./steps { Event, FileAction, Problem, Status, Step }
-import ./terms { Terms, agree, answer, reply_to }
+import ./terms { Terms, agree, answer, is_garbled, reply_to }
 
 type Phase =
   | awaiting_offer
+  | awaiting_confirmation
   | awaiting_first_file
   | in_file
   | between_files
@@ -84,7 +86,8 @@ export fn Receiver.status(self) -> Status {
   }
 
   match @phase {
-    :awaiting_offer | :awaiting_first_file | :in_file | :between_files => :needs_event
+    :awaiting_offer | :awaiting_confirmation | :awaiting_first_file | :in_file | :between_files =>
+      :needs_event
     :finished => :finished
     :stopped(problem) => :stopped(problem)
   }
@@ -237,7 +240,8 @@ export fn Receiver.handle(edit self, event: Event) -> Step {
     :ack | :nak => Step {}
     :error => @stop(@link.read_problem(packet.field))
     :send_init => @open(packet)
-    :file_name | :file_data | :end_of_file | :end_of_batch | :unknown => @take_in_order(packet)
+    :confirmation | :file_name | :file_data | :end_of_file | :end_of_batch | :unknown =>
+      @take_in_order(packet)
   }
 }
 
@@ -251,13 +255,17 @@ export fn Receiver.cancel(edit self) -> Step {
   @stop(:canceled)
 }
 
+fn Receiver.is_opening(self) -> Bool {
+  @phase is :awaiting_offer | :awaiting_confirmation | :awaiting_first_file
+}
+
 // A repeated offer is answered afresh, since the sender may have been restarted with other
 // settings.
 fn Receiver.open(edit self, packet: Packet) -> Step {
-  is_opening = @phase is :awaiting_offer | :awaiting_first_file
-  if not is_opening or packet.sequence != 0 { return @ask_again() }
+  if not @is_opening() or packet.sequence != 0 { return @ask_again() }
 
   theirs = Offer.read(packet.field) else return @stop(:unusable_offer)
+  if is_garbled(theirs, @link.settings) { return @stop(:mismatched_terms) }
   mine = answer(Offer.of(@link.settings), theirs)
 
   // The answer has to suit the sender, but can't use the features that it's about to agree to.
@@ -272,23 +280,35 @@ fn Receiver.open(edit self, packet: Packet) -> Step {
   if @answers.any(earlier => agree(earlier, theirs) != agreed) { return @stop(:changed_offer) }
   @answers.push_unique(reply)
 
+  // A late copy of the offer doesn't undo a confirmation, which the sender wouldn't send again.
+  is_confirmed = @phase is :awaiting_first_file and agreed.confirmation and agreed == @link.terms
+
   @link.terms = plain_terms
-  @last_ack = @link.write(0, :ack, field)
+  ack = @link.write(0, :ack, field)
   @link.terms = agreed
-  @expected = 1
-  @phase = :awaiting_first_file
   @link.clear_errors()
-  Step { packet: @last_ack }
+  if not is_confirmed {
+    @last_ack = ack
+    @expected = 1
+    @phase = if agreed.confirmation { :awaiting_confirmation } else { :awaiting_first_file }
+  }
+
+  Step { packet: ack }
 }
 
 fn Receiver.take_in_order(edit self, packet: Packet) -> Step {
   if @phase is :awaiting_offer { return @ask_again() }
+  if @shows_other_terms(packet) { return @stop(:mismatched_terms) }
   if packet.sequence == previous_sequence(@expected) {
     @link.clear_errors()
     return Step { packet: @last_ack }
   }
 
   if packet.sequence != @expected { return @ask_again() }
+
+  if @phase is :awaiting_confirmation {
+    return @acknowledge(:awaiting_first_file, :nothing, confirmation.write(@link.terms))
+  }
 
   // A field that makes no sense is damage that a weak check missed.
   bytes = unescape(packet.field, @link.terms.incoming) else return @ask_again()
@@ -305,6 +325,14 @@ fn Receiver.take_in_order(edit self, packet: Packet) -> Step {
       @acknowledge(:between_files, if packet.field.is_empty() { :complete } else { :interrupted })
     else => @stop(:unexpected_packet)
   }
+}
+
+// The packet after the offer has to confirm the terms just if that was agreed. A repeat of it is
+// compared too, since it may be from a restarted sender.
+fn Receiver.shows_other_terms(self, packet: Packet) -> Bool {
+  if not @is_opening() or packet.sequence != 1 { return false }
+  if not @link.terms.confirmation { return packet.kind is :confirmation }
+  packet.kind is not :confirmation or not confirms(packet.field, @link.terms)
 }
 
 fn Receiver.acknowledge(

@@ -21,7 +21,7 @@ fn nak(sequence: Int) -> Step { Step { packet: packet(sequence, "N") } }
 test "a batch is received from an old machine" {
   var receiver = Receiver.new(Settings {})
   expect receiver.timeout_seconds() == 10
-  expect receiver.hear(0, "S", offer) == Step { packet: packet(0, "Y", "~* @-#&1  ") }
+  expect receiver.hear(0, "S", offer) == Step { packet: packet(0, "Y", "~* @-#&1 !0") }
   expect receiver.timeout_seconds() == 8
   expect receiver.hear(1, "F", "MOON.DOC") == ack(1, :open("MOON.DOC".bytes))
   expect receiver.hear(2, "D", "a&~#M#J") == ack(2, :store("a&~\r\n".bytes))
@@ -102,7 +102,7 @@ test "an answer that's cut to fit the sender's packets agrees only to what it sa
 
 test "an offer of long packets is taken up only on request" {
   (settings, field) =
-    each((Settings {}, "~* @-#&3~ "), (Settings { max_packet_length: 1000 }, "~* @-#&3~\"!*R"))
+    each((Settings {}, "~* @-#&3~!0"), (Settings { max_packet_length: 1000 }, "~* @-#&3~#0!*R"))
 
   var receiver = Receiver.new(settings)
   expect receiver.hear(0, "S", "~% @-#Y3~\"!*R").packet == packet(0, "Y", field)

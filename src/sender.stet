@@ -1,5 +1,6 @@
 // The end of a transfer that sends files. It has one packet in flight at a time.
 
+import ./confirmation { confirms }
 import ./escaping { escape, is_whole, meaning }
 import ./link { Link }
 import ./offers { Offer, offer_in }
@@ -8,7 +9,7 @@ import ./packets { Kind, Packet, Sequence, next_sequence }
 import ./receipts
 import ./settings { Settings }
 import ./steps { Event, FileAction, Problem, Status, Step }
-import ./terms { agree }
+import ./terms { agree, is_garbled }
 
 // Why a call was refused. It has changed nothing.
 pub type Refusal =
@@ -35,7 +36,7 @@ data Piece { size: Size, count: Size }
 type Versions = List<Piece> where not it.is_empty()
 
 // The packet that's in flight. For a piece, it lists each version that was sent, longest first.
-type Flight = offer | name | piece(Versions) | ending | abandonment | goodbye
+type Flight = offer | confirmation | name | piece(Versions) | ending | abandonment | goodbye
 
 type Phase =
   | unstarted
@@ -143,13 +144,16 @@ spec fn Flight.suits(self, backlog: Backlog) -> Bool {
     :piece(versions) => every piece in versions {
       backlog.acknowledged + piece.count <= backlog.bytes.size
     }
-    :offer | :name | :abandonment | :goodbye => true
+    :offer | :confirmation | :name | :abandonment | :goodbye => true
   }
 }
 
 spec fn Flight.is_carried_by(self, packet: Packet, link: Link, unsent: [u8]) -> Bool {
   match self {
     :offer => packet.kind is :send_init and offer_in(packet.field) == Offer.of(link.settings)
+    :confirmation => packet.kind is :confirmation
+      and link.terms.confirmation
+      and packet.field == confirmation.write(link.terms)
     :name => packet.kind is :file_name and is_whole(packet.field, link.terms.outgoing)
     :piece(versions) => packet.kind is :file_data
       and is_version(packet.field, versions, link, unsent)
@@ -194,7 +198,7 @@ spec fn Sender.reports(self, file: FileAction, before: Sender) -> Bool {
 
 internal spec fn Sender.is_in_file(self) -> Bool {
   @phase is not :unstarted
-    | :awaiting_ack(:offer | :goodbye)
+    | :awaiting_ack(:offer | :confirmation | :goodbye)
     | :between_files
     | :finished
     | :stopped(_)
@@ -458,13 +462,14 @@ fn Sender.take_ack(edit self, flight: Flight, field: [u8]) -> Step {
   }
 
   // Nothing is in flight now.
-  @phase = if flight is :offer | :goodbye { :between_files } else { :awaiting_data }
+  @phase = if flight is :offer | :confirmation | :goodbye { :between_files } else { :awaiting_data }
   if is_declined and field[0] == 'Z' { @is_batch_declined = true }
   @sequence = next_sequence(@sequence)
   @link.clear_errors()
 
   match flight {
     :offer => @take_answer(field)
+    :confirmation => if confirms(field, @link.terms) { Step {} } else { @stop(:mismatched_terms) }
     :piece(_) if is_declined => @send_abandonment()
     :name | :piece(_) => @continue_file()
     :ending if not is_declined => Step { ..@leave_file(), file: :complete }
@@ -488,7 +493,9 @@ fn Sender.take_answer(edit self, field: [u8]) -> Step {
 
   theirs = Offer.read(field) else return @stop(:unusable_offer)
   @link.terms = agree(Offer.of(@link.settings), theirs)
-  Step {}
+  if is_garbled(theirs, @link.settings) { return @stop(:mismatched_terms) }
+  if not @link.terms.confirmation { return Step {} }
+  @send(:confirmation, :confirmation, confirmation.write(@link.terms))
 }
 
 // A packet that was sent twice is acknowledged twice, and answering each would double every packet

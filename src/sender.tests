@@ -36,7 +36,7 @@ fn sender_with_last_piece() -> Sender {
 test "a batch is sent to an old machine" {
   var sender = Sender.new(Settings {})
   expect sender.status() == :needs_start
-  expect sender.start() == sends(0, "S", "~* @-#&3~!@")
+  expect sender.start() == sends(0, "S", "~* @-#&3~!P")
   expect sender.hear(0, "Y", offer) == Step {} and sender.status() == :needs_file
   expect sender.timeout_seconds() == 8
   expect sender.begin_file("ZORK.MUD") == sends(1, "F", "ZORK.MUD")
@@ -172,7 +172,7 @@ test "a dead line interrupts a file at every stage that has a packet in flight" 
 
 test "the opening packet has this end's own padding, mark and terminator" {
   var sender = Sender.new(Settings { padding: 3, mark: 2, terminator: '\n' })
-  body = packet(0, "S", "~*#@*#&3~!@")[1..].trim_end()
+  body = packet(0, "S", "~*#@*#&3~!P")[1..].trim_end()
   expect sender.start().packet == concat([[0, 0, 0, 2], body, "\n"])
 }
 

@@ -28,6 +28,9 @@ pub data Settings {
   // Whether a data packet may be shorter when it's sent again. This is the library's own addition
   // to Kermit, so other Kermits decline it.
   allows_shorter_retries: Bool = true,
+  // Whether the ends confirm that they have the same terms, before any file. This is the library's
+  // other addition, so turn both off to make a plain Kermit offer.
+  allows_confirmation: Bool = true,
   // How long the other end should wait for this one. It's also how long this end waits, until the
   // other asks for something else.
   timeout_seconds: Seconds = 10,

@@ -53,6 +53,8 @@ pub type Problem =
   | eighth_bit_unavailable
   // The sender started again with other features, and might go by the answer to its earlier offer.
   | changed_offer
+  // The two ends have different terms, as after damage to an opening packet, or a restart.
+  | mismatched_terms
 
 // Describes the problem to a person.
 export fn Problem.message(self) -> Text {
@@ -65,5 +67,6 @@ export fn Problem.message(self) -> Text {
     :unexpected_packet => "unexpected packet"
     :eighth_bit_unavailable => "can't send 8-bit data without an eighth-bit prefix"
     :changed_offer => "the offer changed, so start both ends again"
+    :mismatched_terms => "the terms differ, so start both ends again"
   }
 }

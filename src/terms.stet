@@ -3,7 +3,7 @@
 import ./escaping { Prefix, Prefixes }
 import ./offers { Offer }
 import ./packets { Check, ControlCharacter, Format, Packet, framed, packet_in }
-import ./settings { Seconds, Settings }
+import ./settings { Seconds, Settings, opening_length }
 
 // The terms of a transfer, as one end sees them. The defaults hold until both offers are known.
 pub data Terms {
@@ -14,6 +14,8 @@ pub data Terms {
   carries_eighth_bit: Bool = false,
   // Whether a data packet may be shorter when it's sent again. Its ACK then holds a receipt.
   shorter_retries: Bool = false,
+  // Whether the ends confirm these terms before any file.
+  confirmation: Bool = false,
   // How long the other end asked this one to wait for it.
   timeout_seconds: Seconds? = none,
 }
@@ -49,6 +51,7 @@ pub fn agree(mine: Offer, theirs: Offer) -> Terms {
     incoming: Prefixes { control: theirs.control, eighth_bit, repeat },
     carries_eighth_bit: eighth_bit is not none or not is_line_narrow,
     shorter_retries: mine.shorter_retries and theirs.shorter_retries,
+    confirmation: mine.confirmation and theirs.confirmation,
     timeout_seconds: theirs.timeout_seconds,
   }
 }
@@ -82,7 +85,21 @@ pub fn answer(mine: Offer, theirs: Offer) -> Offer {
   offer.shorter_retries = mine.shorter_retries and theirs.shorter_retries
   if mine.repeat is not none { offer.repeat = theirs.repeat }
   offer.repeat = shared_repeat(offer, theirs)
+
+  // Damage may have taken confirmation out of the sender's offer, so the answer offers it anyway,
+  // unless that would leave no room for the other capabilities.
+  room = Format { short_limit: theirs.short_limit }.room()
+  offer.confirmation = mine.confirmation and offer.fits(room)
   offer
+}
+
+// Whether both ends offer to confirm, but the other's offer must have been damaged, since this
+// library makes none like it. Confirming wouldn't show that: a packet so short may not hold the
+// terms, and such a prefix leaves both ends without one.
+pub fn is_garbled(theirs: Offer, settings: Settings) -> Bool {
+  settings.allows_confirmation
+    and theirs.confirmation
+    and (theirs.short_limit < opening_length or theirs.eighth_bit == :asks(theirs.control))
 }
 
 // Whether the end that made `offer` has accepted every length and feature in these terms.
@@ -91,6 +108,7 @@ pub spec fn Terms.is_accepted_by(self, offer: Offer) -> Bool {
     and (if @format.long_limit is some(limit) { offer.long_limit is some(most) and limit <= most })
     and (@format.check is :sum6 or @format.check == offer.check)
     and (not @shorter_retries or offer.shorter_retries)
+    and (not @confirmation or offer.confirmation)
     and are_accepted_by(@outgoing, offer)
     and are_accepted_by(@incoming, offer)
 }
@@ -116,6 +134,7 @@ pub spec fn Terms.keep_to(self, settings: Settings) -> Bool {
     and (if @format.long_limit is some(limit) { max(limit, 95) <= settings.max_packet_length })
     and @format.check.size() <= settings.best_check.size()
     and (if @shorter_retries { settings.allows_shorter_retries })
+    and (if @confirmation { settings.allows_confirmation })
     and (if @outgoing.repeat is not none { settings.allows_repeat_counts })
     and (if @outgoing.eighth_bit is not none { settings.eighth_bit is not :refused })
     and (if @trusts_eighth_bit() { settings.eighth_bit is not :required })

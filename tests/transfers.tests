@@ -58,7 +58,7 @@ test "repeat counts are used only if both ends allow them" {
   var bench = Bench([file], sender: sender, receiver: receiver)
   bench.run()
   expect bench.is_intact()
-  expect bench.senders_packets[2].contains("~Ha")
+  expect bench.senders_packets[3].contains("~Ha")
     == (sender.allows_repeat_counts and receiver.allows_repeat_counts)
 }
 

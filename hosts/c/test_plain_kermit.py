@@ -99,7 +99,7 @@ class PlainKermit(ToolTest):
         self.assertEqual(self.result(sender), (0, "complete A\n", ""))
 
     def test_its_long_packets_are_accepted_only_on_request(self):
-        for options, answer in (([], b"~z @-#&3~ "), (["-l", "1000"], b"~z @-#&3~\"!*R")):
+        for options, answer in (([], b"~z @-#&3~!0"), (["-l", "1000"], b"~z @-#&3~#0!*R")):
             _, self.port = self.start(["-t", "90", *options], "receive", ["inbox"])
             self.put(0, b"S", b"~% @-#Y3~\"!*R")
             self.assertEqual(self.get()[:3], (0, b"Y", answer))
@@ -134,7 +134,7 @@ class PlainKermit(ToolTest):
     def test_it_sends_each_packet_twice_with_its_own_prefixes_and_an_unsafe_name(self):
         receiver, self.port = self.start(["-t", "90", "-l", "1000"], "receive", ["inbox"])
         self.put(0, b"S", b"~\" @-!%2")
-        self.assertEqual(self.get()[:3], (0, b"Y", b"~z @-#Y2 \"!*R"))
+        self.assertEqual(self.get()[:3], (0, b"Y", b"~z @-#Y2 #0!*R"))
         self.check = 2
 
         pieces = [(b"D", encode(CONTENTS[at:at + 30])) for at in range(0, len(CONTENTS), 30)]

@@ -117,7 +117,7 @@ class BothEnds(ToolTest):
 
     def test_a_stray_xoff_does_not_hang_the_transfer(self):
         def line(data):
-            return data + b"\x13" if data.startswith(b"\x01%!Y") else data  # After the name's ACK.
+            return data + b"\x13" if data.startswith(b"\x01%\"Y") else data  # After the name's ACK.
 
         files = {"A": b"a"}
         self.write(files)

@@ -108,6 +108,21 @@ test "an offer of long packets is taken up only on request" {
   expect receiver.hear(0, "S", "~% @-#Y3~\"!*R").packet == packet(0, "Y", field)
 }
 
+test "a confirmation that's left out, or that wasn't agreed, stops the transfer" {
+  (capabilities, kind, field) = each(("!0", "F", "A"), ("!0", "B", ""), ("", "P", "#& #& Y1H  N"))
+  var receiver = Receiver.new(Settings {})
+  _ = receiver.hear(0, "S", offer + "Y1 " + capabilities)
+  expect receiver.hear(1, kind, field)
+    == Step { packet: packet(1, "E", "the terms differ, so start both ends ") }
+  expect receiver.status() == :stopped(:mismatched_terms)
+}
+
+test "confirmation is left out of the answer if it's turned off, or would crowd out long packets" {
+  (allows_confirmation, length) = each((false, "~"), (true, "0"))
+  var receiver = Receiver.new(Settings { max_packet_length: 1000, allows_confirmation })
+  expect receiver.hear(0, "S", length + "* @-#Y1 \"!*R").packet == packet(0, "Y", "~* @-#&1 \"!*R")
+}
+
 test "an unusable offer stops the transfer" {
   var receiver = Receiver.new(Settings {})
   expect receiver.hear(0, "S", "%") == Step { packet: packet(0, "E", "unusable offer") }

@@ -279,3 +279,36 @@ test "by default no packet is longer than 94, though the receiver has long ones"
 
   expect step.file == :complete and longest == 94
 }
+
+test "a plain Kermit is sent only Kermit's own kinds of packet" {
+  var sender = Sender.new(Settings {})
+  expect sender.start() == sends(0, "S", "~* @-#&3~!P")
+  expect sender.hear(0, "Y", "p! @-#Y1") == Step {}
+  expect sender.begin_file("A") == sends(1, "F", "A")
+  expect sender.hear(1, "Y") == Step {} and sender.supply("a && b") == Step {}
+  expect sender.end_file() == sends(2, "D", "a #&#& b")
+  expect sender.hear(2, "Y") == sends(3, "Z")
+  expect sender.hear(3, "Y") == Step { file: :complete }
+  expect sender.finish() == sends(4, "B")
+  expect sender.hear(4, "Y") == Step {} and sender.status() == :finished
+}
+
+test "no file can begin until an ACK lists the same terms" {
+  var sender = Sender.new(Settings {})
+  _ = sender.start()
+  expect sender.hear(0, "Y", offer + "Y1 !0") == sends(1, "P", "#& #& Y1H  N")
+  expect sender.begin_file("A") fails :out_of_turn
+
+  var misled = copy sender
+  expect sender.hear(1, "Y", "#& #& Y1H  N") == Step {} and sender.status() == :needs_file
+  expect misled.hear(1, "Y", each("", "#& #& Y1G  N"))
+    == sends(2, "E", "the terms differ, so start both ends ")
+  expect misled.status() == :stopped(:mismatched_terms)
+}
+
+test "an answer that offers to confirm, but that this library wouldn't make, stops the sender" {
+  var sender = Sender.new(Settings {})
+  _ = sender.start()
+  _ = sender.hear(0, "Y", each("3* @-#Y1 !0", "~* @-##1 !0"))
+  expect sender.status() == :stopped(:mismatched_terms)
+}

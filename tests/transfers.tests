@@ -1,6 +1,6 @@
 // Whole transfers between the library's two ends.
 
-import kermit { PacketLength, Settings }
+import kermit { PacketLength, Sender, Settings }
 import ./bench { Bench, File, Line, on_default_line, sample_file, with_matching_check }
 
 const noisy = Line {
@@ -14,6 +14,7 @@ const noisy = Line {
 
 const short_packets = Settings { max_packet_length: 60 }
 const long_packets = Settings { max_packet_length: 1000 }
+const ampersands = File { name: ['A'], bytes: "a && b".bytes }
 
 fn batch(seed: u64) -> List<File> {
   line_endings = File { name: "ENDS.TXT".bytes, bytes: "a\rb\nc\r\nd\n\re\r\0\u{1a}".bytes }
@@ -23,6 +24,10 @@ fn batch(seed: u64) -> List<File> {
 // What a packet's length counts: all that follows its mark and its length character.
 fn length_of(packet: [u8], mark: u8) -> Int {
   packet.size - (packet.find(mark) else panic("a packet has a mark")) - 3
+}
+
+fn kinds_of(packets: [List<u8>]) -> Text {
+  packets.map(packet => packet[packet.find_or_end(1) + 3]).utf8_lossy()
 }
 
 test "any two ends that share a mark pass a batch, within what both accept" (
@@ -191,7 +196,7 @@ test "a sender that's restarted with the same features passes its batch" (
 
 test "a restarted sender whose offer is lost goes by the earlier answer only if the terms match" {
   sender = each(Settings {}, Settings { eighth_bit: :if_asked })
-  var bench = Bench([File { name: ['A'], bytes: "a && b".bytes }], sender: sender)
+  var bench = Bench([ampersands], sender: sender)
   bench.hear_earlier_sender(Settings {})
   _ = bench.sender.start()
   bench.run()
@@ -207,4 +212,79 @@ test "an offer whose control prefix is changed, and which passes its check, stop
   opening = with_matching_check(opening)
   bench.run()
   expect bench.says_to_start_again()
+}
+
+test "confirming takes one exchange, and only if both ends allow it" (
+  sender: Settings,
+  receiver: Settings,
+) {
+  var bench = Bench([ampersands], Line {}, on_default_line(sender), on_default_line(receiver))
+  bench.run()
+  kinds = if sender.allows_confirmation and receiver.allows_confirmation {
+    "SPFDZB"
+  } else {
+    "SFDZB"
+  }
+
+  expect kinds_of(bench.senders_packets) == kinds
+  expect kinds_of(bench.receivers_packets) == "Y".repeat(kinds.size)
+}
+
+type Mishap = lost | damaged | repeated
+
+test "a transfer survives a mishap to any one of its twelve packets" (seed: u64) {
+  count = each(1..=12)
+  var bench = Bench([ampersands], seed: seed)
+  while bench.senders_packets.size + bench.receivers_packets.size < count { bench.advance() }
+
+  edit line = if count % 2 == 1 { bench.to_receiver } else { bench.to_sender }
+  packet = line.pop_front() else panic("the packet is on the line")
+  match each(Mishap.all) {
+    :lost => {}
+    :damaged => line.push_back(packet[..3] + packet[4..])
+    :repeated => for _ in 0..2 { line.push_back(packet) }
+  }
+
+  bench.run()
+  expect bench.is_intact()
+  expect bench.sender.status() == :finished and bench.receiver.status() == :finished
+}
+
+// Two default ends that have confirmed their terms, and done no more.
+fn confirmed_bench() -> Bench {
+  var bench = Bench([ampersands])
+  while bench.sender.status() is not :needs_file { bench.advance() }
+  bench
+}
+
+test "a late copy of the offer doesn't undo the confirmation" {
+  var bench = confirmed_bench()
+  bench.to_receiver.push_back(bench.senders_packets[0])
+  bench.run()
+  expect bench.is_intact()
+}
+
+test "a sender that's restarted after confirming can confirm again" {
+  var bench = confirmed_bench()
+  bench.sender = Sender(each(Settings {}, short_packets))
+  bench.run()
+  expect bench.is_intact()
+}
+
+test "an earlier sender's confirmation doesn't vouch for other terms, at either end" {
+  var bench = confirmed_bench()
+  bench.sender = Sender(Settings { eighth_bit: :if_asked })
+  _ = bench.sender.start()
+
+  // The new sender reads the old answer, and perhaps the old confirmation's ACK.
+  bench.follow_sender(bench.sender.handle(:packet(bench.receivers_packets[0])))
+  reads_old_ack = each(true, false)
+  if reads_old_ack {
+    bench.follow_sender(bench.sender.handle(:packet(bench.receivers_packets[1])))
+  }
+
+  bench.run()
+  expect bench.says_to_start_again()
+  expect bench.receiver.status() == :stopped(:mismatched_terms)
+  expect (bench.sender.status() == :stopped(:mismatched_terms)) == reads_old_ack
 }

@@ -92,6 +92,15 @@ class BothEnds(ToolTest):
         self.assertEqual(self.transfer(files, ["-8"], prepare=leave_answer), ((0, "complete A\n", ""),) * 2)
         self.assertEqual(self.received(), files)
 
+    def test_an_offer_whose_damage_passes_its_check_stops_both_ends(self):
+        self.write({"A": b"a\tb"})
+        # The two prefixes change places, which leaves the sum as it was.
+        sender, receiver = self.transfer(["A"], ["-t", "90"], lambda data: data.replace(b"@-#&3", b"@-&#3"))
+        message = "stopped: the terms differ, so start both ends again\n"
+        self.assertEqual(sender, (1, "", "stopped: the other end " + message))
+        self.assertEqual(receiver, (1, "", message))
+        self.assertEqual(self.received(), {})
+
     def test_blank_lines_between_packets_are_not_errors(self):
         files = {"A": random.Random(5).randbytes(5000)}
         self.write(files)

@@ -6,7 +6,7 @@ import ./link { Link }
 import ./offers { Offer, offer_in }
 import ./packets { Packet, Sequence, next_sequence, previous_sequence }
 import ./receipts
-import ./settings { Settings }
+import ./settings { Settings, opening_length }
 import ./steps { Event, FileAction, Problem, Status, Step }
 import ./terms { Terms, agree, answer, is_garbled, reply_to }
 
@@ -31,15 +31,23 @@ pub type Receiver {
 }
   // **Only what was accepted.** `handle` says where the terms come from.
   claim every pub method { @link.settings == old @link.settings }
-  claim every pub method except [handle] {
-    @link.terms == old @link.terms
-      and @is_eighth_bit_at_risk() == (old self).is_eighth_bit_at_risk()
-  }
+  claim every pub method except [handle] { @has_terms_of(old self) }
   claim @link.terms.keep_to(@link.settings)
   claim if @phase is :awaiting_offer {
     @link.is_opening() and @expected == 0 and @answers.is_empty()
   }
-  claim if @phase is :awaiting_first_file { @expected == 1 }
+  claim if @phase is :awaiting_confirmation {
+    @expected == 1 and @link.terms.confirmation and @link.terms.format.short_limit >= opening_length
+  }
+  claim if @phase is :awaiting_first_file {
+    if @link.terms.confirmation {
+      @expected == 2
+        and @last_answer() is some(ack)
+        and ack.field == confirmation.write(@link.terms)
+    } else {
+      @expected == 1
+    }
+  }
 
   claim if @phase is not :awaiting_offer | :stopped(_) {
     @last_answer() is some(packet)
@@ -49,6 +57,11 @@ pub type Receiver {
 
 internal spec fn Receiver.awaits_offer(self) -> Bool { @phase is :awaiting_offer }
 
+internal spec fn Receiver.awaits_confirmation(self) -> Bool { @phase is :awaiting_confirmation }
+
+// Whether the receiver takes files under its terms.
+spec fn Receiver.is_settled(self) -> Bool { @phase is :awaiting_first_file or @is_past_opening() }
+
 internal spec fn Receiver.is_past_opening(self) -> Bool {
   @phase is :in_file | :between_files | :finished
 }
@@ -57,21 +70,36 @@ internal spec fn Receiver.is_in_file(self) -> Bool { @phase is :in_file }
 internal spec fn Receiver.is_finished(self) -> Bool { @phase is :finished }
 internal spec fn Receiver.is_stopped(self) -> Bool { @phase is :stopped(_) }
 
-// The packet that `last_ack` is. The answer to an offer is a short packet with the six-bit check,
-// since the sender doesn't yet know of anything better.
-internal spec fn Receiver.last_answer(self) -> Packet? {
-  if @phase is not :awaiting_first_file { return @link.written(@last_ack) }
-  @link.terms.without_features().written(@last_ack, @link.settings.mark)
+spec fn Receiver.has_terms_of(self, before: Receiver) -> Bool {
+  @link.terms == before.link.terms
+    and @answers == before.answers
+    and @is_eighth_bit_at_risk() == before.is_eighth_bit_at_risk()
 }
 
-// Whether a call may have returned this step. Its only packets are the last ACK, a NAK of the
-// packet that's expected, and the error that a receiver stops with.
+// The packet that `last_ack` is.
+internal spec fn Receiver.last_answer(self) -> Packet? {
+  if @is_opening() and @expected == 1 { @answer_in(@last_ack) } else { @link.written(@last_ack) }
+}
+
+// The answer to an offer is a short packet with the six-bit check, since the sender doesn't yet
+// know of anything better.
+spec fn Receiver.answer_in(self, bytes: [u8]) -> Packet? {
+  @link.terms.without_features().written(bytes, @link.settings.mark)
+}
+
+// Whether a call may have returned this step. Its only packets are the last ACK, the answer to an
+// offer, a NAK of the packet that's expected, and the error that a receiver stops with.
 spec fn Receiver.may_return(self, step: Step) -> Bool {
   written = @link.written(step.packet)
   if step.packet.is_empty() { return true }
   if @phase is :stopped(_) { return written?.kind == :error }
   written == Packet { sequence: @expected, kind: :nak, field: [] }
     or (@phase is not :awaiting_offer and step.packet == @last_ack)
+    or (@phase is :awaiting_first_file
+      and @link.terms.confirmation
+      and @answer_in(step.packet) is some(reply)
+      and reply.kind is :ack
+      and reply.sequence == 0)
 }
 
 // Makes a receiver, which waits for the sender to speak first.
@@ -119,19 +147,26 @@ export fn Receiver.handle(edit self, event: Event) -> Step {
 
   // **Only what was accepted.** The terms change only when an offer is answered, and are then those
   // of the offer that was read and the answer that was written.
-  claim if old @phase is :awaiting_offer | :awaiting_first_file
+  claim if old @phase is :awaiting_offer | :awaiting_confirmation | :awaiting_first_file
       and arrived is some(packet)
       and packet.kind is :send_init
       and packet.sequence == 0
       and offer_in(packet.field) is some(theirs) {
     // **Exact bytes.** Whichever answer the sender reads, the two ends get matching terms.
-    if (old @answers).all(
+    if is_garbled(theirs, @link.settings) {
+      @phase is :stopped(:mismatched_terms) and @has_terms_of(old self)
+    } else if (old @answers).all(
       earlier => agree(earlier, theirs) == agree(reply_to(theirs, @link.settings), theirs)
     ) {
-      @phase is :awaiting_first_file
-        and @expected == 1
-        and result.packet == @last_ack
-        and @last_answer() is some(reply)
+      @phase is :awaiting_confirmation | :awaiting_first_file
+        and (if old @expected == 2 and @link.terms == old @link.terms {
+          @expected == 2 and @last_ack == old @last_ack
+        } else {
+          @expected == 1 and result.packet == @last_ack
+        })
+        and @answer_in(result.packet) is some(reply)
+        and reply.kind is :ack
+        and reply.sequence == 0
         and offer_in(reply.field) is some(mine)
         and mine == reply_to(theirs, @link.settings)
         and @link.terms == agree(mine, theirs)
@@ -140,12 +175,34 @@ export fn Receiver.handle(edit self, event: Event) -> Step {
           == (@link.terms.incoming.eighth_bit is none
             and (@link.settings.eighth_bit is :required or theirs.eighth_bit is :asks(_)))
     } else {
-      @phase is :stopped(:changed_offer) and @link.terms == old @link.terms
+      @phase is :stopped(:changed_offer) and @has_terms_of(old self)
     }
   } else {
+    @has_terms_of(old self)
+  }
+
+  // **Same terms.** If confirming was agreed, no file is opened until the sender has listed the
+  // same terms.
+  claim if (old self).is_past_opening() { @is_past_opening() or @is_stopped() }
+  claim if result.file is :open(_) { (old self).is_settled() }
+  claim if @link.terms.confirmation and @is_settled() {
     @link.terms == old @link.terms
-      and @answers == old @answers
-      and @is_eighth_bit_at_risk() == (old self).is_eighth_bit_at_risk()
+      and ((old self).is_settled()
+        or (arrived is some(packet)
+          and packet.kind is :confirmation
+          and confirms(packet.field, @link.terms)))
+  }
+
+  // A list that matches is answered with this end's own, and any other stops the transfer.
+  claim if old @phase is :awaiting_confirmation | :awaiting_first_file
+      and arrived is some(packet)
+      and packet.kind is :confirmation
+      and packet.sequence == 1 {
+    if @link.terms.confirmation and confirms(packet.field, @link.terms) {
+      @phase is :awaiting_first_file and result.packet == @last_ack
+    } else {
+      @status() is :stopped(:mismatched_terms)
+    }
   }
 
   // **Stored once.** Only the next data packet is stored, and then it's no longer the next.
@@ -178,11 +235,12 @@ export fn Receiver.handle(edit self, event: Event) -> Step {
       and name == meaning(packet.field, @link.terms.incoming)
   }
 
-  // A repeat is answered as before.
+  // A repeat is answered as before. None of these kinds is a repeat of a confirmation.
   claim if old @phase is not :awaiting_offer | :stopped(_)
       and arrived is some(packet)
       and packet.kind is :file_name | :file_data | :end_of_file | :end_of_batch
-      and (packet.sequence + 1) % 64 == old @expected {
+      and (packet.sequence + 1) % 64 == old @expected
+      and not (old @phase is :awaiting_first_file and @link.terms.confirmation) {
     result.file is :nothing
       and result.packet == old @last_ack
       and @phase == old @phase
@@ -225,7 +283,7 @@ export fn Receiver.handle(edit self, event: Event) -> Step {
   }
 
   claim if not result.packet.is_empty()
-      and result.packet == @last_ack
+      and (result.packet == @last_ack or @answer_in(result.packet)?.kind == :ack)
       and @phase is not :awaiting_offer | :stopped(_) {
     @link.retries_left() == @link.settings.max_retries
   } else {
@@ -344,6 +402,9 @@ fn Receiver.acknowledge(
   require field.size <= @link.room()
   proved require @link.terms.can_pass(field)
   proved require phase is :in_file | :between_files | :finished
+    or (phase is :awaiting_first_file
+      and @phase is :awaiting_confirmation
+      and field == confirmation.write(@link.terms))
 
   @last_ack = @link.write(@expected, :ack, field)
   @expected = next_sequence(@expected)

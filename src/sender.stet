@@ -74,6 +74,11 @@ pub type Sender {
     @link.is_opening() and @backlog.bytes.is_empty()
   }
 
+  // **Same terms.** `handle` says what settles them.
+  claim every pub method except [handle] {
+    if @is_settled() { (old self).is_settled() }
+  }
+
   // What's in flight is written by those terms, and is the packet that its phase calls for.
   claim if @phase is :awaiting_ack(flight) {
     @link.written(@last_packet) is some(packet)
@@ -119,6 +124,11 @@ internal spec fn Sender.is_finished(self) -> Bool { @phase is :finished }
 internal spec fn Sender.is_stopped(self) -> Bool { @phase is :stopped(_) }
 internal spec fn Sender.is_ended(self) -> Bool { @backlog.is_ended }
 internal spec fn Sender.unsent(self) -> [u8] { @backlog.bytes[@backlog.acknowledged..] }
+
+// Whether the sender takes files under its terms.
+spec fn Sender.is_settled(self) -> Bool {
+  @phase is not :unstarted | :awaiting_ack(:offer | :confirmation) | :stopped(_)
+}
 
 internal spec fn Sender.in_flight(self) -> Packet? {
   if @phase is :awaiting_ack(_) { @link.written(@last_packet) } else { none }
@@ -337,6 +347,17 @@ export fn Sender.handle(edit self, event: Event) -> Step {
         } else {
           old @link.terms
         }
+
+  // **Same terms.** If confirming was agreed, no file is begun until the receiver has listed the
+  // same terms.
+  claim if @link.terms.confirmation and @is_settled() {
+    (old self).is_settled() or (old @phase is :awaiting_ack(:confirmation) and ack is not none)
+  }
+
+  claim if old @phase is :awaiting_ack(:confirmation) and ack is some(packet) {
+    @status()
+      == if confirms(packet.field, @link.terms) { :needs_file } else { :stopped(:mismatched_terms) }
+  }
 
   // **Exact bytes.** The backlog loses just the bytes of the version that was stored.
   claim every field: List<u8> {

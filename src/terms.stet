@@ -156,6 +156,16 @@ pub proof fn offers_keep_to_settings(settings: Settings, theirs: Offer) {
   claim agree(reply_to(theirs, settings), theirs).keep_to(settings)
 }
 
+// **Same terms.** Damage to one opening packet can't talk both ends out of confirming, so long as
+// the answer has room. The end that reads the other packet still insists.
+pub proof fn one_end_insists(sender: Settings, receiver: Settings, misread: Offer) {
+  require sender.allows_confirmation and receiver.allows_confirmation
+
+  spec offer = Offer.of(sender)
+  claim agree(reply_to(offer, receiver), offer).confirmation
+  claim if misread.short_limit >= 17 { agree(offer, reply_to(misread, receiver)).confirmation }
+}
+
 // A plain Kermit repeats a packet whole, so a long one may never cross a noisy line.
 pub proof fn defaults_keep_packets_short(theirs: Offer) {
   claim agree(Offer.of(Settings {}), theirs).format.long_limit is none

@@ -7,6 +7,7 @@
 // packet that an end is waiting for, by damage that passes the check or by holding an old packet
 // until its number comes round again. That's the `proved require` of each `tell_` method.
 
+import ./confirmation { confirms }
 import ./escaping { is_whole, meaning }
 import ./link { Link }
 import ./offers { Offer, offer_in }
@@ -15,7 +16,7 @@ import ./receiver { Receiver }
 import ./sender { Sender }
 import ./settings { Settings }
 import ./steps { Event, Step }
-import ./terms { agree, reads_as_written, reply_to }
+import ./terms { agree, is_garbled, reads_as_written, reply_to }
 
 // The file that was begun last, as the sender's caller gave it.
 pub data Given { name: List<u8> = [], bytes: List<u8> = [], is_ended: Bool = false }
@@ -179,8 +180,17 @@ pub fn Transfer.tell_receiver(edit self, event: Event) -> Step {
       and @answers.has(ack)
   }
 
-  prove if is_in_flight and arrived is some(packet) and packet.kind is not :send_init {
+  prove if is_in_flight
+      and arrived is some(packet)
+      and packet.kind is not :send_init | :confirmation {
     is_whole(packet.field, @receiver.link.terms.incoming)
+  }
+
+  prove not is_garbled(@offer(), @receiver.link.settings)
+  prove if @sender.in_flight()?.kind == :confirmation and not @receiver.is_stopped() {
+    @receiver.link.terms.confirmation
+      and confirms(confirmation.write(@sender.link.terms), @receiver.link.terms)
+      and confirms(confirmation.write(@receiver.link.terms), @sender.link.terms)
   }
 
   step = @receiver.handle(event)
@@ -276,7 +286,10 @@ spec fn Transfer.do_terms_match(self) -> Bool {
     @sender.sequence == 0 and not @receiver.is_past_opening() and @given == Given {}
   } else {
     @sender.link.terms == agree(@offer(), @reply())
-      and (@receiver.is_past_opening() or @receiver.is_stopped() or @sender.sequence == 1)
+      and (@receiver.is_past_opening()
+        or @receiver.is_stopped()
+        or @sender.sequence == 1
+        or (@sender.sequence == 2 and @sender.link.terms.confirmation))
   }
 }
 
@@ -321,10 +334,12 @@ spec fn Transfer.do_stages_match(self) -> Bool {
   if @is_ahead() {
     return @receiver.is_in_file() == (kind is some(:file_name | :file_data))
       and @receiver.is_finished() == (kind == :end_of_batch)
+      and @receiver.is_past_opening() == (kind is not some(:send_init | :confirmation))
   }
 
   @receiver.is_in_file() == (@sender.is_in_file() and kind != :file_name)
     and @receiver.is_finished() == @sender.is_finished()
+    and @receiver.awaits_confirmation() == (kind == :confirmation)
 }
 
 // Whether the sender may believe this ACK of the packet in flight.
@@ -332,6 +347,7 @@ spec fn Transfer.is_truthful(self, ack: Packet) -> Bool {
   flight = @sender.in_flight() else return false
   match flight.kind {
     :send_init => offer_in(ack.field) == @reply()
+    :confirmation => confirms(ack.field, @sender.link.terms)
     :file_data => @sender.is_confirmed(@last_stored, ack)
       and @given.bytes
         == @taken.bytes

@@ -1,6 +1,9 @@
 # Notes
 
 ## Open questions
+- If every file was confirmed but the batch's end wasn't, `rescue send` prints that it stopped and exits
+  with 0, since its exit status is about the files. `rescue receive` exits with 1 after any stop. Should
+  rule 7 cover the sender's exit status too?
 - A receiver offers confirmation even to a plain Kermit, since damage can make this library's offer look
   plain. So its answer has a second capability character, as a sender's offer does. `rescue` can't turn the
   additions off. If an old Kermit is confused by that character, should it get an option to?

@@ -164,6 +164,16 @@ class PlainKermit(ToolTest):
         self.assertEqual(self.result(receiver), (1, "complete A\n", "stopped: unexpected packet\n"))
         self.assertEqual(self.received(), {"A": b"one"})
 
+    def test_its_error_at_the_end_of_the_batch_is_reported_though_every_file_is_complete(self):
+        self.write({"A": b"one"})
+        sender, self.port = self.start(["-t", "90"], "send", ["A"])
+        for sequence, field in enumerate([b"pz @-#Y1", b"", b"", b""]):
+            self.get()
+            self.put(sequence, b"Y", field)
+        self.assertEqual(self.get()[:2], (4, b"B"))
+        self.put(4, b"E", b"halted")
+        self.assertEqual(self.result(sender), (0, "complete A\n", "stopped: the other end stopped: halted\n"))
+
     def start_afresh(self):
         """Closes the last run's port, and makes an empty folder for the next."""
         self.doCleanups()

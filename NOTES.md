@@ -1,18 +1,18 @@
 # Notes
 
 ## Open questions
-- If every file was confirmed but the batch's end wasn't, `rescue send` prints that it stopped and exits
-  with 0, since its exit status is about the files. `rescue receive` exits with 1 after any stop. Should
-  rule 7 cover the sender's exit status too?
-- A receiver offers confirmation even to a plain Kermit, since damage can make this library's offer look
-  plain. So its answer has a second capability character, as a sender's offer does. `rescue` can't turn the
-  additions off. If an old Kermit is confused by that character, should it get an option to?
+- While two copies are needed, a different offer may come once, and then a name. That's either a damaged
+  repeat, or a restarted sender that read the earlier answer. If the offer has other eighth-bit or repeat
+  prefixes, going on could break rules 1 and 4, so the receiver stops with `changed_offer`. If only its
+  control prefix differs, as when `#` arrives as `f`, it's taken for damage. Should that stop it too?
+- The ticket says that a different offer needs its own two copies under `always`. By rule 9, it also does
+  under `auto` while two are needed. Is that what was meant?
 
 ## Rules that must always hold
 1. **Exact bytes.** A file arrives with every byte as it was, including its old line endings.
 2. **Nothing for the line to swallow.** Between its start mark and its terminator, a packet holds no
    control character, and no eighth bit if the line can't carry one.
-3. **Stored once.** A repeated packet is acknowledged again, and stored only once.
+3. **Stored once.** A repeated packet is acknowledged again, and stored only once, however many copies come.
 4. **Only what was accepted.** Neither end uses a feature or a packet length that the other didn't
    accept. That includes confirming.
 5. **No false success.** An interrupted file is never reported complete, at either end.
@@ -20,6 +20,8 @@
 7. **No false finish.** A transfer that stopped is never reported finished.
 8. **Same terms.** Two ends that both offer to confirm their terms never store a byte under terms that
    differ, after one changed byte or two flipped bits in an opening packet, or a restart whose offer is lost.
+9. **Two copies.** While two copies are needed, nothing is agreed, opened, stored, completed or finished
+   on one copy alone. Copies that never agree end the transfer, as a dead line does.
 
 ## Other rules
 - Until the other end's offer is accepted, packets are at most 20 long, and have this end's own padding
@@ -29,11 +31,20 @@
   other terms, as after a restart with other features, it stops with `changed_offer`.
 - Bits 32 and 16 of a second capability character offer shorter retries and confirmation.
 - The confirmation is packet 1, of kind P. It also compares whether the eighth bit is carried, but not
-  padding, terminators or timeouts. Damage to it that passes a weak check stops the transfer.
+  padding, terminators or timeouts. Damage to it that passes a weak check stops the transfer, unless two
+  copies are needed.
 - An end also stops with `mismatched_terms` if only one of the two takes confirming to be agreed, or if the
   other offers to confirm with a length below 20, or with its control prefix as its eighth-bit prefix.
 - A receiver takes the sender's check if it's no stronger than `best_check`. Otherwise both use the
   six-bit one.
+- Damage is a packet that's reported damaged, fails its check, can't be unescaped, or differs from the held
+  copy. A timeout or a packet out of order isn't damage. None of those but a differing copy moves the held one.
+- A first copy is held and gets a NAK of its number, which neither uses up a retry nor restores any. A copy
+  that differs replaces it, and is one error. Only one is held, so that goes for an offer and a name too.
+- A packet that would stop the transfer also needs its two copies, apart from the other end's error.
+- A repeat of the packet last taken is acknowledged at once, and so is a late copy of the offer last taken.
+- A receiver that has finished or stopped says that it doesn't need two copies.
+- Damage to a file's name comes before the file is open, so it's in no file's count.
 - By default the line isn't trusted with the eighth bit. If the other end has no prefix for it, a byte
   above 127 stops the sender, and a name that has one is refused. A receiver goes on, with a warning.
 - The library never strips parity. That's the port's job, or `rescue -7`'s. `rescue` turns stty's
@@ -47,6 +58,10 @@
 - A finished receiver waits for a repeat one second longer than either end's timeout.
 - If the ACK of the batch's end never arrives, the sender stops with `too_many_retries`. The files that
   it reported complete are still complete.
+- `rescue send`'s exit status is about the files, so it's 0 after such a stop. `rescue receive` exits with 1
+  after any stop.
+- A receiver offers confirmation even to a plain Kermit, since damage can make this library's offer look
+  plain. `rescue -p` turns off both additions, at either end, and doesn't affect `-c`.
 - A receiver may decline a file or the rest of the batch, with Kermit's X or Z, and the sender then
   reports that file interrupted. This library's own receiver can only cancel the whole transfer.
 - `rescue` ignores whatever comes before a mark, so a packet whose mark is lost costs a timeout. It waits

@@ -22,6 +22,7 @@ static const char usage[] =
     "  -8          the line carries all eight bits\n"
     "  -l LENGTH   the longest packet, from 20 to 9024; raise it from 94 on a clean line\n"
     "  -m CODE     the control character that begins a packet\n"
+    "  -p          be a plain Kermit, with no shorter retries and no confirmation of terms\n"
     "  -r RETRIES  how many errors in a row to put up with\n"
     "  -t SECONDS  how long to wait for a packet\n";
 
@@ -367,12 +368,13 @@ static int64_t option_between(int64_t low, int64_t high) {
 
 int main(int argc, char **argv) {
   settings = kermit_default_settings();
-  for (int option; (option = getopt(argc, argv, "78l:m:r:t:")) != -1;) {
+  for (int option; (option = getopt(argc, argv, "78l:m:pr:t:")) != -1;) {
     switch (option) {
       case '7': port.has_parity = true; break;
       case '8': settings.eighth_bit = kermit_EighthBit_if_asked; break;
       case 'l': settings.max_packet_length = option_between(20, 9024); break;
       case 'm': settings.mark = (uint8_t)option_between(1, 31); break;
+      case 'p': settings.allows_shorter_retries = settings.allows_confirmation = false; break;
       case 'r': settings.max_retries = option_between(0, INT32_MAX); break;
       case 't': settings.timeout_seconds = option_between(1, 94); break;
       default: exit_with_usage();

@@ -104,6 +104,16 @@ class PlainKermit(ToolTest):
             self.put(0, b"S", b"~% @-#Y3~\"!*R")
             self.assertEqual(self.get()[:3], (0, b"Y", answer))
 
+    def test_it_is_offered_no_additions_on_request(self):
+        _, self.port = self.start(["-t", "10", "-p"], "send", ["A"])
+        self.assertEqual(self.get()[:3], (0, b"S", b"~* @-#&3~ "))
+
+    def test_it_is_answered_with_no_additions_on_request_even_if_it_offers_them(self):
+        for offer in (b"p! @-#Y1", b"p! @-#Y1 !P"):
+            _, self.port = self.start(["-t", "90", "-p"], "receive", ["inbox"])
+            self.put(0, b"S", offer)
+            self.assertEqual(self.get()[:3], (0, b"Y", b"~z @-#&1  "))
+
     def answer_to_slow(self, packet):
         """Opens a transfer, and then sends a packet that takes longer than the timeout to arrive."""
         _, self.port = self.start(["-t", "90"], "receive", ["inbox"])

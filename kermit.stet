@@ -19,6 +19,7 @@ pub type Settings = settings.Settings
 pub type PacketLength = settings.PacketLength
 pub type Seconds = settings.Seconds
 pub type EighthBit = settings.EighthBit
+pub type TwoCopies = settings.TwoCopies
 pub type Check = packets.Check
 pub type Digit = packets.Digit
 pub type ControlCharacter = packets.ControlCharacter

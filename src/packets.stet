@@ -47,6 +47,9 @@ pub table Check.size(self) -> Int {
   :crc16 => 3
 }
 
+// Whether ordinary line noise may pass this check.
+pub fn Check.is_weak(self) -> Bool { self is not :crc16 }
+
 pub data Packet { sequence: Sequence, kind: Kind, field: List<u8> = [] }
   where field.size <= longest_long
 

@@ -324,7 +324,7 @@ fn Receiver.open(edit self, packet: Packet) -> Step {
 
   theirs = Offer.read(packet.field) else return @stop(:unusable_offer)
   if is_garbled(theirs, @link.settings) { return @stop(:mismatched_terms) }
-  mine = answer(Offer.of(@link.settings), theirs)
+  mine = answer(@link.settings, theirs)
 
   // The answer has to suit the sender, but can't use the features that it's about to agree to.
   plain_terms = agree(Offer { short_limit: mine.short_limit }, theirs)

@@ -173,7 +173,7 @@ test "canceling interrupts the file once, and tells the sender" {
 }
 
 test "a repeat of another length gets the receipt of what was stored" {
-  var receiver = Receiver.new(Settings {})
+  var receiver = Receiver.new(Settings { two_copies: :never })
   _ = receiver.hear(0, "S", offer + "N1 !@")
   _ = receiver.hear(1, "F", "A")
   receipt = packet(2, "Y", "= $")

@@ -17,6 +17,14 @@ pub type EighthBit =
   // This end never uses the prefix.
   | refused
 
+// When a receiver asks for a packet twice, and compares the copies. Any check but the CRC is weak.
+pub type TwoCopies =
+  | never
+  // Under a weak check, for the next 100 packets after damage, once the offer has been answered.
+  | auto
+  // For every packet under a weak check, and for the offer under any.
+  | always
+
 // The most that this end accepts. A transfer uses only what both ends accept.
 pub data Settings {
   // Counts what follows a packet's length character. Above 94, it offers long packets, which are
@@ -31,6 +39,8 @@ pub data Settings {
   // Whether the ends confirm that they have the same terms, before any file. This is the library's
   // other addition, so turn both off to make a plain Kermit offer.
   allows_confirmation: Bool = true,
+  // Only a receiver uses this. Unless it's `never`, it declines shorter retries under a weak check.
+  two_copies: TwoCopies = :auto,
   // How long the other end should wait for this one. It's also how long this end waits, until the
   // other asks for something else.
   timeout_seconds: Seconds = 10,

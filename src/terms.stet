@@ -74,15 +74,18 @@ fn shared_repeat(mine: Offer, theirs: Offer) -> Prefix? {
 }
 
 // Returns a receiver's answer to a sender's offer. Kermit uses a check or a prefix only if both
-// ends name the same one, so the answer names the sender's wherever `mine` allows it.
-pub fn answer(mine: Offer, theirs: Offer) -> Offer {
+// ends name the same one, so the answer names the sender's wherever the settings allow it.
+pub fn answer(settings: Settings, theirs: Offer) -> Offer {
+  mine = Offer.of(settings)
   var offer = copy mine
   offer.check = if theirs.check.size() <= mine.check.size() { theirs.check } else { :sum6 }
   if theirs.eighth_bit is :asks(prefix) and mine.eighth_bit is not :unwilling {
     offer.eighth_bit = if prefix == mine.control { :unwilling } else { :willing }
   }
 
-  offer.shorter_retries = mine.shorter_retries and theirs.shorter_retries
+  // A shorter retry would never match the copy before it.
+  may_compare_copies = offer.check.is_weak() and settings.two_copies is not :never
+  offer.shorter_retries = mine.shorter_retries and theirs.shorter_retries and not may_compare_copies
   if mine.repeat is not none { offer.repeat = theirs.repeat }
   offer.repeat = shared_repeat(offer, theirs)
 
@@ -174,7 +177,7 @@ pub proof fn defaults_keep_packets_short(theirs: Offer) {
 
 // A receiver's answer, as far as it fits in a short packet that both ends accept.
 pub spec fn reply_to(theirs: Offer, settings: Settings) -> Offer {
-  mine = answer(Offer.of(settings), theirs)
+  mine = answer(settings, theirs)
   mine.cut_to(min(mine.short_limit, theirs.short_limit) - 3)
 }
 

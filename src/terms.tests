@@ -1,8 +1,8 @@
-import ./settings { EighthBit, Settings }
+import ./settings { EighthBit, Settings, TwoCopies }
 
 fn senders_terms(sender: Settings, receiver: Settings) -> Terms {
   offer = Offer.of(sender)
-  agree(offer, answer(Offer.of(receiver), offer))
+  agree(offer, answer(receiver, offer))
 }
 
 test "two modern ends use every feature" {
@@ -39,7 +39,7 @@ test "the eighth bit gets a prefix if one end needs it and neither refuses" {
 
 test "a receiver takes up the sender's check and prefixes" {
   theirs = Offer { check: :sum12, eighth_bit: :asks('%'), repeat: '`' }
-  terms = agree(answer(Offer.of(Settings {}), theirs), theirs)
+  terms = agree(answer(Settings {}, theirs), theirs)
   expect terms.format.check == :sum12
   expect terms.incoming == Prefixes { eighth_bit: '%', repeat: '`' }
 }
@@ -52,7 +52,7 @@ test "a receiver doesn't take up what its settings rule out" {
 
 test "a prefix that has another job is turned down" {
   theirs = Offer { control: '!', eighth_bit: :asks('#'), repeat: '#' }
-  offer = answer(Offer.of(Settings {}), theirs)
+  offer = answer(Settings {}, theirs)
   expect offer.eighth_bit == :unwilling and offer.repeat is none
 }
 
@@ -63,4 +63,12 @@ test "ends that both ask for an eighth-bit prefix use it only if it's the same o
   theirs = each(Offer { eighth_bit: :asks('%') }, Offer { control: '&', eighth_bit: :willing })
   terms = agree(mine, theirs)
   expect terms.outgoing.eighth_bit is none and not terms.carries_eighth_bit
+}
+
+test "a weak check has shorter retries only if the receiver never compares copies" {
+  two_copies = each(TwoCopies.all)
+  sender = Settings { best_check: each(Check.all) }
+  receiver = Settings { best_check: each(Check.all), two_copies }
+  has_crc = sender.best_check is :crc16 and receiver.best_check is :crc16
+  expect senders_terms(sender, receiver).shorter_retries == (has_crc or two_copies is :never)
 }

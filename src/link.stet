@@ -41,6 +41,15 @@ pub fn Link.write(self, sequence: Sequence, kind: Kind, field: [u8] = []) -> Lis
   packets.write(Packet { sequence, kind, field }, @settings.mark, @terms.format)
 }
 
+// Whatever was agreed before, the sender of an offer reads only plain packets until it's answered.
+pub fn Link.write_offer_nak(self) -> List<u8> {
+  claim @terms.without_features().written(result, @settings.mark)
+    == Packet { sequence: 0, kind: :nak, field: [] }
+
+  format = Format { ..@terms.format, check: :sum6, long_limit: none }
+  Link { ..self, terms: Terms { format } }.write(0, :nak)
+}
+
 // Returns the packet that arrived, if one did and it's sound.
 pub fn Link.read(self, event: Event) -> Packet? {
   claim result == @arrived(event)

@@ -51,8 +51,10 @@ type Opening = offer | answer
 fn intercept(opening: Opening, sender: Settings, receiver: Settings) -> (Bench, List<u8>) {
   var bench = Bench([file], sender: sender, receiver: receiver)
   offer = bench.sender.start().packet
-  packet = if opening is :offer { offer } else { bench.receiver.handle(:packet(offer)).packet }
-  (bench, packet)
+  if opening is :offer { return (bench, offer) }
+  if bench.receiver.needs_two_copies() { _ = bench.receiver.handle(:packet(offer)) }
+  answer = bench.receiver.handle(:packet(offer)).packet
+  (bench, answer)
 }
 
 fn resume(take bench: Bench, opening: Opening, packet: [u8]) -> Bench {

@@ -28,6 +28,10 @@ pub type Receiver {
   last_ack: List<u8> = [],
   // Each different answer that has been given to an offer. The sender may have read any of them.
   internal readonly answers: List<Offer> = [],
+  // The field of the offer that was taken last.
+  last_offer: List<u8>? = none,
+  // The first copy of a packet that needs two.
+  internal readonly held: Packet? = none,
 }
   // **Only what was accepted.** `handle` says where the terms come from.
   claim every pub method { @link.settings == old @link.settings }
@@ -136,6 +140,15 @@ export fn Receiver.is_eighth_bit_at_risk(self) -> Bool {
   claim if @answers.is_empty() { not result }
 
   not @answers.is_empty() and not @link.terms.carries_eighth_bit
+}
+
+// Whether the next packet is taken only once two copies of it match. The sender then uses a retry
+// on every packet, so tell the user to raise its retry limit if it gives up.
+export fn Receiver.needs_two_copies(self) -> Bool {
+  if @phase is :finished | :stopped(_) { return false }
+
+  // The offer always has the six-bit check.
+  @link.terms.format.check.is_weak() and @link.settings.two_copies is :always
 }
 
 // Takes an event from the line. A receiver that has finished still answers a repeat of the last
@@ -317,10 +330,30 @@ fn Receiver.is_opening(self) -> Bool {
   @phase is :awaiting_offer | :awaiting_confirmation | :awaiting_first_file
 }
 
+// Whether another copy has to come before this packet may have any effect.
+fn Receiver.lacks_copy(self, packet: Packet) -> Bool {
+  is_needed =
+    @needs_two_copies() or (packet.kind is :send_init and @link.settings.two_copies is :always)
+  is_needed and @held != packet
+}
+
+// Any Kermit repeats a packet after a NAK.
+fn Receiver.hold(edit self, packet: Packet) -> Step {
+  if @held is not none and not @link.retry() { return @stop(:too_many_retries) }
+  @held = packet
+  if packet.kind is :send_init { return Step { packet: @link.write_offer_nak() } }
+  Step { packet: @link.write(packet.sequence, :nak) }
+}
+
 // A repeated offer is answered afresh, since the sender may have been restarted with other
 // settings.
 fn Receiver.open(edit self, packet: Packet) -> Step {
   if not @is_opening() or packet.sequence != 0 { return @ask_again() }
+
+  if @last_offer != packet.field {
+    if @lacks_copy(packet) { return @hold(packet) }
+    @held = none
+  }
 
   theirs = Offer.read(packet.field) else return @stop(:unusable_offer)
   if is_garbled(theirs, @link.settings) { return @stop(:mismatched_terms) }
@@ -337,6 +370,7 @@ fn Receiver.open(edit self, packet: Packet) -> Step {
   // Nothing in an answer says which offer it's for, so the sender may go by an earlier one.
   if @answers.any(earlier => agree(earlier, theirs) != agreed) { return @stop(:changed_offer) }
   @answers.push_unique(reply)
+  @last_offer = packet.field
 
   // A late copy of the offer doesn't undo a confirmation, which the sender wouldn't send again.
   is_confirmed = @phase is :awaiting_first_file and agreed.confirmation and agreed == @link.terms
@@ -356,7 +390,10 @@ fn Receiver.open(edit self, packet: Packet) -> Step {
 
 fn Receiver.take_in_order(edit self, packet: Packet) -> Step {
   if @phase is :awaiting_offer { return @ask_again() }
-  if @shows_other_terms(packet) { return @stop(:mismatched_terms) }
+  if @shows_other_terms(packet) {
+    return if @lacks_copy(packet) { @hold(packet) } else { @stop(:mismatched_terms) }
+  }
+
   if packet.sequence == previous_sequence(@expected) {
     @link.clear_errors()
     return Step { packet: @last_ack }
@@ -365,11 +402,14 @@ fn Receiver.take_in_order(edit self, packet: Packet) -> Step {
   if packet.sequence != @expected { return @ask_again() }
 
   if @phase is :awaiting_confirmation {
+    if @lacks_copy(packet) { return @hold(packet) }
     return @acknowledge(:awaiting_first_file, :nothing, confirmation.write(@link.terms))
   }
 
   // A field that makes no sense is damage that a weak check missed.
   bytes = unescape(packet.field, @link.terms.incoming) else return @ask_again()
+  if @lacks_copy(packet) { return @hold(packet) }
+
   match (@phase, packet.kind) {
     (:awaiting_first_file | :between_files, :file_name) => @acknowledge(:in_file, :open(bytes))
     (:awaiting_first_file | :between_files, :end_of_batch) => @acknowledge(:finished, :nothing)
@@ -409,6 +449,7 @@ fn Receiver.acknowledge(
   @last_ack = @link.write(@expected, :ack, field)
   @expected = next_sequence(@expected)
   @phase = phase
+  @held = none
   @link.clear_errors()
   Step { file, packet: @last_ack }
 }

@@ -1,5 +1,6 @@
 import ./old_kermit { offer, packet }
-import ./settings { EighthBit }
+import ./packets { Format, Kind }
+import ./settings { EighthBit, TwoCopies }
 
 fn Receiver.hear(edit self, sequence: Int, kind: Str, field: Str = "") -> Step {
   @handle(:packet(packet(sequence, kind, field)))
@@ -217,4 +218,109 @@ test "eighth bits aren't at risk before there are terms" (settings: Settings) {
   expect not receiver.is_eighth_bit_at_risk()
   _ = receiver.cancel()
   expect not receiver.is_eighth_bit_at_risk()
+}
+
+const weak_offer = "p! @-#Y1"
+const crc_offer = "p! @-#Y3"
+const weak_answer = "~* @-#&1 !0"
+
+fn answered(field: Str) -> Step { Step { packet: packet(0, "Y", field) } }
+
+// Expects the first copy to get only a NAK, and returns the step for the second.
+fn Receiver.hear_twice(edit self, sequence: Int, kind: Str, field: Str = "") -> Step {
+  expect @hear(sequence, kind, field) == nak(sequence)
+  @hear(sequence, kind, field)
+}
+
+fn comparing_in_file(max_retries: Size) -> Receiver {
+  var receiver = Receiver.new(Settings { two_copies: :always, max_retries })
+  expect receiver.hear_twice(0, "S", weak_offer) == answered(weak_answer)
+  expect receiver.hear_twice(1, "F", "A") == ack(1, :open(['A']))
+  receiver
+}
+
+fn with_crc(sequence: Sequence, kind: Kind, field: Str = "") -> List<u8> {
+  packets.write(Packet { sequence, kind, field: field.bytes }, 1, Format { check: :crc16 })
+}
+
+test "with always, each packet is taken on its second copy, and the first costs no retry" {
+  var receiver = comparing_in_file(0)
+  expect receiver.hear_twice(2, "D", "one") == ack(2, :store("one".bytes))
+  expect receiver.hear_twice(3, "Z") == ack(3, :complete)
+  expect receiver.hear(4, "B") == nak(4) and receiver.status() == :needs_event
+  expect receiver.hear(4, "B") == ack(4) and receiver.status() == :finished
+  expect not receiver.needs_two_copies() and receiver.hear(5, "F", "B") == Step {}
+}
+
+test "copies that never agree interrupt the file" {
+  var receiver = comparing_in_file(2)
+  for field in ["a", "b", "c"] { expect receiver.hear(2, "D", field) == nak(2) }
+  expect receiver.hear(2, "D", "d")
+    == Step { file: :interrupted, packet: packet(2, "E", "too many retries") }
+  expect receiver.status() == :stopped(:too_many_retries) and not receiver.needs_two_copies()
+}
+
+test "a first copy restores no retry" {
+  var receiver = comparing_in_file(1)
+  expect receiver.handle(:timeout) == nak(2) and receiver.hear(2, "D", "a") == nak(2)
+  expect receiver.handle(:timeout).file == :interrupted
+}
+
+test "a damaged offer isn't agreed to, and the sender's error needs only one copy" {
+  var receiver = Receiver.new(Settings { two_copies: :always })
+  expect receiver.hear(0, "S", each("p! @-fY1", "%")) == nak(0)
+  expect receiver.hear_twice(0, "S", weak_offer) == answered(weak_answer)
+  expect receiver.hear(0, "S", weak_offer) == answered(weak_answer)
+  expect receiver.hear_twice(1, "F", "A") == ack(1, :open(['A']))
+  expect receiver.hear_twice(2, "D", "#I") == ack(2, :store(['\t']))
+  expect receiver.hear(3, "Z") == nak(3)
+  expect receiver.hear(3, "E", "disk") == Step { file: :interrupted }
+  expect receiver.status() == :stopped(:other_end("disk"))
+}
+
+test "silence, damage, a repeat and a packet out of order leave the held copy in place" {
+  var receiver = comparing_in_file(9)
+  expect receiver.hear(2, "D", "one") == nak(2)
+  expect receiver.handle(:timeout) == nak(2) and receiver.handle(:damaged) == nak(2)
+  expect receiver.hear(2, "D", "on#") == nak(2) and receiver.hear(3, "D", "two") == nak(2)
+  expect receiver.hear(1, "F", "A") == ack(1)
+  expect receiver.hear(2, "D", "one") == ack(2, :store("one".bytes))
+}
+
+test "copies differ if their kinds or fields do, even where they stand for the same bytes" {
+  (kind, field) = each(("Z", "a"), ("F", "a"), ("?", "a"), ("D", "#a"))
+  var receiver = comparing_in_file(1)
+  expect receiver.hear(2, kind, field) == nak(2)
+  expect receiver.hear_twice(2, "D", "a") == ack(2, :store(['a']))
+}
+
+test "a different offer needs its own two copies, and gets a NAK that its sender can read" {
+  var receiver = Receiver.new(Settings { two_copies: :always })
+  _ = receiver.hear_twice(0, "S", each(weak_offer, crc_offer))
+  expect receiver.hear(0, "S", offer) == nak(0) and receiver.timeout_seconds() == 1
+  expect receiver.hear(0, "S", offer) == answered(weak_answer) and receiver.timeout_seconds() == 8
+}
+
+test "a confirmation needs two copies, so one that's damaged doesn't stop the transfer" {
+  var receiver = Receiver.new(Settings { two_copies: :always })
+  _ = receiver.hear_twice(0, "S", weak_offer + " !0")
+  confirmed = Step { packet: packet(1, "Y", "#& #& Y1p  N") }
+  expect receiver.hear(1, "P", "f& #& Y1p  N") == nak(1)
+  expect receiver.hear_twice(1, "P", "#& #& Y1p  N") == confirmed
+  expect receiver.hear(1, "P", "#& #& Y1p  N") == confirmed
+  _ = receiver.hear_twice(1, "P", "f& #& Y1p  N")
+  expect receiver.status() == :stopped(:mismatched_terms)
+}
+
+test "under the CRC, only the offer needs two copies, and only with always" {
+  two_copies = each(TwoCopies.all)
+  var receiver = Receiver.new(Settings { two_copies })
+  expect receiver.needs_two_copies() == (two_copies is :always)
+  if two_copies is :always { expect receiver.hear(0, "S", crc_offer) == nak(0) }
+  expect receiver.hear(0, "S", crc_offer) == answered("~* @-#&3 !0")
+  expect receiver.handle(:damaged).packet == with_crc(1, :nak) and not receiver.needs_two_copies()
+  expect receiver.handle(:packet(with_crc(1, :file_name, "A"))).file == :open(['A'])
+  expect receiver.handle(:damaged).packet == with_crc(2, :nak) and not receiver.needs_two_copies()
+  expect receiver.handle(:packet(with_crc(2, :file_data, "a"))).file == :store(['a'])
+  expect receiver.handle(:packet(with_crc(3, :end_of_file))).file == :complete
 }

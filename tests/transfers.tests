@@ -1,6 +1,6 @@
 // Whole transfers between the library's two ends.
 
-import kermit { PacketLength, Sender, Settings }
+import kermit { PacketLength, Sender, Settings, TwoCopies }
 import ./bench { Bench, File, Line, on_default_line, sample_file, with_matching_check }
 
 const noisy = Line {
@@ -42,7 +42,9 @@ test "any two ends that share a mark pass a batch, within what both accept" (
   var bench = Bench([sample_file(3000, seed)], line, sender, receiver, seed)
   bench.run()
 
-  if needs_prefix and refuses_prefix {
+  if receiver.two_copies is :always and sender.max_retries == 0 {
+    expect bench.sender.status() == :stopped(:too_many_retries) and bench.stored.is_empty()
+  } else if needs_prefix and refuses_prefix {
     expect bench.sender.status() == :stopped(:eighth_bit_unavailable)
     expect bench.receivers_outcomes == [:interrupted]
   } else {
@@ -226,8 +228,15 @@ test "confirming takes one exchange, and only if both ends allow it" (
     "SFDZB"
   }
 
-  expect kinds_of(bench.senders_packets) == kinds
-  expect kinds_of(bench.receivers_packets) == "Y".repeat(kinds.size)
+  has_crc = sender.best_check is :crc16 and receiver.best_check is :crc16
+  var sent = "", answered = ""
+  for kind in kinds.chars {
+    is_doubled = receiver.two_copies is :always and (kind == 'S' or not has_crc)
+    sent.add(if is_doubled { "{kind}{kind}" } else { "{kind}" })
+    answered.add(if is_doubled { "NY" } else { "Y" })
+  }
+
+  expect kinds_of(bench.senders_packets) == sent and kinds_of(bench.receivers_packets) == answered
 }
 
 type Mishap = lost | damaged | repeated
@@ -287,4 +296,16 @@ test "an earlier sender's confirmation doesn't vouch for other terms, at either 
   expect bench.says_to_start_again()
   expect bench.receiver.status() == :stopped(:mismatched_terms)
   expect (bench.sender.status() == :stopped(:mismatched_terms)) == reads_old_ack
+}
+
+test "every byte arrives, with shorter retries unless copies may be compared under a weak check" {
+  sender = each(Settings {}, Settings { best_check: :sum12 })
+  two_copies = each(TwoCopies.all)
+  file = File { name: ['A'], bytes: List.filled_by(256, byte => u8(byte)) }
+  var bench = Bench([file], sender: sender, receiver: Settings { two_copies })
+  bench.run()
+  expect bench.is_intact()
+
+  has_receipts = bench.receivers_packets.any(packet => packet[3..].starts_with("Y="))
+  expect has_receipts == (sender == Settings {} or two_copies is :never)
 }

@@ -3,8 +3,8 @@
 ## Open questions
 - While two copies are needed, a different offer may come once, and then a name. That's either a damaged
   repeat, or a restarted sender that read the earlier answer. If the offer has other eighth-bit or repeat
-  prefixes, going on could break rules 1 and 4, so the receiver stops with `changed_offer`. If only its
-  control prefix differs, as when `#` arrives as `f`, it's taken for damage. Should that stop it too?
+  prefixes, going on could break rule 1, so the receiver stops with `changed_offer`, unless the ends
+  confirm. Any other change, such as `#` arriving as `f`, is taken for damage. Should that stop it too?
 - The ticket says that a different offer needs its own two copies under `always`. By rule 9, it also does
   under `auto` while two are needed. Is that what was meant?
 

@@ -32,6 +32,8 @@ pub type Receiver {
   last_offer: List<u8>? = none,
   // The first copy of a packet that needs two.
   internal readonly held: Packet? = none,
+  // Whether the latest offer is still short of a copy, and its sender would escape bytes otherwise.
+  internal readonly doubts_prefixes: Bool = false,
 }
   // **Only what was accepted.** `handle` says where the terms come from.
   claim every pub method { @link.settings == old @link.settings }
@@ -350,10 +352,11 @@ fn Receiver.hold(edit self, packet: Packet) -> Step {
 fn Receiver.open(edit self, packet: Packet) -> Step {
   if not @is_opening() or packet.sequence != 0 { return @ask_again() }
 
-  if @last_offer != packet.field {
-    if @lacks_copy(packet) { return @hold(packet) }
-    @held = none
-  }
+  is_repeat = @last_offer == packet.field
+  is_lone = not is_repeat and @lacks_copy(packet)
+  @doubts_prefixes = is_lone and @would_change_prefixes(packet.field)
+  if is_lone { return @hold(packet) }
+  if not is_repeat { @held = none }
 
   theirs = Offer.read(packet.field) else return @stop(:unusable_offer)
   if is_garbled(theirs, @link.settings) { return @stop(:mismatched_terms) }
@@ -388,6 +391,17 @@ fn Receiver.open(edit self, packet: Packet) -> Step {
   Step { packet: ack }
 }
 
+// Whether a sender that made this offer, and read an earlier answer, would have other eighth-bit or
+// repeat prefixes than this end. A lone offer with another control prefix is taken for damage.
+fn Receiver.would_change_prefixes(self, field: [u8]) -> Bool {
+  theirs = Offer.read(field) else return false
+  @answers.any(earlier => {
+    prefixes = agree(earlier, theirs).incoming
+    prefixes.eighth_bit != @link.terms.incoming.eighth_bit
+      or prefixes.repeat != @link.terms.incoming.repeat
+  })
+}
+
 fn Receiver.take_in_order(edit self, packet: Packet) -> Step {
   if @phase is :awaiting_offer { return @ask_again() }
   if @shows_other_terms(packet) {
@@ -411,6 +425,9 @@ fn Receiver.take_in_order(edit self, packet: Packet) -> Step {
   if @lacks_copy(packet) { return @hold(packet) }
 
   match (@phase, packet.kind) {
+    // A restarted sender may have gone by an earlier answer, and so never repeated its offer.
+    (:awaiting_first_file, :file_name) if @doubts_prefixes and not @link.terms.confirmation =>
+      @stop(:changed_offer)
     (:awaiting_first_file | :between_files, :file_name) => @acknowledge(:in_file, :open(bytes))
     (:awaiting_first_file | :between_files, :end_of_batch) => @acknowledge(:finished, :nothing)
     (:in_file, :file_data) if @link.terms.shorter_retries =>

@@ -324,3 +324,26 @@ test "under the CRC, only the offer needs two copies, and only with always" {
   expect receiver.handle(:packet(with_crc(2, :file_data, "a"))).file == :store(['a'])
   expect receiver.handle(:packet(with_crc(3, :end_of_file))).file == :complete
 }
+
+test "one copy of another offer changes no terms, and a name after it needs its own two copies" {
+  var receiver = Receiver.new(Settings { two_copies: :always })
+  _ = receiver.hear_twice(0, "S", weak_offer)
+  expect receiver.hear(0, "S", each("p! @-fY1", "H( @-#Y3", "%")) == nak(0)
+  expect receiver.hear_twice(1, "F", "#I") == ack(1, :open(['\t']))
+}
+
+test "a name stops the transfer if the latest offer came once, and has other prefixes" {
+  (first, second) = each(("p! @-#N1", "p! @-#&1"), ("p! @-#Y1~", weak_offer))
+  var receiver = Receiver.new(Settings { two_copies: :always, eighth_bit: :if_asked })
+  _ = receiver.hear_twice(0, "S", first)
+  expect receiver.hear(0, "S", second) == nak(0)
+
+  is_first_repeated = each(false, true)
+  if is_first_repeated { _ = receiver.hear(0, "S", first) }
+  step = receiver.hear_twice(1, "F", "A")
+  if is_first_repeated {
+    expect step == ack(1, :open(['A']))
+  } else {
+    expect step.file == :nothing and receiver.status() == :stopped(:changed_offer)
+  }
+}

@@ -63,6 +63,9 @@ pub fn with_matching_check(packet: [u8]) -> List<u8> {
   packet[..packet.size - 2] + [u8(32 + (sum + sum / 64 % 4) % 64)] + packet.last_items(1)
 }
 
+// The letter of a packet that has the usual mark.
+pub fn kind_of(packet: [u8]) -> u8? { packet.get(packet.find_or_end(1) + 3) }
+
 // Keeps the features, and gives every end the same mark and terminator, and some patience.
 pub fn on_default_line(settings: Settings) -> Settings {
   Settings { ..settings, mark: 1, terminator: '\r', max_retries: 20 }
@@ -71,7 +74,10 @@ pub fn on_default_line(settings: Settings) -> Settings {
 // Gives the receiver the offer of a sender that was then killed. The answer is left on the line.
 pub fn Bench.hear_earlier_sender(edit self, settings: Settings) {
   var earlier = Sender(settings)
-  @follow_receiver(@receiver.handle(:packet(earlier.start().packet)))
+  offer = earlier.start().packet
+  var step = @receiver.handle(:packet(offer))
+  if kind_of(step.packet) == 'N' { step = @receiver.handle(:packet(offer)) }
+  @follow_receiver(step)
 }
 
 pub fn Bench.run(edit self) {

@@ -185,6 +185,15 @@ test "whichever earlier answer a restarted sender reads, nothing wrong is stored
   if (bench.senders_outcomes + bench.receivers_outcomes).has(:complete) { expect bench.is_intact() }
 }
 
+test "a restarted sender that reads the earlier answer, and so offers only once, spoils no file" {
+  plain = Settings { allows_confirmation: false, two_copies: :always }
+  var bench = Bench([ampersands], Line {}, plain, Settings { ..plain, eighth_bit: :if_asked })
+  bench.hear_earlier_sender(Settings { ..plain, eighth_bit: :refused })
+  bench.run()
+  expect bench.stored == [] and bench.senders_outcomes == [:interrupted]
+  expect bench.receiver.status() == :stopped(:changed_offer)
+}
+
 test "a sender that's restarted with the same features passes its batch" (
   earlier: Settings,
   max_packet_length: PacketLength,

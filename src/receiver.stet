@@ -10,6 +10,9 @@ import ./settings { Settings, opening_length }
 import ./steps { Event, FileAction, Problem, Status, Step }
 import ./terms { Terms, agree, answer, is_garbled, reply_to }
 
+// How many packets need two copies after damage, with the setting `auto`.
+const wary_span = 100
+
 type Phase =
   | awaiting_offer
   | awaiting_confirmation
@@ -32,6 +35,8 @@ pub type Receiver {
   last_offer: List<u8>? = none,
   // The first copy of a packet that needs two.
   internal readonly held: Packet? = none,
+  // How many more packets have to be taken before the latest damage is forgotten.
+  wary_for: Size = 0,
   // Whether the latest offer is still short of a copy, and its sender would escape bytes otherwise.
   internal readonly doubts_prefixes: Bool = false,
 }
@@ -149,8 +154,12 @@ export fn Receiver.is_eighth_bit_at_risk(self) -> Bool {
 export fn Receiver.needs_two_copies(self) -> Bool {
   if @phase is :finished | :stopped(_) { return false }
 
-  // The offer always has the six-bit check.
-  @link.terms.format.check.is_weak() and @link.settings.two_copies is :always
+  // Until the offer is answered, the terms have the six-bit check.
+  @link.terms.format.check.is_weak() and match @link.settings.two_copies {
+    :never => false
+    :auto => @wary_for > 0
+    :always => true
+  }
 }
 
 // Takes an event from the line. A receiver that has finished still answers a repeat of the last
@@ -307,7 +316,11 @@ export fn Receiver.handle(edit self, event: Event) -> Step {
 
   if @phase is :stopped(_) { return Step {} }
 
-  packet = @link.read(event) else return @ask_again()
+  packet = @link.read(event) else {
+    if event is not :timeout { @note_damage() }
+    return @ask_again()
+  }
+
   match packet.kind {
     // Only a line that echoes would bring these to a receiver.
     :ack | :nak => Step {}
@@ -341,10 +354,23 @@ fn Receiver.lacks_copy(self, packet: Packet) -> Bool {
 
 // Any Kermit repeats a packet after a NAK.
 fn Receiver.hold(edit self, packet: Packet) -> Step {
-  if @held is not none and not @link.retry() { return @stop(:too_many_retries) }
+  if @held is not none {
+    @note_damage()
+    if not @link.retry() { return @stop(:too_many_retries) }
+  }
+
   @held = packet
   if packet.kind is :send_init { return Step { packet: @link.write_offer_nak() } }
   Step { packet: @link.write(packet.sequence, :nak) }
+}
+
+fn Receiver.note_damage(edit self) {
+  if @phase is not :awaiting_offer and @link.terms.format.check.is_weak() { @wary_for = wary_span }
+}
+
+fn Receiver.note_taken(edit self) {
+  @held = none
+  if @wary_for > 0 { @wary_for -= 1 }
 }
 
 // A repeated offer is answered afresh, since the sender may have been restarted with other
@@ -356,7 +382,7 @@ fn Receiver.open(edit self, packet: Packet) -> Step {
   is_lone = not is_repeat and @lacks_copy(packet)
   @doubts_prefixes = is_lone and @would_change_prefixes(packet.field)
   if is_lone { return @hold(packet) }
-  if not is_repeat { @held = none }
+  if not is_repeat { @note_taken() }
 
   theirs = Offer.read(packet.field) else return @stop(:unusable_offer)
   if is_garbled(theirs, @link.settings) { return @stop(:mismatched_terms) }
@@ -421,7 +447,11 @@ fn Receiver.take_in_order(edit self, packet: Packet) -> Step {
   }
 
   // A field that makes no sense is damage that a weak check missed.
-  bytes = unescape(packet.field, @link.terms.incoming) else return @ask_again()
+  bytes = unescape(packet.field, @link.terms.incoming) else {
+    @note_damage()
+    return @ask_again()
+  }
+
   if @lacks_copy(packet) { return @hold(packet) }
 
   match (@phase, packet.kind) {
@@ -463,10 +493,10 @@ fn Receiver.acknowledge(
       and @phase is :awaiting_confirmation
       and field == confirmation.write(@link.terms))
 
+  @note_taken()
   @last_ack = @link.write(@expected, :ack, field)
   @expected = next_sequence(@expected)
   @phase = phase
-  @held = none
   @link.clear_errors()
   Step { file, packet: @last_ack }
 }

@@ -60,8 +60,14 @@ test "a finished receiver answers only a repeat of the last packet" {
 test "damage, silence and a packet out of order are asked for again" {
   var receiver = receiver_in_file()
   lines = [copy "noise".bytes, packet(3, "D", "x"), packet(2, "D", "x#"), packet(0, "S", offer)]
-  expect receiver.handle(each(Event.damaged, :timeout)) == nak(2)
-  expect receiver.handle(:packet(lines[each(0..4)])) == nak(2)
+  event = each(Event.damaged, :timeout)
+  at = each(0..4)
+  expect receiver.handle(event) == nak(2)
+  expect receiver.handle(:packet(lines[at])) == nak(2)
+
+  is_damage = event is :damaged or at is 0 | 2
+  expect receiver.needs_two_copies() == is_damage
+  if is_damage { expect receiver.hear(2, "D", "x") == nak(2) }
   expect receiver.hear(2, "D", "x") == ack(2, :store(['x']))
   expect receiver.handle(:timeout) == nak(3)
 }
@@ -346,4 +352,61 @@ test "a name stops the transfer if the latest offer came once, and has other pre
   } else {
     expect step.file == :nothing and receiver.status() == :stopped(:changed_offer)
   }
+}
+
+// Its check is that of the data "two".
+const failing_packet = packet(3, "D", "two").replace("two", "twp")
+
+test "by default, damage makes packets need two copies, which catches what the check misses" {
+  var receiver = Receiver.new(Settings {})
+  expect receiver.hear(0, "S", weak_offer) == answered(weak_answer)
+  expect receiver.handle(:timeout) == nak(1) and receiver.hear(1, "F", "A") == ack(1, :open(['A']))
+  expect receiver.handle(:timeout) == nak(2)
+  expect receiver.hear(2, "D", "one") == ack(2, :store("one".bytes))
+  expect not receiver.needs_two_copies()
+
+  expect receiver.handle(:packet(failing_packet)) == nak(3) and receiver.needs_two_copies()
+  expect packet(3, "D", "uvo") == packet(3, "D", "two").replace("two", "uvo")
+  expect receiver.hear(3, "D", "uvo") == nak(3) and receiver.hear(3, "D", "two") == nak(3)
+  expect receiver.handle(:timeout) == nak(3)
+  expect receiver.hear(3, "D", "two") == ack(3, :store("two".bytes))
+  expect receiver.hear(3, "D", "two") == ack(3)
+  expect receiver.hear_twice(4, "Z") == ack(4, :complete)
+  expect receiver.hear_twice(5, "B") == ack(5) and receiver.status() == :finished
+}
+
+test "with never, damage changes nothing" {
+  var receiver = Receiver.new(Settings { two_copies: :never })
+  _ = receiver.hear(0, "S", weak_offer)
+  _ = receiver.hear(1, "F", "A")
+  _ = receiver.hear(2, "D", "one")
+  expect receiver.handle(:packet(failing_packet)) == nak(3) and not receiver.needs_two_copies()
+  expect receiver.hear(3, "D", "uvo") == ack(3, :store("uvo".bytes))
+  for _ in 0..3 { expect receiver.hear(3, "D", "two") == ack(3) }
+  expect receiver.hear(4, "Z") == ack(4, :complete)
+}
+
+test "the 100 packets after the latest damage need two copies, unless it came before the offer" {
+  (damaged_after, last_doubled) = each((0, 100), (60, 160))
+  var receiver = Receiver.new(Settings {})
+  expect receiver.handle(:damaged) == nak(0)
+  expect receiver.hear(0, "S", weak_offer) == answered(weak_answer)
+  expect receiver.hear(1, "F", "A") == ack(1, :open(['A']))
+  expect receiver.handle(:damaged) == nak(2)
+  for count in 1..=last_doubled + 1 {
+    sequence = (count + 1) % 64
+    expect receiver.needs_two_copies() == (count <= last_doubled)
+    if count <= last_doubled { expect receiver.hear(sequence, "D", "x") == nak(sequence) }
+    expect receiver.hear(sequence, "D", "x") == ack(sequence, :store(['x']))
+    expect receiver.hear(sequence, "D", "x") == ack(sequence)
+    if count == damaged_after { _ = receiver.handle(:damaged) }
+  }
+}
+
+test "after damage, a default receiver needs two copies of a different offer, but not of a repeat" {
+  var receiver = Receiver.new(Settings {})
+  _ = receiver.hear(0, "S", weak_offer)
+  expect receiver.handle(:damaged) == nak(1)
+  expect receiver.hear(0, "S", weak_offer) == answered(weak_answer)
+  expect receiver.hear_twice(0, "S", offer) == answered(weak_answer)
 }

@@ -14,6 +14,7 @@ import ./src/steps
 pub type Sender = sender.Sender
 pub type Refusal = sender.Refusal
 pub type Receiver = receiver.Receiver
+pub type FileCounts = receiver.FileCounts
 
 pub type Settings = settings.Settings
 pub type PacketLength = settings.PacketLength

@@ -22,6 +22,14 @@ type Phase =
   | finished
   | stopped(Problem)
 
+// What happened to one file. If both are above 0, damage may have got into it unseen.
+pub data FileCounts {
+  // The damaged packets that were met while it was open.
+  damaged: u64 = 0,
+  // How many of its packets, from name to ending, were taken on one copy under a weak check.
+  taken_on_one_copy: u64 = 0,
+}
+
 // Receives one batch of files.
 pub type Receiver {
   internal readonly link: Link,
@@ -39,6 +47,8 @@ pub type Receiver {
   wary_for: Size = 0,
   // Whether the latest offer is still short of a copy, and its sender would escape bytes otherwise.
   internal readonly doubts_prefixes: Bool = false,
+  // No line could ever fill these. They saturate only because no call may panic.
+  counts: FileCounts = FileCounts {},
 }
   // **Only what was accepted.** `handle` says where the terms come from.
   claim every pub method { @link.settings == old @link.settings }
@@ -161,6 +171,9 @@ export fn Receiver.needs_two_copies(self) -> Bool {
     :always => true
   }
 }
+
+// The counts for the file that's open, or that last ended. Both are 0 before any file.
+export fn Receiver.file_counts(self) -> FileCounts { @counts }
 
 // Takes an event from the line. A receiver that has finished still answers a repeat of the last
 // packet, so keep calling this until a timeout, in case its answer was lost.
@@ -366,6 +379,7 @@ fn Receiver.hold(edit self, packet: Packet) -> Step {
 
 fn Receiver.note_damage(edit self) {
   if @phase is not :awaiting_offer and @link.terms.format.check.is_weak() { @wary_for = wary_span }
+  if @phase is :in_file { @counts.damaged = @counts.damaged.saturating_add(1) }
 }
 
 fn Receiver.note_taken(edit self) {
@@ -492,6 +506,11 @@ fn Receiver.acknowledge(
     or (phase is :awaiting_first_file
       and @phase is :awaiting_confirmation
       and field == confirmation.write(@link.terms))
+
+  if file is :open(_) { @counts = FileCounts {} }
+  if file is not :nothing and @link.terms.format.check.is_weak() and not @needs_two_copies() {
+    @counts.taken_on_one_copy = @counts.taken_on_one_copy.saturating_add(1)
+  }
 
   @note_taken()
   @last_ack = @link.write(@expected, :ack, field)

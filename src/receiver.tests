@@ -256,6 +256,7 @@ test "with always, each packet is taken on its second copy, and the first costs 
   expect receiver.hear(4, "B") == nak(4) and receiver.status() == :needs_event
   expect receiver.hear(4, "B") == ack(4) and receiver.status() == :finished
   expect not receiver.needs_two_copies() and receiver.hear(5, "F", "B") == Step {}
+  expect receiver.file_counts() == FileCounts { damaged: 0, taken_on_one_copy: 0 }
 }
 
 test "copies that never agree interrupt the file" {
@@ -264,6 +265,7 @@ test "copies that never agree interrupt the file" {
   expect receiver.hear(2, "D", "d")
     == Step { file: :interrupted, packet: packet(2, "E", "too many retries") }
   expect receiver.status() == :stopped(:too_many_retries) and not receiver.needs_two_copies()
+  expect receiver.file_counts() == FileCounts { damaged: 3, taken_on_one_copy: 0 }
 }
 
 test "a first copy restores no retry" {
@@ -329,6 +331,7 @@ test "under the CRC, only the offer needs two copies, and only with always" {
   expect receiver.handle(:damaged).packet == with_crc(2, :nak) and not receiver.needs_two_copies()
   expect receiver.handle(:packet(with_crc(2, :file_data, "a"))).file == :store(['a'])
   expect receiver.handle(:packet(with_crc(3, :end_of_file))).file == :complete
+  expect receiver.file_counts() == FileCounts { damaged: 1, taken_on_one_copy: 0 }
 }
 
 test "one copy of another offer changes no terms, and a name after it needs its own two copies" {
@@ -373,9 +376,10 @@ test "by default, damage makes packets need two copies, which catches what the c
   expect receiver.hear(3, "D", "two") == ack(3)
   expect receiver.hear_twice(4, "Z") == ack(4, :complete)
   expect receiver.hear_twice(5, "B") == ack(5) and receiver.status() == :finished
+  expect receiver.file_counts() == FileCounts { damaged: 2, taken_on_one_copy: 2 }
 }
 
-test "with never, damage changes nothing" {
+test "with never, damage is only counted" {
   var receiver = Receiver.new(Settings { two_copies: :never })
   _ = receiver.hear(0, "S", weak_offer)
   _ = receiver.hear(1, "F", "A")
@@ -384,6 +388,7 @@ test "with never, damage changes nothing" {
   expect receiver.hear(3, "D", "uvo") == ack(3, :store("uvo".bytes))
   for _ in 0..3 { expect receiver.hear(3, "D", "two") == ack(3) }
   expect receiver.hear(4, "Z") == ack(4, :complete)
+  expect receiver.file_counts() == FileCounts { damaged: 1, taken_on_one_copy: 4 }
 }
 
 test "the 100 packets after the latest damage need two copies, unless it came before the offer" {
@@ -409,4 +414,20 @@ test "after damage, a default receiver needs two copies of a different offer, bu
   expect receiver.handle(:damaged) == nak(1)
   expect receiver.hear(0, "S", weak_offer) == answered(weak_answer)
   expect receiver.hear_twice(0, "S", offer) == answered(weak_answer)
+}
+
+test "the counts are those of one file, and last until the next is opened" {
+  var receiver = Receiver.new(Settings { two_copies: :never })
+  _ = receiver.hear(0, "S", weak_offer)
+  _ = receiver.handle(:damaged)
+  expect receiver.file_counts() == FileCounts { damaged: 0, taken_on_one_copy: 0 }
+
+  _ = receiver.hear(1, "F", "A")
+  _ = receiver.hear(2, "D", "x#")
+  _ = receiver.hear(2, "Z", each("", "D"))
+  _ = receiver.handle(:damaged)
+  expect receiver.file_counts() == FileCounts { damaged: 1, taken_on_one_copy: 2 }
+
+  _ = receiver.hear(3, "F", "B")
+  expect receiver.file_counts() == FileCounts { damaged: 0, taken_on_one_copy: 1 }
 }

@@ -3,6 +3,7 @@
 #include <ctype.h>
 #include <errno.h>
 #include <fcntl.h>
+#include <inttypes.h>
 #include <poll.h>
 #include <signal.h>
 #include <stdio.h>
@@ -20,6 +21,7 @@ static const char usage[] =
     "       rescue [OPTIONS] receive PORT FOLDER\n"
     "  -7          the line has parity, so ignore the eighth bit of what arrives\n"
     "  -8          the line carries all eight bits\n"
+    "  -c WHEN     when to receive each packet twice under a weak check: never, auto (after damage) or always\n"
     "  -l LENGTH   the longest packet, from 20 to 9024; raise it from 94 on a clean line\n"
     "  -m CODE     the control character that begins a packet\n"
     "  -p          be a plain Kermit, with no shorter retries and no confirmation of terms\n"
@@ -307,6 +309,13 @@ static bool apply(Incoming *in, kermit_FileAction action) {
   }
 }
 
+// Where some damage was caught, more may have passed a weak check.
+static void warn_if_doubtful(const char *name, kermit_FileCounts counts) {
+  if (counts.damaged == 0 || counts.taken_on_one_copy == 0) return;
+  fprintf(stderr, "warning: %s: damaged packets %" PRIu64 ", taken on one copy %" PRIu64 "\n",
+          name, counts.damaged, counts.taken_on_one_copy);
+}
+
 // The sender repeats its last packet if the answer to that was lost.
 static void answer_repeats(kermit_Receiver *receiver) {
   for (int64_t count = 0; count < settings.max_retries; count++) {
@@ -321,10 +330,14 @@ static void answer_repeats(kermit_Receiver *receiver) {
 // Returns whether the batch ended, with every file complete.
 static bool receive_files(void) {
   Incoming in = {.fd = -1};
-  bool has_warned = false;
+  bool has_warned = false, has_advised = false;
   kermit_Receiver receiver;
   kermit_Receiver_new(&settings, &receiver);
   while (!is_over(kermit_Receiver_status(&receiver))) {
+    if (!has_advised && kermit_Receiver_needs_two_copies(&receiver)) {
+      fputs("note: asking for packets twice. If the old Kermit gives up, raise its retry limit.\n", stderr);
+      has_advised = true;
+    }
     kermit_Event event = read_event(kermit_Receiver_timeout_seconds(&receiver));
     kermit_Step step = port.is_lost ? kermit_Receiver_cancel(&receiver) : kermit_Receiver_handle(&receiver, &event);
     if (step.file.kind == kermit_FileAction_open && !has_warned && kermit_Receiver_is_eighth_bit_at_risk(&receiver)) {
@@ -338,6 +351,8 @@ static bool receive_files(void) {
       close_file(&in, false);
       kermit_drop_Step(&step);
       step = kermit_Receiver_cancel(&receiver);
+    } else if (step.file.kind == kermit_FileAction_complete) {
+      warn_if_doubtful(in.name, kermit_Receiver_file_counts(&receiver));
     }
     send_packet(step.packet);
     kermit_drop_Step(&step);
@@ -366,12 +381,20 @@ static int64_t option_between(int64_t low, int64_t high) {
   return number;
 }
 
+static kermit_TwoCopies option_two_copies(void) {
+  if (strcmp(optarg, "never") == 0) return kermit_TwoCopies_never;
+  if (strcmp(optarg, "auto") == 0) return kermit_TwoCopies_auto;
+  if (strcmp(optarg, "always") == 0) return kermit_TwoCopies_always;
+  exit_with_usage();
+}
+
 int main(int argc, char **argv) {
   settings = kermit_default_settings();
-  for (int option; (option = getopt(argc, argv, "78l:m:pr:t:")) != -1;) {
+  for (int option; (option = getopt(argc, argv, "78c:l:m:pr:t:")) != -1;) {
     switch (option) {
       case '7': port.has_parity = true; break;
       case '8': settings.eighth_bit = kermit_EighthBit_if_asked; break;
+      case 'c': settings.two_copies = option_two_copies(); break;
       case 'l': settings.max_packet_length = option_between(20, 9024); break;
       case 'm': settings.mark = (uint8_t)option_between(1, 31); break;
       case 'p': settings.allows_shorter_retries = settings.allows_confirmation = false; break;

@@ -11,6 +11,7 @@ from test_rescue import TIME_LIMIT, ToolTest
 CONTENTS = bytes(range(256)) * 8 + b" " * 300 + b"#&~!%`\r\n\n\r" + b"\x8d" * 5
 WARNING = ("warning: eighth bits may be lost. Turn on the old Kermit's eighth-bit prefix, "
            "or use -8 if the line carries all eight bits.\n")
+ADVICE = "note: asking for packets twice. If the old Kermit gives up, raise its retry limit.\n"
 
 
 def chars(*numbers):
@@ -218,4 +219,52 @@ class PlainKermit(ToolTest):
                 receiver = self.send_to_tool(offer, [(b"F", b"A"), (b"Z", b""), (b"B", b"")], options)
                 self.hang_up()
                 self.assertEqual(self.result(receiver), (0, "complete A\n", WARNING if asked and not is_agreed else ""))
+            self.start_afresh()
+
+    def converse(self, options, script):
+        """Sends each packet of a script and checks its answer, and returns the tool's result."""
+        receiver, self.port = self.start(["-t", "90", *options], "receive", ["inbox"])
+        for packet, sequence, answer in script:
+            os.write(self.port, packet)
+            self.assertEqual(self.get()[:2], (sequence, answer))
+        self.hang_up()
+        return self.result(receiver)
+
+    def answered(self, answers, sequence, kind, field=b""):
+        """Returns a script that sends one packet for each letter of `answers`."""
+        return [(self.packet(sequence, kind, field), sequence, bytes([answer])) for answer in answers]
+
+    def damaged(self, sequence):
+        return [(self.packet(sequence, b"D", b"two").replace(b"two", b"twp"), sequence, b"N")]
+
+    def noisy_start(self):
+        offer = b"pz @-#Y1"  # Its long timeout keeps the tool from cutting in on a busy machine.
+        return (self.answered(b"Y", 0, b"S", offer) + self.answered(b"Y", 1, b"F", b"A")
+                + self.answered(b"Y", 2, b"D", b"one") + self.damaged(3))
+
+    def test_its_packets_are_compared_after_damage_and_the_user_is_told(self):
+        script = (self.noisy_start() + self.answered(b"N", 3, b"D", b"uvo") + self.answered(b"NYY", 3, b"D", b"two")
+                  + self.answered(b"NY", 4, b"Z") + self.answered(b"NY", 5, b"B"))
+        for options, name in (([], "A"), (["-c", "auto"], "A.1")):
+            warning = f"warning: {name}: damaged packets 2, taken on one copy 2\n"
+            self.assertEqual(self.converse(options, script), (0, f"complete {name}\n", ADVICE + warning))
+            self.assertEqual(self.received()[name], b"onetwo")
+
+    def test_its_damage_is_only_reported_with_never(self):
+        script = (self.noisy_start() + self.answered(b"Y", 3, b"D", b"uvo") + self.answered(b"YYY", 3, b"D", b"two")
+                  + self.answered(b"YY", 4, b"Z") + self.answered(b"YY", 5, b"B"))
+        warning = "warning: A: damaged packets 1, taken on one copy 4\n"
+        self.assertEqual(self.converse(["-c", "never"], script), (0, "complete A\n", warning))
+        self.assertEqual(self.received(), {"A": b"oneuvo"})
+
+    def test_its_interrupted_file_gets_no_warning(self):
+        script = self.noisy_start() + self.answered(b"NY", 3, b"Z", b"D") + self.answered(b"NY", 4, b"B")
+        self.assertEqual(self.converse([], script), (1, "interrupted A.partial\n", ADVICE))
+
+    def test_its_packets_all_need_two_copies_with_always_even_without_the_additions(self):
+        script = (self.answered(b"NY", 0, b"S", b"pz @-#Y1") + self.answered(b"NY", 1, b"F", b"A") + self.damaged(2)
+                  + self.answered(b"NY", 2, b"D", b"one") + self.answered(b"NY", 3, b"Z") + self.answered(b"NY", 4, b"B"))
+        for options in ([], ["-p"]):
+            self.assertEqual(self.converse([*options, "-c", "always"], script), (0, "complete A\n", ADVICE))
+            self.assertEqual(self.received(), {"A": b"one"})
             self.start_afresh()

@@ -250,6 +250,12 @@ class BothEnds(ToolTest):
             process, _ = self.start(options, "receive", ["inbox"])
             self.assertEqual(self.result(process)[0], 2)
 
+    def test_an_unknown_choice_of_copies_prints_the_usage(self):
+        process, _ = self.start(["-c", "sometimes"], "receive", ["inbox"])
+        code, output, errors = self.result(process)
+        self.assertEqual((code, output), (2, ""))
+        self.assertRegex(errors, r"\Ausage: rescue")
+
 
 class PortModes(ToolTest):
     def input_flags_left(self, flags):

@@ -1,5 +1,6 @@
 // Transfers from an old Kermit that fills every packet, and never shrinks one.
 
+import kermit { Settings, TwoCopies }
 import ../src/escaping { escape }
 import ../src/offers { Offer }
 import ../src/packets { Format, Kind, LongLimit, Packet }
@@ -15,18 +16,23 @@ fn deliver(edit bench: Bench, format: Format, count: Size, kind: Kind, field: [u
     }
 
     answer = bench.to_sender.pop_front() else continue
-    if packets.read(answer, 1, format.check)?.kind == :ack { return }
+    reply = packets.read(answer, 1, format.check) else continue
+    if reply.kind is :ack and reply.sequence == sent.sequence { return }
   }
 }
 
-// Whether a default receiver gets a source file, over a line that spoils one byte in 500.
-fn crosses_noisy_line(long_limit: LongLimit, lines: Size, seed: u64) -> Bool {
-  file = File { name: ['A'], bytes: "\tMOVE A,#1 ; x & y\r\n".repeat(lines).bytes }
-  var bench = Bench([], Line { drops_byte: 1000, flips_bit: 1000 }, seed: seed)
+fn source_file(lines: Size) -> File {
+  File { name: ['A'], bytes: "\tMOVE A,#1 ; x & y\r\n".repeat(lines).bytes }
+}
 
-  offer = Offer { short_limit: 94, eighth_bit: :willing, check: :crc16, long_limit }
+// Sends a file over a line that spoils one byte in 500, once the offer has been answered.
+fn send_over_noisy_line(file: File, offer: Offer, receiver: Settings, seed: u64) -> Bench {
+  var bench = Bench([], Line { drops_byte: 1000, flips_bit: 1000 }, receiver: receiver, seed: seed)
+
   opening = Packet { sequence: 0, kind: :send_init, field: offer.field(17) }
-  step = bench.receiver.handle(:packet(packets.write(opening, 1, Format {})))
+  line = packets.write(opening, 1, Format {})
+  if bench.receiver.needs_two_copies() { _ = bench.receiver.handle(:packet(line)) }
+  step = bench.receiver.handle(:packet(line))
   answer = packets.read(step.packet, 1, :sum6) else panic("the offer is answered")
   agreed = agree(offer, Offer.read(answer.field) else panic("the answer is usable"))
 
@@ -40,6 +46,14 @@ fn crosses_noisy_line(long_limit: LongLimit, lines: Size, seed: u64) -> Bool {
   }
 
   deliver(edit bench, agreed.format, count, :end_of_file)
+  bench
+}
+
+// Whether a default receiver gets a source file from a Kermit that has the CRC.
+fn crosses_noisy_line(long_limit: LongLimit, lines: Size, seed: u64) -> Bool {
+  file = source_file(lines)
+  offer = Offer { short_limit: 94, eighth_bit: :willing, check: :crc16, long_limit }
+  bench = send_over_noisy_line(file, offer, Settings {}, seed)
   bench.stored == [file] and bench.receivers_outcomes == [:complete]
 }
 
@@ -52,4 +66,26 @@ test "whatever length an old Kermit offers, the defaults get its file over a noi
   seed: u64,
 ) {
   expect crosses_noisy_line(long_limit, 500, seed)
+}
+
+test "with the six-bit check, noise spoils some files of 100 kB unless copies are compared" {
+  set_time_limit(120s)
+  two_copies = each(TwoCopies.all)
+  file = source_file(5000)
+  offer = Offer { short_limit: 94, eighth_bit: :willing }
+  var spoiled = 0, stopped = 0
+  for seed in 0..20 {
+    bench = send_over_noisy_line(file, offer, Settings { two_copies }, u64(seed))
+    if bench.receivers_outcomes != [:complete] {
+      // Damage can turn a D into an E and pass the check, and an error needs only one copy.
+      stopped += 1
+      expect bench.receiver.status() is :stopped(:other_end(message)) and message.contains("MOVE")
+    } else if bench.stored != [file] {
+      spoiled += 1
+      counts = bench.receiver.file_counts()
+      expect counts.damaged > 0 and counts.taken_on_one_copy > 0
+    }
+  }
+
+  expect (spoiled > 0) == (two_copies is :never) and stopped <= 1
 }

@@ -76,6 +76,19 @@ test "a batch crosses a noisy seven-bit line intact" (allows_shorter_retries: Bo
   expect bench.is_intact()
 }
 
+test "copies that are compared get a batch across a line that loses, repeats and delays packets" (
+  allows_confirmation: Bool,
+  seed: u64,
+) {
+  // Two flipped bits can forge an answer or an error under a weak check, and no copy covers those.
+  line = Line { ..noisy, flips_bit: 0 }
+  sender = Settings { best_check: :sum12, allows_confirmation }
+  receiver = Settings { two_copies: each(TwoCopies.auto, :always) }
+  var bench = Bench(batch(seed), line, sender, receiver, seed)
+  bench.run()
+  expect bench.is_intact()
+}
+
 test "packets grow on a clean line, shrink when errors rise, and grow again" {
   var bench = Bench([sample_file(100_000)], sender: long_packets, receiver: long_packets)
   bench.run_until_stored(30_000)

@@ -4,7 +4,7 @@ import ./confirmation { confirms }
 import ./escaping { is_whole, meaning, unescape }
 import ./link { Link }
 import ./offers { Offer, offer_in }
-import ./packets { Packet, Sequence, next_sequence, previous_sequence }
+import ./packets { Kind, Packet, Sequence, next_sequence, previous_sequence }
 import ./receipts
 import ./settings { Settings, opening_length }
 import ./steps { Event, FileAction, Problem, Status, Step }
@@ -54,6 +54,17 @@ pub type Receiver {
   claim every pub method { @link.settings == old @link.settings }
   claim every pub method except [handle] { @has_terms_of(old self) }
   claim @link.terms.keep_to(@link.settings)
+  claim if @last_offer is some(field) {
+    @phase is not :awaiting_offer
+      and offer_in(field) is some(theirs)
+      and @link.terms == agree(reply_to(theirs, @link.settings), theirs)
+  }
+
+  // **Two copies.** The sender may not shorten a packet whose copies might be compared.
+  claim if @link.terms.shorter_retries {
+    @link.terms.format.check is :crc16 or @link.settings.two_copies is :never
+  }
+
   claim if @phase is :awaiting_offer {
     @link.is_opening() and @expected == 0 and @answers.is_empty()
   }
@@ -97,6 +108,42 @@ spec fn Receiver.has_terms_of(self, before: Receiver) -> Bool {
     and @is_eighth_bit_at_risk() == before.is_eighth_bit_at_risk()
 }
 
+internal spec fn Receiver.needs_copies_of(self, kind: Kind) -> Bool {
+  @needs_two_copies() or (kind is :send_init and @link.settings.two_copies is :always)
+}
+
+// Whether a packet is a sound copy of something new, and so neither a repeat nor out of order.
+spec fn Receiver.is_new(self, packet: Packet) -> Bool {
+  if @phase is :finished | :stopped(_) or packet.kind is :ack | :nak | :error { return false }
+  if packet.kind is :send_init {
+    return not @is_past_opening() and packet.sequence == 0 and @last_offer != packet.field
+  }
+
+  if @phase is :awaiting_offer { return false }
+  if not @is_past_opening()
+      and packet.sequence == 1
+      and (@link.terms.confirmation or packet.kind is :confirmation) {
+    return not (@expected == 2
+      and packet.kind is :confirmation
+      and confirms(packet.field, @link.terms))
+  }
+
+  packet.sequence == @expected and is_whole(packet.field, @link.terms.incoming)
+}
+
+// Whether a packet has to wait for another copy.
+internal spec fn Receiver.holds_back(self, packet: Packet) -> Bool {
+  @is_new(packet) and @needs_copies_of(packet.kind) and @held != packet
+}
+
+spec fn Receiver.is_damage(self, event: Event) -> Bool {
+  packet = @link.arrived(event) else return event is not :timeout
+  if @is_new(packet) { return @holds_back(packet) and @held is not none }
+
+  // If it's in its turn, it can't be unescaped.
+  packet.kind is not :ack | :nak | :error | :send_init and packet.sequence == @expected
+}
+
 // The packet that `last_ack` is.
 internal spec fn Receiver.last_answer(self) -> Packet? {
   if @is_opening() and @expected == 1 { @answer_in(@last_ack) } else { @link.written(@last_ack) }
@@ -109,12 +156,13 @@ spec fn Receiver.answer_in(self, bytes: [u8]) -> Packet? {
 }
 
 // Whether a call may have returned this step. Its only packets are the last ACK, the answer to an
-// offer, a NAK of the packet that's expected, and the error that a receiver stops with.
+// offer, a NAK of the packet that's expected or held, and the error that a receiver stops with.
 spec fn Receiver.may_return(self, step: Step) -> Bool {
   written = @link.written(step.packet)
   if step.packet.is_empty() { return true }
   if @phase is :stopped(_) { return written?.kind == :error }
   written == Packet { sequence: @expected, kind: :nak, field: [] }
+    or @asks_for_held(step.packet)
     or (@phase is not :awaiting_offer and step.packet == @last_ack)
     or (@phase is :awaiting_first_file
       and @link.terms.confirmation
@@ -123,8 +171,20 @@ spec fn Receiver.may_return(self, step: Step) -> Bool {
       and reply.sequence == 0)
 }
 
+// Whether these bytes are a NAK of the held copy. That of an offer is plain, as its answer is.
+spec fn Receiver.asks_for_held(self, bytes: [u8]) -> Bool {
+  held = @held else return false
+  written = if held.kind is :send_init { @answer_in(bytes) } else { @link.written(bytes) }
+  written == Packet { sequence: held.sequence, kind: :nak, field: [] }
+}
+
 // Makes a receiver, which waits for the sender to speak first.
-export fn Receiver.new(settings: Settings) -> Receiver { Receiver { link: Link.new(settings) } }
+export fn Receiver.new(settings: Settings) -> Receiver {
+  claim result.held is none and result.wary_for == 0
+  claim result.file_counts() == FileCounts { damaged: 0, taken_on_one_copy: 0 }
+
+  Receiver { link: Link.new(settings) }
+}
 
 // This is `needs_event` until the transfer has finished or stopped.
 export fn Receiver.status(self) -> Status {
@@ -162,6 +222,12 @@ export fn Receiver.is_eighth_bit_at_risk(self) -> Bool {
 // Whether the next packet is taken only once two copies of it match. The sender then uses a retry
 // on every packet, so tell the user to raise its retry limit if it gives up.
 export fn Receiver.needs_two_copies(self) -> Bool {
+  claim result
+    == (@status() is :needs_event
+      and @link.terms.format.check is :sum6 | :sum12
+      and (@link.settings.two_copies is :always
+        or (@link.settings.two_copies is :auto and @wary_for > 0)))
+
   if @phase is :finished | :stopped(_) { return false }
 
   // Until the offer is answered, the terms have the six-bit check.
@@ -179,7 +245,11 @@ export fn Receiver.file_counts(self) -> FileCounts { @counts }
 // packet, so keep calling this until a timeout, in case its answer was lost.
 export fn Receiver.handle(edit self, event: Event) -> Step {
   spec arrived = (old @link).arrived(event)
-  spec is_next = old @phase is :in_file and arrived?.sequence == old @expected
+  spec is_held_back = arrived is some(packet) and (old self).holds_back(packet)
+  spec is_next = old @phase is :in_file and arrived?.sequence == old @expected and not is_held_back
+  spec is_taken = arrived is some(packet) and (old self).is_new(packet) and not is_held_back
+  spec is_damage = (old self).is_damage(event)
+  spec is_weak = old @link.terms.format.check is not :crc16
   claim @may_return(result)
 
   // **Only what was accepted.** The terms change only when an offer is answered, and are then those
@@ -188,6 +258,7 @@ export fn Receiver.handle(edit self, event: Event) -> Step {
       and arrived is some(packet)
       and packet.kind is :send_init
       and packet.sequence == 0
+      and not is_held_back
       and offer_in(packet.field) is some(theirs) {
     // **Exact bytes.** Whichever answer the sender reads, the two ends get matching terms.
     if is_garbled(theirs, @link.settings) {
@@ -234,7 +305,8 @@ export fn Receiver.handle(edit self, event: Event) -> Step {
   claim if old @phase is :awaiting_confirmation | :awaiting_first_file
       and arrived is some(packet)
       and packet.kind is :confirmation
-      and packet.sequence == 1 {
+      and packet.sequence == 1
+      and not is_held_back {
     if @link.terms.confirmation and confirms(packet.field, @link.terms) {
       @phase is :awaiting_first_file and result.packet == @last_ack
     } else {
@@ -327,6 +399,59 @@ export fn Receiver.handle(edit self, event: Event) -> Step {
     @link.retries_left() <= (old @link).retries_left()
   }
 
+  // **Two copies.** While they're needed, nothing is agreed, opened, stored, completed or finished
+  // but by a packet that matches the held copy.
+  claim if arrived is some(packet)
+      and (old self).needs_copies_of(packet.kind)
+      and packet != old @held {
+    @link.terms == old @link.terms
+      and @expected == old @expected
+      and ((result.file is :nothing and @phase == old @phase) or @is_stopped())
+      and result.file is :nothing | :interrupted
+  }
+
+  // A first copy is held for free, and one that differs is an error.
+  claim if is_held_back {
+    if old @held is none or (old @link).retries_left() > 0 {
+      @held == arrived
+        and @asks_for_held(result.packet)
+        and @phase == old @phase
+        and @link.retries_left()
+          == (old @link).retries_left() - (if old @held is none { 0 } else { 1 })
+    } else {
+      @phase is :stopped(:too_many_retries)
+    }
+  } else if not @is_stopped() {
+    @held == if is_taken { none } else { old @held }
+  }
+
+  claim if @status() is :needs_event {
+    @wary_for
+      == if is_damage and is_weak and old @phase is not :awaiting_offer {
+        100
+      } else if is_taken {
+        max(old @wary_for - 1, 0)
+      } else {
+        old @wary_for
+      }
+  }
+
+  // The counts start again with each file, and change only while it's open.
+  spec is_one_copy = is_weak and not (old self).needs_two_copies()
+  claim @file_counts()
+    == if result.file is :open(_) {
+      FileCounts { damaged: 0, taken_on_one_copy: if is_one_copy { 1 } else { 0 } }
+    } else if old @phase is :in_file and is_damage {
+      FileCounts { ..old @counts, damaged: (old @counts).damaged.saturating_add(1) }
+    } else if old @phase is :in_file and is_taken and is_one_copy and not @is_stopped() {
+      FileCounts {
+        ..old @counts,
+        taken_on_one_copy: (old @counts).taken_on_one_copy.saturating_add(1),
+      }
+    } else {
+      old @counts
+    }
+
   if @phase is :stopped(_) { return Step {} }
 
   packet = @link.read(event) else {
@@ -348,6 +473,7 @@ export fn Receiver.handle(edit self, event: Event) -> Step {
 export fn Receiver.cancel(edit self) -> Step {
   claim @may_return(result)
   claim result.file == if old @phase is :in_file { :interrupted } else { :nothing }
+  claim @counts == old @counts
   claim @phase
     == if old @phase is :finished | :stopped(_) { old @phase } else { :stopped(:canceled) }
 

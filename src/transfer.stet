@@ -114,14 +114,16 @@ pub fn Transfer.tell_sender(edit self, event: Event) -> Step {
   spec flight = (old @sender).in_flight()
   claim @receiver == old @receiver
 
-  // A timeout brings a retry that the receiver can read, and an ACK moves the sender on.
+  // An error brings a retry that the receiver can read, and an ACK moves the sender on.
   claim if flight is not none
-      and event is :timeout
+      and (old @sender).link.arrived(event)?.kind is none | some(:nak)
       and (old @sender).link.retries_left() > 0
       and not @receiver.is_stopped() {
     @sender.sequence == old @sender.sequence
       and @sender.in_flight() is some(retry)
       and retry.kind == flight?.kind
+      and (retry == flight or @sender.link.terms.shorter_retries)
+      and @sender.link.retries_left() == (old @sender).link.retries_left() - 1
       and reading(result, @receiver.link) == [retry]
       and @packets.has(retry)
   }
@@ -169,10 +171,20 @@ pub fn Transfer.tell_receiver(edit self, event: Event) -> Step {
   spec is_in_flight = arrived is not none
     and arrived == (old @sender).in_flight()
     and not (old @receiver).is_stopped()
+  spec is_held_back = arrived is some(packet) and (old @receiver).holds_back(packet)
+  spec is_answered = is_in_flight and not is_held_back
   claim @sender == old @sender
 
-  // The packet in flight gets an ACK that the sender can read.
-  claim if is_in_flight {
+  // The packet in flight is either held, or gets an ACK that the sender can read.
+  claim if is_in_flight and is_held_back and (old @receiver).link.retries_left() > 0 {
+    not @receiver.is_stopped()
+      and @receiver.held == arrived
+      and not @sender.link.terms.shorter_retries
+      and not result.packet.is_empty()
+      and reading(result, @sender.link).all(answer => answer.kind is :nak)
+  }
+
+  claim if is_answered {
     not @receiver.is_stopped()
       and reading(result, @sender.link) is [ack]
       and ack.kind is :ack
@@ -194,7 +206,7 @@ pub fn Transfer.tell_receiver(edit self, event: Event) -> Step {
   }
 
   step = @receiver.handle(event)
-  prove if is_in_flight { not @receiver.is_stopped() and @is_ahead() }
+  prove if is_answered { not @receiver.is_stopped() and @is_ahead() }
   match step.file {
     :open(name) => @taken.name = name
     :store(bytes) => {
@@ -214,7 +226,7 @@ pub fn Transfer.tell_receiver(edit self, event: Event) -> Step {
     @sender.link.settings.mark,
     @sender.link.terms.format.check,
   )
-  prove if is_in_flight {
+  prove if is_answered {
     reading(step, @sender.link) is [ack] and ack == @receiver.last_answer()
   }
 
@@ -223,16 +235,26 @@ pub fn Transfer.tell_receiver(edit self, event: Event) -> Step {
 }
 
 // Ends that did nothing would keep the rules too. But whatever has gone before, one retry over a
-// clean line gets the sender's packet across, and neither it nor its answer counts as forged.
+// clean line gets the sender's packet across, and neither it nor its answer counts as forged. If it
+// needs two copies, the receiver's NAK brings the second.
 pub fn Transfer.retry_cleanly(edit self) {
   proved require @sender.in_flight() is not none and @sender.link.retries_left() > 0
+  proved require if @sender.in_flight() is some(packet) and @receiver.needs_copies_of(packet.kind) {
+    @sender.link.retries_left() > 1 and @receiver.link.retries_left() > 0
+  }
+
   proved require not @receiver.is_stopped()
   claim @sender.sequence == (old @sender.sequence + 1) % 64
   claim not @sender.is_stopped() and not @receiver.is_stopped()
 
+  sequence = @sender.sequence
   retry = @tell_sender(:timeout).packet
   answer = @tell_receiver(:packet(retry[..retry.size - 1])).packet
-  _ = @tell_sender(:packet(answer[..answer.size - 1]))
+  second_retry = @tell_sender(:packet(answer[..answer.size - 1])).packet
+  if @sender.sequence != sequence { return }
+
+  second_answer = @tell_receiver(:packet(second_retry[..second_retry.size - 1])).packet
+  _ = @tell_sender(:packet(second_answer[..second_answer.size - 1]))
 }
 
 spec fn Transfer.is_forged(self, packet: Packet) -> Bool {
@@ -257,6 +279,7 @@ spec fn Transfer.reply(self) -> Offer { reply_to(@offer(), @receiver.link.settin
 spec fn Transfer.is_ahead(self) -> Bool { @receiver.expected == (@sender.sequence + 1) % 64 }
 
 spec fn Transfer.is_receiver_ready(self) -> Bool {
+  if @receiver.doubts_prefixes { return false }
   if @receiver.awaits_offer() { return @sender.sequence == 0 }
   @receiver.link.terms == agree(@reply(), @offer())
     and @receiver.answers == [@reply()]

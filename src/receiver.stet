@@ -250,7 +250,7 @@ export fn Receiver.handle(edit self, event: Event) -> Step {
   spec is_taken = arrived is some(packet) and (old self).is_new(packet) and not is_held_back
   spec is_damage = (old self).is_damage(event)
   spec is_weak = old @link.terms.format.check is not :crc16
-  claim @may_return(result)
+  claim @may_return(result) by { cases is_held_back }
 
   // **Only what was accepted.** The terms change only when an offer is answered, and are then those
   // of the offer that was read and the answer that was written.

@@ -1,12 +1,9 @@
 # Notes
 
 ## Open questions
-- While two copies are needed, a different offer may come once, and then a name. That's either a damaged
-  repeat, or a restarted sender that read the earlier answer. If the offer has other eighth-bit or repeat
-  prefixes, going on could break rule 1, so the receiver stops with `changed_offer`, unless the ends
-  confirm. Any other change, such as `#` arriving as `f`, is taken for damage. Should that stop it too?
-- The ticket says that a different offer needs its own two copies under `always`. By rule 9, it also does
-  under `auto` while two are needed. Is that what was meant?
+- The ticket has a skipped file's ending handled as before. But a sender that misses or ignores the `X` sends
+  a plain ending, which would complete a file that lacks data, against rules 1 and 5. So once data has been
+  declined, a plain ending interrupts the file, and its ACK has `X` to tell the sender. Is that what you want?
 
 ## Rules that must always hold
 1. **Exact bytes.** A file arrives with every byte as it was, including its old line endings.
@@ -22,6 +19,8 @@
    differ, after one changed byte or two flipped bits in an opening packet, or a restart whose offer is lost.
 9. **Two copies.** While two copies are needed, nothing is agreed, opened, stored, completed or finished
    on one copy alone. Copies that never agree end the transfer, as a dead line does.
+10. **Skipped means skipped.** Nothing more of a file is stored once it's skipped.
+11. **Only that file.** Skipping a file changes no other file, in the batch or in the folder.
 
 ## Other rules
 - Until the other end's offer is accepted, packets are at most 20 long, and have this end's own padding
@@ -29,6 +28,9 @@
 - An offer of packets shorter than 10 stops the transfer.
 - Until the first name, a receiver answers each offer afresh. If an earlier answer would give the sender
   other terms, as after a restart with other features, it stops with `changed_offer`.
+- While two copies are needed, under `auto` as under `always`, a different offer needs its own two. If the
+  latest offer came only once, and has another control, eighth-bit or repeat prefix, the first name stops the
+  receiver with `changed_offer`, unless the ends confirm. Any other lone offer, or an unusable one, is ignored.
 - Bits 32 and 16 of a second capability character offer shorter retries and confirmation.
 - The confirmation is packet 1, of kind P. It also compares whether the eighth bit is carried, but not
   padding, terminators or timeouts. Damage to it that passes a weak check stops the transfer, unless two
@@ -63,7 +65,10 @@
 - A receiver offers confirmation even to a plain Kermit, since damage can make this library's offer look
   plain. `rescue -p` turns off both additions, at either end, and doesn't affect `-c`.
 - A receiver may decline a file or the rest of the batch, with Kermit's X or Z, and the sender then
-  reports that file interrupted. This library's own receiver can only cancel the whole transfer.
+  reports that file interrupted. This library's own receiver sends X for a skipped file, and never Z.
+- Each new data packet of a skipped file is acknowledged with just `X`, and no receipt. It's otherwise taken
+  like any other, so it may need two copies, and it's in the file's counts.
+- A skipped file of which no data was declined, such as an empty one, is complete on a plain ending.
 - `rescue` ignores whatever comes before a mark, so a packet whose mark is lost costs a timeout. It waits
   up to a fifth of a second longer for each character of what may be a packet.
 - If the port sends nothing for `-t` seconds, `rescue` overrides any XOFF. If that happens more than
@@ -71,3 +76,6 @@
 - `rescue` keeps a received name's first 199 bytes, and turns whatever isn't a letter, a digit or an
   inner `.` or `-` into `_`. If the name is taken, or is by the time that the file is complete, it adds
   `.1`, `.2` and so on.
+- `rescue -s receive` skips a file if anything in the folder has its safe name, before numbering, when the
+  file opens. That includes a folder, a broken link, and an earlier file of the same batch. It prints
+  `skipped NAME` at once, and nothing more about that file, however it ends.

@@ -557,15 +557,11 @@ fn Receiver.open(edit self, packet: Packet) -> Step {
   Step { packet: ack }
 }
 
-// Whether a sender that made this offer, and read an earlier answer, would have other eighth-bit or
-// repeat prefixes than this end. A lone offer with another control prefix is taken for damage.
+// Whether a sender that made this offer, and read an earlier answer, would write with other
+// prefixes than this end reads with.
 fn Receiver.would_change_prefixes(self, field: [u8]) -> Bool {
   theirs = Offer.read(field) else return false
-  @answers.any(earlier => {
-    prefixes = agree(earlier, theirs).incoming
-    prefixes.eighth_bit != @link.terms.incoming.eighth_bit
-      or prefixes.repeat != @link.terms.incoming.repeat
-  })
+  @answers.any(earlier => agree(earlier, theirs).incoming != @link.terms.incoming)
 }
 
 fn Receiver.take_in_order(edit self, packet: Packet) -> Step {

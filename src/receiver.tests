@@ -337,12 +337,14 @@ test "under the CRC, only the offer needs two copies, and only with always" {
 test "one copy of another offer changes no terms, and a name after it needs its own two copies" {
   var receiver = Receiver.new(Settings { two_copies: :always })
   _ = receiver.hear_twice(0, "S", weak_offer)
-  expect receiver.hear(0, "S", each("p! @-fY1", "H( @-#Y3", "%")) == nak(0)
+  expect receiver.hear(0, "S", each("H( @-#Y3", "%")) == nak(0)
   expect receiver.hear_twice(1, "F", "#I") == ack(1, :open(['\t']))
 }
 
 test "a name stops the transfer if the latest offer came once, and has other prefixes" {
-  (first, second) = each(("p! @-#N1", "p! @-#&1"), ("p! @-#Y1~", weak_offer))
+  (first, second) =
+    each(("p! @-#N1", "p! @-#&1"), ("p! @-#Y1~", weak_offer), (weak_offer, "p! @-fY1"))
+
   var receiver = Receiver.new(Settings { two_copies: :always, eighth_bit: :if_asked })
   _ = receiver.hear_twice(0, "S", first)
   expect receiver.hear(0, "S", second) == nak(0)
@@ -355,6 +357,31 @@ test "a name stops the transfer if the latest offer came once, and has other pre
   } else {
     expect step.file == :nothing and receiver.status() == :stopped(:changed_offer)
   }
+}
+
+test "a lone offer with another control prefix stops at the first name, unless the first returns" {
+  var receiver = Receiver.new(Settings { two_copies: :always })
+  expect receiver.hear_twice(0, "S", weak_offer) == answered(weak_answer)
+  expect receiver.hear(0, "S", "p! @-!Y1") == nak(0)
+
+  is_first_repeated = each(false, true)
+  if is_first_repeated {
+    expect receiver.hear(0, "S", weak_offer) == answered(weak_answer)
+    expect receiver.hear_twice(1, "F", "A") == ack(1, :open(['A']))
+  } else {
+    expect receiver.hear_twice(1, "F", "A")
+      == Step { packet: packet(1, "E", "the offer changed, so start both ends again") }
+    expect receiver.status() == :stopped(:changed_offer)
+  }
+}
+
+test "after damage, a lone offer with another control prefix stops a default receiver too" {
+  var receiver = Receiver.new(Settings {})
+  _ = receiver.hear(0, "S", weak_offer)
+  _ = receiver.handle(:damaged)
+  expect receiver.hear(0, "S", "p! @-!Y1") == nak(0)
+  expect receiver.hear_twice(1, "F", "A").file == :nothing
+  expect receiver.status() == :stopped(:changed_offer)
 }
 
 // Its check is that of the data "two".

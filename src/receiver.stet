@@ -13,11 +13,19 @@ import ./terms { Terms, agree, answer, is_garbled, reply_to }
 // How many packets need two copies after damage, with the setting `auto`.
 const wary_span = 100
 
+// What becomes of the open file's data.
+type Intake =
+  | storing
+  // The caller has skipped the file, but no data has come since.
+  | skipping
+  // Some data has been declined, so the file can never be complete.
+  | cut_short
+
 type Phase =
   | awaiting_offer
   | awaiting_confirmation
   | awaiting_first_file
-  | in_file
+  | in_file(Intake)
   | between_files
   | finished
   | stopped(Problem)
@@ -95,10 +103,10 @@ internal spec fn Receiver.awaits_confirmation(self) -> Bool { @phase is :awaitin
 spec fn Receiver.is_settled(self) -> Bool { @phase is :awaiting_first_file or @is_past_opening() }
 
 internal spec fn Receiver.is_past_opening(self) -> Bool {
-  @phase is :in_file | :between_files | :finished
+  @phase is :in_file(_) | :between_files | :finished
 }
 
-internal spec fn Receiver.is_in_file(self) -> Bool { @phase is :in_file }
+internal spec fn Receiver.is_in_file(self) -> Bool { @phase is :in_file(_) }
 internal spec fn Receiver.is_finished(self) -> Bool { @phase is :finished }
 internal spec fn Receiver.is_stopped(self) -> Bool { @phase is :stopped(_) }
 
@@ -195,8 +203,8 @@ export fn Receiver.status(self) -> Status {
   }
 
   match @phase {
-    :awaiting_offer | :awaiting_confirmation | :awaiting_first_file | :in_file | :between_files =>
-      :needs_event
+    :awaiting_offer | :awaiting_confirmation | :awaiting_first_file => :needs_event
+    :in_file(_) | :between_files => :needs_event
     :finished => :finished
     :stopped(problem) => :stopped(problem)
   }
@@ -246,7 +254,8 @@ export fn Receiver.file_counts(self) -> FileCounts { @counts }
 export fn Receiver.handle(edit self, event: Event) -> Step {
   spec arrived = (old @link).arrived(event)
   spec is_held_back = arrived is some(packet) and (old self).holds_back(packet)
-  spec is_next = old @phase is :in_file and arrived?.sequence == old @expected and not is_held_back
+  spec is_next =
+    old @phase is :in_file(_) and arrived?.sequence == old @expected and not is_held_back
   spec is_taken = arrived is some(packet) and (old self).is_new(packet) and not is_held_back
   spec is_damage = (old self).is_damage(event)
   spec is_weak = old @link.terms.format.check is not :crc16
@@ -365,8 +374,8 @@ export fn Receiver.handle(edit self, event: Event) -> Step {
       and packet.kind is :end_of_file
       and packet.field.is_empty())
   claim (result.file is :complete | :interrupted)
-    == (old @phase is :in_file and @phase is not :in_file)
-  claim (result.file is :open(_)) == (old @phase is not :in_file and @phase is :in_file)
+    == (old @phase is :in_file(_) and @phase is not :in_file(_))
+  claim (result.file is :open(_)) == (old @phase is not :in_file(_) and @phase is :in_file(_))
   claim if old @phase is :finished | :stopped(_) { @phase == old @phase }
 
   // **No false finish.** Only the batch's end, in its turn and outside a file, finishes a transfer.
@@ -441,9 +450,9 @@ export fn Receiver.handle(edit self, event: Event) -> Step {
   claim @file_counts()
     == if result.file is :open(_) {
       FileCounts { damaged: 0, taken_on_one_copy: if is_one_copy { 1 } else { 0 } }
-    } else if old @phase is :in_file and is_damage {
+    } else if old @phase is :in_file(_) and is_damage {
       FileCounts { ..old @counts, damaged: (old @counts).damaged.saturating_add(1) }
-    } else if old @phase is :in_file and is_taken and is_one_copy and not @is_stopped() {
+    } else if old @phase is :in_file(_) and is_taken and is_one_copy and not @is_stopped() {
       FileCounts {
         ..old @counts,
         taken_on_one_copy: (old @counts).taken_on_one_copy.saturating_add(1),
@@ -469,10 +478,17 @@ export fn Receiver.handle(edit self, event: Event) -> Step {
   }
 }
 
+// Stores no more of the open file, and declines each new data packet of it, so that the sender ends
+// it and goes on with the batch. The file still gets its outcome from a later step. This does
+// nothing if no file is open, or if it's already skipped.
+export fn Receiver.skip_file(edit self) {
+  if @phase is :in_file(:storing) { @phase = :in_file(:skipping) }
+}
+
 // Stops the transfer, as when the disk is full or the user gives up.
 export fn Receiver.cancel(edit self) -> Step {
   claim @may_return(result)
-  claim result.file == if old @phase is :in_file { :interrupted } else { :nothing }
+  claim result.file == if old @phase is :in_file(_) { :interrupted } else { :nothing }
   claim @counts == old @counts
   claim @phase
     == if old @phase is :finished | :stopped(_) { old @phase } else { :stopped(:canceled) }
@@ -505,7 +521,7 @@ fn Receiver.hold(edit self, packet: Packet) -> Step {
 
 fn Receiver.note_damage(edit self) {
   if @phase is not :awaiting_offer and @link.terms.format.check.is_weak() { @wary_for = wary_span }
-  if @phase is :in_file { @counts.damaged = @counts.damaged.saturating_add(1) }
+  if @phase is :in_file(_) { @counts.damaged = @counts.damaged.saturating_add(1) }
 }
 
 fn Receiver.note_taken(edit self) {
@@ -594,15 +610,24 @@ fn Receiver.take_in_order(edit self, packet: Packet) -> Step {
     // A restarted sender may have gone by an earlier answer, and so never repeated its offer.
     (:awaiting_first_file, :file_name) if @doubts_prefixes and not @link.terms.confirmation =>
       @stop(:changed_offer)
-    (:awaiting_first_file | :between_files, :file_name) => @acknowledge(:in_file, :open(bytes))
+    (:awaiting_first_file | :between_files, :file_name) =>
+      @acknowledge(:in_file(:storing), :open(bytes))
     (:awaiting_first_file | :between_files, :end_of_batch) => @acknowledge(:finished, :nothing)
-    (:in_file, :file_data) if @link.terms.shorter_retries =>
-      @acknowledge(:in_file, :store(bytes), receipts.write(packet.field.size))
-    (:in_file, :file_data) => @acknowledge(:in_file, :store(bytes))
+    (:in_file(:storing), :file_data) if @link.terms.shorter_retries =>
+      @acknowledge(:in_file(:storing), :store(bytes), receipts.write(packet.field.size))
+    (:in_file(:storing), :file_data) => @acknowledge(:in_file(:storing), :store(bytes))
+
+    // Kermit declines a file with an X.
+    (:in_file(:skipping | :cut_short), :file_data) =>
+      @acknowledge(:in_file(:cut_short), :nothing, "X")
+
+    // This sender has missed or ignored every X, and would take an empty ACK for success.
+    (:in_file(:cut_short), :end_of_file) if packet.field.is_empty() =>
+      @acknowledge(:between_files, :interrupted, "X")
 
     // Kermit abandons a file with a D here. Anything else that's here is no promise of a whole
     // file.
-    (:in_file, :end_of_file) =>
+    (:in_file(_), :end_of_file) =>
       @acknowledge(:between_files, if packet.field.is_empty() { :complete } else { :interrupted })
     else => @stop(:unexpected_packet)
   }
@@ -624,13 +649,14 @@ fn Receiver.acknowledge(
 ) -> Step {
   require field.size <= @link.room()
   proved require @link.terms.can_pass(field)
-  proved require phase is :in_file | :between_files | :finished
+  proved require phase is :in_file(_) | :between_files | :finished
     or (phase is :awaiting_first_file
       and @phase is :awaiting_confirmation
       and field == confirmation.write(@link.terms))
 
   if file is :open(_) { @counts = FileCounts {} }
-  if file is not :nothing and @link.terms.format.check.is_weak() and not @needs_two_copies() {
+  is_of_file = file is :open(_) or @phase is :in_file(_)
+  if is_of_file and @link.terms.format.check.is_weak() and not @needs_two_copies() {
     @counts.taken_on_one_copy = @counts.taken_on_one_copy.saturating_add(1)
   }
 
@@ -652,7 +678,7 @@ fn Receiver.stop(edit self, take problem: Problem) -> Step {
   if @phase is :finished | :stopped(_) { return Step {} }
 
   step = Step {
-    file: if @phase is :in_file { :interrupted } else { :nothing },
+    file: if @phase is :in_file(_) { :interrupted } else { :nothing },
     packet: @link.write_problem(@expected, problem),
   }
 

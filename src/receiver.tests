@@ -458,3 +458,102 @@ test "the counts are those of one file, and last until the next is opened" {
   _ = receiver.hear(3, "F", "B")
   expect receiver.file_counts() == FileCounts { damaged: 0, taken_on_one_copy: 1 }
 }
+
+fn declined(sequence: Int, take file: FileAction = :nothing) -> Step {
+  Step { file, packet: packet(sequence, "Y", "X") }
+}
+
+// A default receiver that has opened A and stored "one".
+fn receiver_with_data() -> Receiver {
+  var receiver = Receiver.new(Settings {})
+  expect receiver.hear(0, "S", weak_offer) == answered(weak_answer)
+  expect receiver.hear(1, "F", "A") == ack(1, :open(['A']))
+  expect receiver.hear(2, "D", "one") == ack(2, :store("one".bytes))
+  receiver
+}
+
+// Expects the file B, and then the batch's end, to be received as usual.
+fn Receiver.hear_last_file(edit self, first: Int) {
+  expect @hear(first, "F", "B") == ack(first, :open(['B']))
+  expect @hear(first + 1, "D", "b") == ack(first + 1, :store(['b']))
+  expect @hear(first + 2, "Z") == ack(first + 2, :complete)
+  expect @hear(first + 3, "B") == ack(first + 3) and @status() == :finished
+}
+
+test "a file that's skipped, once or again, has its data declined, and the batch goes on" {
+  var receiver = receiver_with_data()
+  for _ in 0..each(1, 2) { receiver.skip_file() }
+  expect receiver.hear(3, "D", "two") == declined(3)
+  expect receiver.hear(3, "D", "two") == declined(3)
+  expect receiver.hear(4, "Z", "D") == ack(4, :interrupted)
+  receiver.hear_last_file(5)
+}
+
+test "skipping with no file open does nothing" {
+  var receiver = Receiver.new(Settings {})
+  receiver.skip_file()
+  expect receiver.hear(0, "S", weak_offer) == answered(weak_answer)
+  receiver.skip_file()
+  expect receiver.hear(1, "F", "A") == ack(1, :open(['A']))
+  expect receiver.hear(2, "D", "one") == ack(2, :store("one".bytes))
+  expect receiver.hear(3, "Z") == ack(3, :complete)
+  receiver.skip_file()
+  receiver.hear_last_file(4)
+  receiver.skip_file()
+  expect receiver.hear(7, "B") == ack(7) and receiver.status() == :finished
+}
+
+test "a repeat of what was stored before a skip gets the same answer as before" {
+  var receiver = receiver_with_data()
+  receiver.skip_file()
+  expect receiver.hear(2, "D", "one") == ack(2)
+  expect receiver.hear(3, "D", "two") == declined(3)
+}
+
+test "with always, a skipped file's data is declined on its second copy" {
+  var receiver = comparing_in_file(0)
+  is_skipped_between_copies = each(false, true)
+  if not is_skipped_between_copies { receiver.skip_file() }
+  expect receiver.hear(2, "D", "one") == nak(2)
+  if is_skipped_between_copies { receiver.skip_file() }
+  expect receiver.hear(2, "D", "one") == declined(2)
+  expect receiver.hear_twice(3, "Z", "D") == ack(3, :interrupted)
+}
+
+test "declined data gets just an X, even where receipts were agreed" {
+  var receiver = Receiver.new(Settings { two_copies: :never })
+  _ = receiver.hear(0, "S", offer + "N1 !@")
+  _ = receiver.hear(1, "F", "A")
+  receiver.skip_file()
+  expect receiver.hear(2, "D", "ab#M") == declined(2) and receiver.hear(2, "D", "a") == declined(2)
+}
+
+test "a sender that ignores the X can't complete the file, and is told so" {
+  var receiver = receiver_with_data()
+  receiver.skip_file()
+  for sequence in 3..6 {
+    expect receiver.hear(sequence, "D", "two") == declined(sequence)
+  }
+
+  if each(false, true) { receiver.skip_file() }
+  expect receiver.hear(6, "Z") == declined(6, :interrupted)
+  expect receiver.hear(6, "Z") == declined(6)
+  receiver.hear_last_file(7)
+}
+
+test "a file that's skipped after its last data ends as it would have" {
+  (field, outcome) = each(("", FileAction.complete), ("D", FileAction.interrupted))
+  var receiver = receiver_with_data()
+  receiver.skip_file()
+  expect receiver.hear(3, "Z", field) == ack(3, outcome)
+  receiver.hear_last_file(4)
+}
+
+test "a skipped file's damage and packets are counted, and a stop interrupts it" {
+  var receiver = receiver_with_data()
+  receiver.skip_file()
+  expect receiver.hear(3, "D", "two") == declined(3)
+  expect receiver.hear(4, "D", "x#") == nak(4) and receiver.needs_two_copies()
+  expect receiver.cancel() == Step { file: :interrupted, packet: packet(4, "E", "canceled") }
+  expect receiver.file_counts() == FileCounts { damaged: 1, taken_on_one_copy: 3 }
+}

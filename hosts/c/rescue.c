@@ -26,9 +26,11 @@ static const char usage[] =
     "  -m CODE     the control character that begins a packet\n"
     "  -p          be a plain Kermit, with no shorter retries and no confirmation of terms\n"
     "  -r RETRIES  how many errors in a row to put up with\n"
+    "  -s          when receiving, skip each file whose name is already taken in the folder\n"
     "  -t SECONDS  how long to wait for a packet\n";
 
 static kermit_Settings settings;
+static bool skips_taken_names;
 
 // ---- The port and the clock ----
 
@@ -233,9 +235,9 @@ static bool send_files(char **paths, int count) {
 
 // A file is NAME.partial until it's complete, and stays so if it's interrupted.
 typedef struct {
-  int fd;  // -1 between files.
+  int fd;  // -1 between files, and for one that's skipped.
   char stem[200], name[220], partial[230];
-  bool has_interrupted;
+  bool is_skipped, has_interrupted;
 } Incoming;
 
 // A link that leads nowhere takes up its name too.
@@ -256,16 +258,28 @@ static void choose_name(Incoming *in) {
 }
 
 // Makes the name safe to use in the current folder.
-static bool create_file(Incoming *in, kermit_U8List name) {
+static void choose_stem(Incoming *in, kermit_U8List name) {
   strncpy(in->stem, "_", sizeof in->stem);
   for (size_t at = 0; at < name.size && at < sizeof in->stem - 1; at++) {
     uint8_t byte = name.data[at];
     in->stem[at] = isalnum(byte) || (at > 0 && (byte == '.' || byte == '-')) ? (char)byte : '_';
   }
+}
+
+static bool create_file(Incoming *in) {
   choose_name(in);
   snprintf(in->partial, sizeof in->partial, "%s.partial", in->name);
   in->fd = open(in->partial, O_WRONLY | O_CREAT | O_EXCL, 0666);
   return in->fd >= 0;
+}
+
+static bool create_or_skip_file(kermit_Receiver *receiver, Incoming *in, kermit_U8List name) {
+  choose_stem(in, name);
+  in->is_skipped = skips_taken_names && is_taken(in->stem);
+  if (!in->is_skipped) return create_file(in);
+  kermit_Receiver_skip_file(receiver);
+  printf("skipped %s\n", in->stem);
+  return true;
 }
 
 // The name may have been taken since the file began. A link never replaces anything, as a rename
@@ -295,11 +309,12 @@ static bool write_all(int fd, kermit_U8List bytes) {
   return true;
 }
 
-static bool apply(Incoming *in, kermit_FileAction action) {
+static bool apply(kermit_Receiver *receiver, Incoming *in, kermit_FileAction action) {
   switch (action.kind) {
-    case kermit_FileAction_open: return create_file(in, action.open);
+    case kermit_FileAction_open: return create_or_skip_file(receiver, in, action.open);
     case kermit_FileAction_store: return write_all(in->fd, action.store);
     case kermit_FileAction_complete: {
+      if (in->is_skipped) return true;  // It was empty, so there was nothing to decline.
       bool is_saved = fsync(in->fd) == 0 && give_final_name(in);
       if (is_saved) close_file(in, true);
       return is_saved;
@@ -327,7 +342,7 @@ static void answer_repeats(kermit_Receiver *receiver) {
   }
 }
 
-// Returns whether the batch ended, with every file complete.
+// Returns whether the batch ended, with every file complete or skipped.
 static bool receive_files(void) {
   Incoming in = {.fd = -1};
   bool has_warned = false, has_advised = false;
@@ -345,13 +360,13 @@ static bool receive_files(void) {
             "or use -8 if the line carries all eight bits.\n", stderr);
       has_warned = true;
     }
-    if (!apply(&in, step.file)) {
+    if (!apply(&receiver, &in, step.file)) {
       // The step's packet would tell the sender that this was done, so it mustn't be sent.
       perror(in.partial);
       close_file(&in, false);
       kermit_drop_Step(&step);
       step = kermit_Receiver_cancel(&receiver);
-    } else if (step.file.kind == kermit_FileAction_complete) {
+    } else if (step.file.kind == kermit_FileAction_complete && !in.is_skipped) {
       warn_if_doubtful(in.name, kermit_Receiver_file_counts(&receiver));
     }
     send_packet(step.packet);
@@ -390,7 +405,7 @@ static kermit_TwoCopies option_two_copies(void) {
 
 int main(int argc, char **argv) {
   settings = kermit_default_settings();
-  for (int option; (option = getopt(argc, argv, "78c:l:m:pr:t:")) != -1;) {
+  for (int option; (option = getopt(argc, argv, "78c:l:m:pr:st:")) != -1;) {
     switch (option) {
       case '7': port.has_parity = true; break;
       case '8': settings.eighth_bit = kermit_EighthBit_if_asked; break;
@@ -399,6 +414,7 @@ int main(int argc, char **argv) {
       case 'm': settings.mark = (uint8_t)option_between(1, 31); break;
       case 'p': settings.allows_shorter_retries = settings.allows_confirmation = false; break;
       case 'r': settings.max_retries = option_between(0, INT32_MAX); break;
+      case 's': skips_taken_names = true; break;
       case 't': settings.timeout_seconds = option_between(1, 94); break;
       default: exit_with_usage();
     }

@@ -268,3 +268,76 @@ class PlainKermit(ToolTest):
             self.assertEqual(self.converse([*options, "-c", "always"], script), (0, "complete A\n", ADVICE))
             self.assertEqual(self.received(), {"A": b"one"})
             self.start_afresh()
+
+    def fill_inbox(self, files):
+        for name, contents in files.items():
+            (self.inbox / name).write_bytes(contents)
+
+    def send_files(self, options, files, obeys_x=True):
+        """Sends a batch of names, each with its data and ending. Returns the tool's result, and what got an X."""
+        receiver = self.send_to_tool(b"pz @-#Y1", [], options)
+        sequences, declined = itertools.count(1), []
+
+        def is_declined(kind, field=b""):
+            sequence = next(sequences)
+            self.put(sequence, kind, field)
+            answer = self.get()[:3]
+            self.assertIn(answer, [(sequence, b"Y", b""), (sequence, b"Y", b"X")])
+            declined.extend([kind + field] if answer[2] else [])
+            return bool(answer[2])
+
+        for name, data, ending in files:
+            is_declined(b"F", name)
+            if data and is_declined(b"D", data) and obeys_x:
+                ending = b"D"
+            is_declined(b"Z", ending)
+        is_declined(b"B")
+        self.hang_up()
+        return self.result(receiver), declined
+
+    def test_its_file_is_skipped_on_request_if_its_safe_name_is_taken(self):
+        earlier, batch = {"A_1": b"old", "B.partial": b"part"}, [(b"A;1", b"new", b""), (b"B", b"b", b"")]
+        self.fill_inbox(earlier)
+        self.assertEqual(self.send_files(["-s"], batch), ((0, "skipped A_1\ncomplete B.1\n", ""), [b"Dnew"]))
+        self.assertEqual(self.received(), {**earlier, "B.1": b"b"})
+
+        self.start_afresh()
+        self.fill_inbox(earlier)
+        self.assertEqual(self.send_files([], batch), ((0, "complete A_1.1\ncomplete B.1\n", ""), []))
+        self.assertEqual(self.received(), {**earlier, "A_1.1": b"new", "B.1": b"b"})
+
+    def test_its_line_goes_dead_in_a_skipped_file(self):
+        earlier = {"A_1": b"old", "B.partial": b"part"}
+        self.fill_inbox(earlier)
+        receiver = self.send_to_tool(b"p! @-#Y1", [(b"F", b"A;1")], ["-s", "-r", "3"])
+        self.put(2, b"D", b"new")
+        while (answer := self.get())[1] == b"N":  # On a busy machine, the tool may time out.
+            pass
+        self.assertEqual(answer[:3], (2, b"Y", b"X"))
+        self.assertEqual(self.result(receiver), (1, "skipped A_1\n", "stopped: too many retries\n"))
+        self.assertEqual(self.received(), earlier)
+
+    def test_its_skipped_file_with_a_plain_ending_leaves_an_interrupted_one_alone(self):
+        for data, declined in ((b"", []), (b"new", [b"Dnew", b"Z"])):
+            self.fill_inbox({"A": b"old"})
+            batch = [(b"B", b"b", b"D"), (b"A", data, b""), (b"C", b"c", b"")]
+            self.assertEqual(self.send_files(["-s"], batch, obeys_x=False),
+                             ((1, "interrupted B.partial\nskipped A\ncomplete C\n", ""), declined))
+            self.assertEqual(self.received(), {"A": b"old", "B.partial": b"b", "C": b"c"})
+            self.start_afresh()
+
+    def test_its_name_is_taken_by_a_folder_a_broken_link_or_an_earlier_file_of_the_batch(self):
+        (self.inbox / "FOLDER").mkdir()
+        (self.inbox / "LINK").symlink_to("gone")
+        batch = [(name, name, b"") for name in (b"FOLDER", b"LINK", b"A;1", b"A:1")]
+        report = "skipped FOLDER\nskipped LINK\ncomplete A_1\nskipped A_1\n"
+        self.assertEqual(self.send_files(["-s"], batch)[0], (0, report, ""))
+        self.assertEqual(sorted(os.listdir(self.inbox)), ["A_1", "FOLDER", "LINK"])
+        self.assertEqual((self.inbox / "A_1").read_bytes(), b"A;1")
+
+    def test_its_skipped_file_gets_no_warning(self):
+        self.fill_inbox({"A": b"old"})
+        script = (self.answered(b"Y", 0, b"S", b"pz @-#Y1") + self.answered(b"Y", 1, b"F", b"A") + self.damaged(2)
+                  + self.answered(b"NY", 2, b"Z") + self.answered(b"NY", 3, b"B"))
+        self.assertEqual(self.converse(["-s"], script), (0, "skipped A\n", ADVICE))
+        self.assertEqual(self.received(), {"A": b"old"})

@@ -239,6 +239,17 @@ class BothEnds(ToolTest):
         self.assertEqual([path.read_bytes() for path in saved], list(files.values()))
         self.assertEqual(set(self.inbox.iterdir()), {*others, *saved})
 
+    def test_a_batch_that_is_run_again_skips_what_is_there_and_the_sender_ignores_the_option(self):
+        earlier = {"A": b"old", "EMPTY": b"old too"}
+        for name, contents in earlier.items():
+            (self.inbox / name).write_bytes(contents)
+        files = {"A": random.Random(10).randbytes(100_000), "EMPTY": b"", "B": bytes(range(256))}
+        self.write(files)
+        sender, receiver = self.transfer(files, ["-s"])
+        self.assertEqual(sender, (1, "interrupted A\ncomplete EMPTY\ncomplete B\n", ""))
+        self.assertEqual(receiver, (0, "skipped A\nskipped EMPTY\ncomplete B\n", ""))
+        self.assertEqual(self.received(), {**earlier, "B": files["B"]})
+
     def test_a_name_is_made_safe_and_cut_to_199_bytes(self):
         files = {"-a-b": b"1", ".a.b": b"2", "a b\x1b$": b"3", "N" * 250: b"4"}
         self.write(files)

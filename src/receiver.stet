@@ -73,6 +73,15 @@ pub type Receiver {
     @link.terms.format.check is :crc16 or @link.settings.two_copies is :never
   }
 
+  // **Skipped means skipped,** until the file ends. **Only that file** is, since `handle` opens
+  // each one for storing.
+  claim every pub method {
+    if (old self).is_skipped() and @is_in_file() { @is_skipped() }
+  }
+  claim every pub method except [skip_file] {
+    if @is_skipped() { (old self).is_skipped() }
+  }
+
   claim if @phase is :awaiting_offer {
     @link.is_opening() and @expected == 0 and @answers.is_empty()
   }
@@ -107,6 +116,7 @@ internal spec fn Receiver.is_past_opening(self) -> Bool {
 }
 
 internal spec fn Receiver.is_in_file(self) -> Bool { @phase is :in_file(_) }
+spec fn Receiver.is_skipped(self) -> Bool { @phase is :in_file(:skipping | :cut_short) }
 internal spec fn Receiver.is_finished(self) -> Bool { @phase is :finished }
 internal spec fn Receiver.is_stopped(self) -> Bool { @phase is :stopped(_) }
 
@@ -324,11 +334,11 @@ export fn Receiver.handle(edit self, event: Event) -> Step {
   }
 
   // **Stored once.** Only the next data packet is stored, and then it's no longer the next.
-  claim (result.file is :store(_))
-    == (is_next
-      and arrived is some(packet)
-      and packet.kind is :file_data
-      and is_whole(packet.field, old @link.terms.incoming))
+  spec is_next_data = is_next
+    and arrived is some(packet)
+    and packet.kind is :file_data
+    and is_whole(packet.field, old @link.terms.incoming)
+  claim (result.file is :store(_)) == (is_next_data and not (old self).is_skipped())
   claim if result.file is :store(bytes) and arrived is some(packet) {
     bytes == meaning(packet.field, old @link.terms.incoming)
       and @expected == (old @expected + 1) % 64
@@ -343,6 +353,29 @@ export fn Receiver.handle(edit self, event: Event) -> Step {
       } else {
         ack.field.is_empty()
       }
+  }
+
+  // **Skipped means skipped.** Such a file's data is declined, and then so is a plain ending.
+  spec is_plain_ending =
+    is_next and arrived is some(packet) and packet.kind is :end_of_file and packet.field.is_empty()
+  spec is_cut_short = old @phase is :in_file(:cut_short)
+  spec is_declined =
+    (is_next_data and (old self).is_skipped()) or (is_plain_ending and is_cut_short)
+  claim if is_declined {
+    result.packet == @last_ack
+      and @last_answer() == Packet { sequence: old @expected, kind: :ack, field: ['X'] }
+      and if is_next_data { @phase is :in_file(:cut_short) } else { result.file is :interrupted }
+  }
+
+  claim if @is_in_file() {
+    (@phase is :in_file(:cut_short)) == (is_cut_short or is_declined)
+  }
+
+  // **Only that file.** Any other name or ending gets an empty ACK.
+  claim if result.file is :open(_) | :complete | :interrupted
+      and not @is_stopped()
+      and not is_declined {
+    result.packet == @last_ack and @last_answer() is some(ack) and ack.field.is_empty()
   }
 
   // A name is passed on whole.
@@ -366,13 +399,9 @@ export fn Receiver.handle(edit self, event: Event) -> Step {
       and @last_ack == old @last_ack
   }
 
-  // **No false success.** Only a plain ending, in its turn, completes a file. Every other way out
-  // of one interrupts it, and a stop is final.
-  claim (result.file is :complete)
-    == (is_next
-      and arrived is some(packet)
-      and packet.kind is :end_of_file
-      and packet.field.is_empty())
+  // **No false success.** Only a plain ending, in its turn, completes a file, and only if none of
+  // its data was declined. Every other way out of one interrupts it, and a stop is final.
+  claim (result.file is :complete) == (is_plain_ending and not is_cut_short)
   claim (result.file is :complete | :interrupted)
     == (old @phase is :in_file(_) and @phase is not :in_file(_))
   claim (result.file is :open(_)) == (old @phase is not :in_file(_) and @phase is :in_file(_))
@@ -482,6 +511,10 @@ export fn Receiver.handle(edit self, event: Event) -> Step {
 // it and goes on with the batch. The file still gets its outcome from a later step. This does
 // nothing if no file is open, or if it's already skipped.
 export fn Receiver.skip_file(edit self) {
+  claim @is_skipped() == (old self).is_in_file()
+  claim self == Receiver { ..old self, phase: @phase }
+  claim @phase == if old @phase is :in_file(:storing) { :in_file(:skipping) } else { old @phase }
+
   if @phase is :in_file(:storing) { @phase = :in_file(:skipping) }
 }
 

@@ -416,7 +416,7 @@ export fn Sender.handle(edit self, event: Event) -> Step {
   claim if old @phase is :awaiting_ack(:piece(_))
       and ack is some(packet)
       and packet.field.first() is some('X' | 'Z') {
-    @phase is :awaiting_ack(:abandonment)
+    @phase is :awaiting_ack(:abandonment) and @unsent() == (old self).unsent()
   }
 
   // **Errors shrink packets,** once the offer is answered. With receipts, that includes the retry.

@@ -105,6 +105,8 @@ pub fn Transfer.finish(edit self) -> Step {
   step
 }
 
+pub fn Transfer.skip_file(edit self) { @receiver.skip_file() }
+
 // The error packets of these two aren't recorded, since an end may be given an error at any time.
 pub fn Transfer.cancel_sender(edit self) -> Step { @sender.cancel() }
 pub fn Transfer.cancel_receiver(edit self) -> Step { @receiver.cancel() }
@@ -371,14 +373,15 @@ spec fn Transfer.is_truthful(self, ack: Packet) -> Bool {
   match flight.kind {
     :send_init => offer_in(ack.field) == @reply()
     :confirmation => confirms(ack.field, @sender.link.terms)
+    :file_data if ack.field == ['X'] => @given.bytes == @taken.bytes + @sender.unsent()
     :file_data => @sender.is_confirmed(@last_stored, ack)
       and @given.bytes
         == @taken.bytes
           + @sender.unsent()[meaning(@last_stored, @sender.link.terms.outgoing).size..]
     :file_name => @taken.bytes.is_empty() and @sender.unsent().is_empty()
-    :end_of_file => ack.field.is_empty()
-      and not @receiver.is_in_file()
-      and if flight.field.is_empty() { @taken.is_complete }
+    :end_of_file => not @receiver.is_in_file()
+      and (ack.field == ['X']
+        or (ack.field.is_empty() and if flight.field.is_empty() { @taken.is_complete }))
     :end_of_batch => @receiver.is_finished()
     else => true
   }

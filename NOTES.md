@@ -30,7 +30,7 @@
   other terms, as after a restart with other features, it stops with `changed_offer`.
 - While two copies are needed, under `auto` as under `always`, a different offer needs its own two. If the
   latest offer came only once, and has another control, eighth-bit or repeat prefix, the first name stops the
-  receiver with `changed_offer`, unless the ends confirm. Any other lone offer, or an unusable one, is ignored.
+  receiver with `changed_offer`, unless the ends confirm. Any other lone offer, or an unusable one, is only held.
 - Bits 32 and 16 of a second capability character offer shorter retries and confirmation.
 - The confirmation is packet 1, of kind P. It also compares whether the eighth bit is carried, but not
   padding, terminators or timeouts. Damage to it that passes a weak check stops the transfer, unless two

@@ -308,6 +308,15 @@ export fn Receiver.handle(edit self, event: Event) -> Step {
     @has_terms_of(old self)
   }
 
+  // **A lost answer spoils nothing.** A Kermit that's still waiting for the answer would take a NAK
+  // of packet 1 for an empty one. So that's only ever the reply to a packet that follows an answer.
+  claim if not (old self).is_past_opening()
+      and @link.written(result.packet) is some(reply)
+      and reply.kind is :nak
+      and reply.sequence == 1 {
+    arrived?.sequence == 1 and arrived?.kind is some(:confirmation | :file_name | :end_of_batch)
+  }
+
   // **Same terms.** If confirming was agreed, no file is opened until the sender has listed the
   // same terms.
   claim if (old self).is_past_opening() { @is_past_opening() or @is_stopped() }

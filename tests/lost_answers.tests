@@ -6,7 +6,7 @@ import ../src/escaping { escape }
 import ../src/offers { Offer }
 import ../src/packets { Check, Format, Kind, Packet, next_sequence }
 import ../src/terms { agree }
-import ./bench { Bench, File }
+import ./bench { Bench, File, on_default_line }
 
 type Fate = arrives | lost | damaged
 
@@ -82,4 +82,22 @@ test "a file arrives exactly if the answer to the offer is lost or damaged, or t
     [:arrives, :damaged],
   ]
   expect_arrival(contents, offer, Settings { two_copies: each(TwoCopies.all) }, mishaps[each(0..4)])
+}
+
+test "whatever an old Kermit offers, and whichever packets are spoiled, its file arrives exactly" (
+  drawn: Offer,
+  receiver: Settings,
+  first: Fate,
+  later: [Fate; 8],
+) {
+  offer = Offer {
+    ..drawn,
+    pad_character: 0,
+    terminator: '\r',
+    shorter_retries: false,
+    confirmation: false,
+  }
+
+  every_character = List.filled_by(128, byte => u8(byte)).utf8_lossy()
+  expect_arrival(every_character, offer.field(17), on_default_line(receiver), [first] + later)
 }

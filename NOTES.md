@@ -21,6 +21,7 @@
    on one copy alone. Copies that never agree end the transfer, as a dead line does.
 10. **Skipped means skipped.** Nothing more of a file is stored once it's skipped.
 11. **Only that file.** Skipping a file changes no other file, in the batch or in the folder.
+12. **A lost answer spoils nothing.** Losing our answer to the offer never makes a file wrong.
 
 ## Other rules
 - Until the other end's offer is accepted, packets are at most 20 long, and have this end's own padding
@@ -28,6 +29,8 @@
 - An offer of packets shorter than 10 stops the transfer.
 - Until the first name, a receiver answers each offer afresh. If an earlier answer would give the sender
   other terms, as after a restart with other features, it stops with `changed_offer`.
+- Until it has taken packet 1, a receiver asks again with NAK 0, under the agreed check, since Kermit would take
+  NAK 1 for an empty answer. Only a held copy of a name, a confirmation or the batch's end gets NAK 1.
 - While two copies are needed, under `auto` as under `always`, a different offer needs its own two. If the
   latest offer came only once, and has another control, eighth-bit or repeat prefix, the first name stops the
   receiver with `changed_offer`, unless the ends confirm. Any other lone offer, or an unusable one, is only held.

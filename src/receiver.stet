@@ -4,11 +4,11 @@ import ./confirmation { confirms }
 import ./escaping { is_whole, meaning, unescape }
 import ./link { Link }
 import ./offers { Offer, offer_in }
-import ./packets { Kind, Packet, Sequence, next_sequence, previous_sequence }
+import ./packets { Check, Kind, Packet, Sequence, next_sequence, previous_sequence }
 import ./receipts
 import ./settings { Settings, opening_length }
 import ./steps { Event, FileAction, Problem, Status, Step }
-import ./terms { Terms, agree, answer, is_garbled, reply_to }
+import ./terms { Terms, agree, answer, is_garbled, reads_as_written, reply_to }
 
 // How many packets need two copies after damage, with the setting `auto`.
 const wary_span = 100
@@ -164,7 +164,7 @@ spec fn Receiver.is_damage(self, event: Event) -> Bool {
 
 // The packet that `last_ack` is.
 internal spec fn Receiver.last_answer(self) -> Packet? {
-  if @is_opening() and @expected == 1 { @answer_in(@last_ack) } else { @link.written(@last_ack) }
+  if @may_lack_answer() { @answer_in(@last_ack) } else { @link.written(@last_ack) }
 }
 
 // The answer to an offer is a short packet with the six-bit check, since the sender doesn't yet
@@ -174,12 +174,13 @@ spec fn Receiver.answer_in(self, bytes: [u8]) -> Packet? {
 }
 
 // Whether a call may have returned this step. Its only packets are the last ACK, the answer to an
-// offer, a NAK of the packet that's expected or held, and the error that a receiver stops with.
+// offer, a NAK of the packet that's wanted or held, and the error that a receiver stops with.
 spec fn Receiver.may_return(self, step: Step) -> Bool {
   written = @link.written(step.packet)
   if step.packet.is_empty() { return true }
   if @phase is :stopped(_) { return written?.kind == :error }
-  written == Packet { sequence: @expected, kind: :nak, field: [] }
+  written
+      == Packet { sequence: if @may_lack_answer() { 0 } else { @expected }, kind: :nak, field: [] }
     or @asks_for_held(step.packet)
     or (@phase is not :awaiting_offer and step.packet == @last_ack)
     or (@phase is :awaiting_first_file
@@ -193,7 +194,8 @@ spec fn Receiver.may_return(self, step: Step) -> Bool {
 spec fn Receiver.asks_for_held(self, bytes: [u8]) -> Bool {
   held = @held else return false
   written = if held.kind is :send_init { @answer_in(bytes) } else { @link.written(bytes) }
-  written == Packet { sequence: held.sequence, kind: :nak, field: [] }
+  is_doubtful = @may_lack_answer() and held.kind is not :confirmation | :file_name | :end_of_batch
+  written == Packet { sequence: if is_doubtful { 0 } else { held.sequence }, kind: :nak, field: [] }
 }
 
 // Makes a receiver, which waits for the sender to speak first.
@@ -306,15 +308,6 @@ export fn Receiver.handle(edit self, event: Event) -> Step {
     }
   } else {
     @has_terms_of(old self)
-  }
-
-  // **A lost answer spoils nothing.** A Kermit that's still waiting for the answer would take a NAK
-  // of packet 1 for an empty one. So that's only ever the reply to a packet that follows an answer.
-  claim if not (old self).is_past_opening()
-      and @link.written(result.packet) is some(reply)
-      and reply.kind is :nak
-      and reply.sequence == 1 {
-    arrived?.sequence == 1 and arrived?.kind is some(:confirmation | :file_name | :end_of_batch)
   }
 
   // **Same terms.** If confirming was agreed, no file is opened until the sender has listed the
@@ -542,6 +535,9 @@ fn Receiver.is_opening(self) -> Bool {
   @phase is :awaiting_offer | :awaiting_confirmation | :awaiting_first_file
 }
 
+// Whether the offer has been answered, but nothing since then shows that the sender has heard.
+fn Receiver.may_lack_answer(self) -> Bool { @is_opening() and @expected == 1 }
+
 // Whether another copy has to come before this packet may have any effect.
 fn Receiver.lacks_copy(self, packet: Packet) -> Bool {
   is_needed =
@@ -558,7 +554,11 @@ fn Receiver.hold(edit self, packet: Packet) -> Step {
 
   @held = packet
   if packet.kind is :send_init { return Step { packet: @link.write_offer_nak() } }
-  Step { packet: @link.write(packet.sequence, :nak) }
+
+  // Only these can follow an answer, so any other packet 1 may be a damaged repeat of the offer.
+  follows_answer = packet.kind is :confirmation | :file_name | :end_of_batch
+  sequence = if @may_lack_answer() and not follows_answer { 0 } else { packet.sequence }
+  Step { packet: @link.write(sequence, :nak) }
 }
 
 fn Receiver.note_damage(edit self) {
@@ -713,7 +713,10 @@ fn Receiver.acknowledge(
 fn Receiver.ask_again(edit self) -> Step {
   if @phase is :finished { return Step {} }
   if not @link.retry() { return @stop(:too_many_retries) }
-  Step { packet: @link.write(@expected, :nak) }
+
+  // A sender that missed the answer would take NAK 1 for an empty one, and go on under other terms.
+  // NAK 0 brings its offer again, or its next packet if it did hear.
+  Step { packet: @link.write(if @may_lack_answer() { 0 } else { @expected }, :nak) }
 }
 
 fn Receiver.stop(edit self, take problem: Problem) -> Step {
@@ -736,4 +739,22 @@ pub fn stores_a_repeat_once(edit receiver: Receiver, event: Event) -> Bool {
   first = receiver.handle(event)
   second = receiver.handle(event)
   first.file is not :store(_) or (second.file is :nothing and second.packet == first.packet)
+}
+
+// **A lost answer spoils nothing.** A Kermit that's still waiting for the answer would take NAK 1
+// for an empty one. Whatever check it reads with, it gets none until it has sent a packet that
+// only follows an answer.
+pub fn never_naks_past_the_offer(edit receiver: Receiver, event: Event, check: Check) -> Bool {
+  claim result
+
+  sent = receiver.handle(event).packet
+  if sent.is_empty() or not receiver.is_opening() or receiver.expected == 2 { return true }
+
+  mark = receiver.link.settings.mark
+  proof reads_as_written(receiver.link.terms, sent, mark, check)
+  proof reads_as_written(receiver.link.terms.without_features(), sent, mark, check)
+  reply = packets.read(sent[..sent.size - 1], mark, check) else return true
+  reply.kind is not :nak
+    or reply.sequence == 0
+    or receiver.held?.kind is some(:confirmation | :file_name | :end_of_batch)
 }

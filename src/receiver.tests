@@ -286,6 +286,15 @@ test "a damaged offer isn't agreed to, and the sender's error needs only one cop
   expect receiver.status() == :stopped(:other_end("disk"))
 }
 
+test "a repeat of the offer that passes its check as packet 1 is held, and gets NAK 0" {
+  var receiver = Receiver.new(Settings { two_copies: :always })
+  expect receiver.hear_twice(0, "S", weak_offer) == answered(weak_answer)
+  damaged = packet(0, "S", weak_offer).replace(" S", "!R")
+  expect damaged == packet(1, "R", weak_offer) and receiver.handle(:packet(damaged)) == nak(0)
+  expect receiver.hear(0, "S", weak_offer) == answered(weak_answer)
+  expect receiver.hear_twice(1, "F", "A") == ack(1, :open(['A']))
+}
+
 test "silence, damage, a repeat and a packet out of order leave the held copy in place" {
   var receiver = comparing_in_file(9)
   expect receiver.hear(2, "D", "one") == nak(2)
@@ -326,7 +335,7 @@ test "under the CRC, only the offer needs two copies, and only with always" {
   expect receiver.needs_two_copies() == (two_copies is :always)
   if two_copies is :always { expect receiver.hear(0, "S", crc_offer) == nak(0) }
   expect receiver.hear(0, "S", crc_offer) == answered("~* @-#&3 !0")
-  expect receiver.handle(:damaged).packet == with_crc(1, :nak) and not receiver.needs_two_copies()
+  expect receiver.handle(:damaged).packet == with_crc(0, :nak) and not receiver.needs_two_copies()
   expect receiver.handle(:packet(with_crc(1, :file_name, "A"))).file == :open(['A'])
   expect receiver.handle(:damaged).packet == with_crc(2, :nak) and not receiver.needs_two_copies()
   expect receiver.handle(:packet(with_crc(2, :file_data, "a"))).file == :store(['a'])
@@ -390,7 +399,7 @@ const failing_packet = packet(3, "D", "two").replace("two", "twp")
 test "by default, damage makes packets need two copies, which catches what the check misses" {
   var receiver = Receiver.new(Settings {})
   expect receiver.hear(0, "S", weak_offer) == answered(weak_answer)
-  expect receiver.handle(:timeout) == nak(1) and receiver.hear(1, "F", "A") == ack(1, :open(['A']))
+  expect receiver.handle(:timeout) == nak(0) and receiver.hear(1, "F", "A") == ack(1, :open(['A']))
   expect receiver.handle(:timeout) == nak(2)
   expect receiver.hear(2, "D", "one") == ack(2, :store("one".bytes))
   expect not receiver.needs_two_copies()
@@ -438,7 +447,7 @@ test "the 100 packets after the latest damage need two copies, unless it came be
 test "after damage, a default receiver needs two copies of a different offer, but not of a repeat" {
   var receiver = Receiver.new(Settings {})
   _ = receiver.hear(0, "S", weak_offer)
-  expect receiver.handle(:damaged) == nak(1)
+  expect receiver.handle(:damaged) == nak(0)
   expect receiver.hear(0, "S", weak_offer) == answered(weak_answer)
   expect receiver.hear_twice(0, "S", offer) == answered(weak_answer)
 }

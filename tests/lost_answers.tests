@@ -59,7 +59,7 @@ fn expect_arrival(contents: Str, offer: [u8], receiver: Settings, fates: [Fate])
   agreed = agree(Offer.read(offer) else panic("usable"), Offer.read(answer) else panic("usable"))
   sender.format = agreed.format
 
-  _ = sender.deliver(:file_name, "A.C")
+  _ = sender.deliver(:file_name, escape("A.C", agreed.outgoing, agreed.format.room()).field)
   var sent: Size = 0
   while sent < contents.size {
     piece = escape(contents.bytes[sent..], agreed.outgoing, agreed.format.room())

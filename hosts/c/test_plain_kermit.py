@@ -129,7 +129,7 @@ class PlainKermit(ToolTest):
         self.assertEqual(self.answer_to_slow(self.packet(1, b"F", b"N" * 40)), (1, b"Y"))
 
     def test_its_slow_packet_is_heard_out_even_if_the_mark_is_lost(self):
-        self.assertEqual(self.answer_to_slow(self.packet(1, b"F", b"N" * 40)[1:]), (1, b"N"))
+        self.assertEqual(self.answer_to_slow(self.packet(1, b"F", b"N" * 40)[1:]), (0, b"N"))
 
     def test_its_repeat_of_the_last_packet_is_answered_though_the_timeouts_differ(self):
         receiver, self.port = self.start(["-t", "90"], "receive", ["inbox"])

@@ -245,6 +245,17 @@ fn comparing_in_file(max_retries: Size) -> Receiver {
   receiver
 }
 
+test "the echo of the answer gets no reply, uses no retry and isn't damage, whatever the check" {
+  (field, check) = each(("~% @-#Y3", Check.crc16), ("~% @-#Y2", Check.sum12))
+  var receiver = Receiver.new(Settings { max_retries: 0 })
+  echo = receiver.hear(0, "S", field).packet
+  expect receiver.handle(:packet(echo)) == Step {}
+  expect receiver.status() == :needs_event and not receiver.needs_two_copies()
+
+  name = packets.write(Packet { sequence: 1, kind: :file_name, field: ['A'] }, 1, Format { check })
+  expect receiver.handle(:packet(name)).file == :open(['A'])
+}
+
 fn with_crc(sequence: Sequence, kind: Kind, field: Str = "") -> List<u8> {
   packets.write(Packet { sequence, kind, field: field.bytes }, 1, Format { check: :crc16 })
 }

@@ -268,6 +268,26 @@ class BothEnds(ToolTest):
         self.assertRegex(errors, r"\Ausage: rescue")
 
 
+class EchoingLine(ToolTest):
+    def test_a_file_arrives_though_the_receiver_hears_its_own_bytes_among_the_senders(self):
+        contents = random.Random(11).randbytes(100)
+        self.write({"A": contents})
+        for name, options in (("A", []), ("A.1", ["-p"]), ("A.2", ["-c", "always"])):
+            with self.subTest(options=options):
+                receiver, right = self.start(["-t", "3", *options], "receive", ["inbox"])
+                sender, left = self.start(["-t", "3", *options], "send", ["A"])
+                deadline = time.monotonic() + TIME_LIMIT
+                while (sender.poll() is None or receiver.poll() is None) and time.monotonic() < deadline:
+                    time.sleep(1 / 120)
+                    for end in select.select([left, right], [], [], 0)[0]:
+                        byte = os.read(end, 1)
+                        for hearer in {right, left} if end == right else {right}:
+                            os.write(hearer, byte)
+                self.assertEqual(self.result(sender), (0, "complete A\n", ""))
+                self.assertEqual(self.result(receiver)[:2], (0, f"complete {name}\n"))
+                self.assertEqual(self.received()[name], contents)
+
+
 class PortModes(ToolTest):
     def input_flags_left(self, flags):
         """Returns what's left of these input flags once the tool has set up its port."""

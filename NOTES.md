@@ -44,6 +44,8 @@
   six-bit one.
 - Damage is a packet that's reported damaged, fails its check, can't be unescaped, or differs from the held
   copy. A timeout or a packet out of order isn't damage. None of those but a differing copy moves the held one.
+- An undamaged echo of the receiver's own packet gets no reply, uses no retry and isn't damage, whichever check
+  it was written with.
 - A first copy is held and gets a NAK of its number, which neither uses up a retry nor restores any. A copy
   that differs replaces it, and is one error. Only one is held, so that goes for an offer and a name too.
 - A packet that would stop the transfer also needs its two copies, apart from the other end's error.

@@ -4,7 +4,7 @@ import ./confirmation { confirms }
 import ./escaping { is_whole, meaning, unescape }
 import ./link { Link }
 import ./offers { Offer, offer_in }
-import ./packets { Check, Kind, Packet, Sequence, next_sequence, previous_sequence }
+import ./packets { Check, Kind, Packet, Sequence, next_sequence, packet_in, previous_sequence }
 import ./receipts
 import ./settings { Settings, opening_length }
 import ./steps { Event, FileAction, Problem, Status, Step }
@@ -155,7 +155,7 @@ internal spec fn Receiver.holds_back(self, packet: Packet) -> Bool {
 }
 
 spec fn Receiver.is_damage(self, event: Event) -> Bool {
-  packet = @link.arrived(event) else return event is not :timeout
+  packet = @link.arrived(event) else return event is not :timeout and not @is_early_echo(event)
   if @is_new(packet) { return @holds_back(packet) and @held is not none }
 
   // If it's in its turn, it can't be unescaped.
@@ -420,8 +420,17 @@ export fn Receiver.handle(edit self, event: Event) -> Step {
     (@status() is :stopped(:other_end(_))) == (arrived?.kind == :error)
   }
 
+  // An echo changes nothing.
+  spec is_echo = if arrived is some(packet) {
+    packet.kind is :ack | :nak
+  } else {
+    (old self).is_early_echo(event)
+  }
+
+  claim if is_echo { result == Step {} and self == old self }
+
   // **A dead line ends the transfer.** Each error uses up a retry, and only an ACK restores them.
-  claim if arrived is none and old @phase is not :finished | :stopped(_) {
+  claim if arrived is none and not is_echo and old @phase is not :finished | :stopped(_) {
     if (old @link).retries_left() > 0 {
       @phase == old @phase
         and @link.written(result.packet)?.kind == :nak
@@ -495,6 +504,7 @@ export fn Receiver.handle(edit self, event: Event) -> Step {
   if @phase is :stopped(_) { return Step {} }
 
   packet = @link.read(event) else {
+    if @is_early_echo(event) { return Step {} }
     if event is not :timeout { @note_damage() }
     return @ask_again()
   }
@@ -537,6 +547,30 @@ fn Receiver.is_opening(self) -> Bool {
 
 // Whether the offer has been answered, but nothing since then shows that the sender has heard.
 fn Receiver.may_lack_answer(self) -> Bool { @is_opening() and @expected == 1 }
+
+// Whether this is the echo of a packet that the receiver wrote with a check that it has since left.
+fn Receiver.is_early_echo(self, event: Event) -> Bool {
+  // Only a sound ACK or NAK is excused from being an error.
+  claim if result {
+    event is :packet(line) and any check: Check {
+      packet_in(line, @link.settings.mark, check)?.kind is some(:ack | :nak)
+    }
+  }
+
+  :packet(line) = event else return false
+  mark = @link.settings.mark
+
+  // The answer to an offer has the six-bit check, and so does a NAK that comes before it.
+  if packets.read(line, mark, :sum6) is some(plain) {
+    if plain.kind is :nak and plain.field.is_empty() { return true }
+    if plain.kind is :ack and Offer.read(plain.field) is some(reply) and @answers.has(reply) {
+      return true
+    }
+  }
+
+  // A restarted sender may have given up the check of an earlier answer.
+  @answers.any(earlier => packets.read(line, mark, earlier.check)?.kind is some(:ack | :nak))
+}
 
 // Whether another copy has to come before this packet may have any effect.
 fn Receiver.lacks_copy(self, packet: Packet) -> Bool {

@@ -335,6 +335,37 @@ class PlainKermit(ToolTest):
         self.assertEqual(sorted(os.listdir(self.inbox)), ["A_1", "FOLDER", "LINK"])
         self.assertEqual((self.inbox / "A_1").read_bytes(), b"A;1")
 
+    def assert_rescues(self, options, files, report, folder):
+        """Sends a batch of names and contents, and checks what the tool prints and leaves in the folder."""
+        result, _ = self.send_files(options, [(name, contents, b"") for name, contents in files])
+        self.assertEqual((result, self.received()), ((0, report, ""), folder))
+
+    def test_its_files_with_one_safe_name_all_arrive_and_a_rerun_skips_only_the_first(self):
+        batch, folder = [(b"A+B", b"first"), (b"A$B", b"second")], {"A_B": b"first", "A_B.1": b"second"}
+        self.assert_rescues(["-s"], batch, "complete A_B\ncomplete A_B.1\n", folder)
+        self.assert_rescues(["-s"], batch, "skipped A_B\ncomplete A_B.2\n", {**folder, "A_B.2": b"second"})
+
+        self.start_afresh()
+        self.fill_inbox({"A_B": b"first"})
+        self.assert_rescues(["-s"], [*batch, (b"A_B.1", b"third")], "skipped A_B\ncomplete A_B.1\ncomplete A_B.1.1\n",
+                            {**folder, "A_B.1.1": b"third"})
+
+    def test_its_complete_file_is_not_numbered_for_a_leftover_partial_one(self):
+        batch = [(b"LS", b"ls"), (b"LS.1", b"manual")]
+        folder = {"LS.partial": b"l", "LS": b"ls", "LS.1": b"manual"}
+        for options in ([], ["-s"]):
+            self.start_afresh()
+            self.fill_inbox({"LS.partial": b"l"})
+            self.assert_rescues(options, batch, "complete LS\ncomplete LS.1\n", folder)
+            self.assert_rescues(["-s"], batch, "skipped LS\nskipped LS.1\n", folder)
+
+    def test_its_interrupted_file_is_numbered_for_a_leftover_partial_one(self):
+        self.fill_inbox({"LS.partial": b"l"})
+        receiver = self.send_to_tool(b"pz @-#Y1", [(b"F", b"LS"), (b"D", b"ls")], ["-s"])
+        self.hang_up()
+        self.assertEqual(self.result(receiver)[:2], (1, "interrupted LS.1.partial\n"))
+        self.assertEqual(self.received(), {"LS.partial": b"l", "LS.1.partial": b"ls"})
+
     def test_its_skipped_file_gets_no_warning(self):
         self.fill_inbox({"A": b"old"})
         script = (self.answered(b"Y", 0, b"S", b"pz @-#Y1") + self.answered(b"Y", 1, b"F", b"A") + self.damaged(2)

@@ -2,6 +2,7 @@
 
 import itertools
 import os
+import random
 import re
 import select
 import time
@@ -365,6 +366,32 @@ class PlainKermit(ToolTest):
         self.hang_up()
         self.assertEqual(self.result(receiver)[:2], (1, "interrupted LS.1.partial\n"))
         self.assertEqual(self.received(), {"LS.partial": b"l", "LS.1.partial": b"ls"})
+
+    def test_whatever_its_names_only_the_first_file_for_a_name_that_was_already_there_is_skipped(self):
+        rng = random.Random(12)
+        names = [stem + number + end for stem in ("A_B", "C") for number in ("", ".1", ".2", ".1.1")
+                 for end in ("", "", ".partial")]
+
+        for run in range(200):
+            self.start_afresh()
+            folder = {name: b"old" for name in rng.sample(names, rng.choice([0, 0, 2, 6]))}
+            self.fill_inbox(folder)
+            options = rng.choice([[], ["-s"], ["-s"]])
+            skippable, batch, report = set(folder) if options else set(), [], ""
+            for count, name in enumerate(rng.choices(names, k=10)):
+                contents, ending = b"%d" % count, rng.choice([b"", b"", b"D"])
+                batch.append((name.replace("_", rng.choice("_+$")).encode(), contents, ending))
+                free = [each for each in [name, *(f"{name}.{n}" for n in range(1, 20))] if each not in folder]
+                if name in skippable:
+                    skippable.remove(name)
+                    report += f"skipped {name}\n"
+                    continue
+                saved = next(f"{each}.partial" for each in free if f"{each}.partial" not in folder) if ending else free[0]
+                folder[saved] = contents
+                report += f"{'interrupted' if ending else 'complete'} {saved}\n"
+
+            result, _ = self.send_files(options, batch)
+            self.assertEqual((result, self.received()), ((int("interrupted" in report), report, ""), folder), run)
 
     def test_its_skipped_file_gets_no_warning(self):
         self.fill_inbox({"A": b"old"})

@@ -22,6 +22,7 @@
 10. **Skipped means skipped.** Nothing more of a file is stored once it's skipped.
 11. **Only that file.** Skipping a file changes no other file, in the batch or in the folder.
 12. **A lost answer spoils nothing.** Losing our answer to the offer never makes a file wrong.
+13. **Nothing left out.** Into an empty folder, `-s` skips nothing.
 
 ## Other rules
 - Until the other end's offer is accepted, packets are at most 20 long, and have this end's own padding
@@ -79,8 +80,10 @@
 - If the port sends nothing for `-t` seconds, `rescue` overrides any XOFF. If that happens more than
   `-r` times in a row, it stops and says that the port was lost.
 - `rescue` keeps a received name's first 199 bytes, and turns whatever isn't a letter, a digit or an
-  inner `.` or `-` into `_`. If the name is taken, or is by the time that the file is complete, it adds
-  `.1`, `.2` and so on.
+  inner `.` or `-` into `_`.
+- A complete file takes the first of NAME, NAME.1, NAME.2 and so on that's free when it ends. Until then, and if
+  it's interrupted, it has the first of those that was free both with and without `.partial`, and `.partial` added.
 - `rescue -s receive` skips a file if anything in the folder has its safe name, before numbering, when the
-  file opens. That includes a folder, a broken link, and an earlier file of the same batch. It prints
+  file opens. That includes a folder and a broken link, but not a name that this run gave to a file, complete or
+  interrupted. Nor does it skip a file whose safe name an earlier file of the batch had. It prints
   `skipped NAME` at once, and nothing more about that file, however it ends.

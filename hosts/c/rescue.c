@@ -5,6 +5,7 @@
 #include <fcntl.h>
 #include <inttypes.h>
 #include <poll.h>
+#include <search.h>
 #include <signal.h>
 #include <stdio.h>
 #include <stdlib.h>
@@ -26,7 +27,7 @@ static const char usage[] =
     "  -m CODE     the control character that begins a packet\n"
     "  -p          be a plain Kermit, with no shorter retries and no confirmation of terms\n"
     "  -r RETRIES  how many errors in a row to put up with\n"
-    "  -s          when receiving, skip each file whose name is already taken in the folder\n"
+    "  -s          when receiving, skip each file whose name was already taken in the folder\n"
     "  -t SECONDS  how long to wait for a packet\n";
 
 static kermit_Settings settings;
@@ -246,15 +247,21 @@ static bool is_taken(const char *name) {
   return lstat(name, &status) == 0;
 }
 
-// Numbers the name if it's taken, either by a whole file or by a partial one.
-static void choose_name(Incoming *in) {
-  char partial[sizeof in->partial];
-  int number = 0;
-  do {
-    snprintf(in->name, sizeof in->name, number ? "%s.%d" : "%s", in->stem, number);
-    snprintf(partial, sizeof partial, "%s.partial", in->name);
-    number++;
-  } while (is_taken(in->name) || is_taken(partial));
+// The safe names of the batch so far, and the names that its files were given. -s skips no file for these.
+static void *used_names;
+
+static int compare_names(const void *left, const void *right) { return strcmp(left, right); }
+
+// Notes that this run has used a name, and returns whether that's the first time.
+static bool use_name(const char *name) {
+  if (tfind(name, &used_names, compare_names)) return false;
+  char *copy = strdup(name);
+  if (!copy || !tsearch(copy, &used_names, compare_names)) abort();
+  return true;
+}
+
+static void number_name(Incoming *in, int number) {
+  snprintf(in->name, sizeof in->name, number ? "%s.%d" : "%s", in->stem, number);
 }
 
 // Makes the name safe to use in the current folder.
@@ -266,30 +273,34 @@ static void choose_stem(Incoming *in, kermit_U8List name) {
   }
 }
 
+// Numbers the partial file if its name is taken, either by a whole file or by a partial one.
 static bool create_file(Incoming *in) {
-  choose_name(in);
-  snprintf(in->partial, sizeof in->partial, "%s.partial", in->name);
+  int number = 0;
+  do {
+    number_name(in, number++);
+    snprintf(in->partial, sizeof in->partial, "%s.partial", in->name);
+  } while (is_taken(in->name) || is_taken(in->partial));
   in->fd = open(in->partial, O_WRONLY | O_CREAT | O_EXCL, 0666);
   return in->fd >= 0;
 }
 
 static bool create_or_skip_file(kermit_Receiver *receiver, Incoming *in, kermit_U8List name) {
   choose_stem(in, name);
-  in->is_skipped = skips_taken_names && is_taken(in->stem);
+  in->is_skipped = skips_taken_names && use_name(in->stem) && is_taken(in->stem);
   if (!in->is_skipped) return create_file(in);
   kermit_Receiver_skip_file(receiver);
   printf("skipped %s\n", in->stem);
   return true;
 }
 
-// The name may have been taken since the file began. A link never replaces anything, as a rename
-// would, but some file systems have no links.
+// Takes the first name that's free. A link never replaces anything, as a rename would, but some file
+// systems have no links.
 static bool give_final_name(Incoming *in) {
-  while (link(in->partial, in->name) != 0) {
+  for (int number = 0;; number++) {
+    number_name(in, number);
+    if (link(in->partial, in->name) == 0) return unlink(in->partial) == 0;
     if (!is_taken(in->name)) return rename(in->partial, in->name) == 0;
-    choose_name(in);
   }
-  return unlink(in->partial) == 0;
 }
 
 static void close_file(Incoming *in, bool is_complete) {
@@ -297,7 +308,9 @@ static void close_file(Incoming *in, bool is_complete) {
   close(in->fd);
   in->fd = -1;
   in->has_interrupted |= !is_complete;
-  printf("%s %s\n", is_complete ? "complete" : "interrupted", is_complete ? in->name : in->partial);
+  const char *name = is_complete ? in->name : in->partial;
+  if (skips_taken_names) use_name(name);
+  printf("%s %s\n", is_complete ? "complete" : "interrupted", name);
 }
 
 static bool write_all(int fd, kermit_U8List bytes) {

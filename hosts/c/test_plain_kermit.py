@@ -299,13 +299,13 @@ class PlainKermit(ToolTest):
     def test_its_file_is_skipped_on_request_if_its_safe_name_is_taken(self):
         earlier, batch = {"A_1": b"old", "B.partial": b"part"}, [(b"A;1", b"new", b""), (b"B", b"b", b"")]
         self.fill_inbox(earlier)
-        self.assertEqual(self.send_files(["-s"], batch), ((0, "skipped A_1\ncomplete B.1\n", ""), [b"Dnew"]))
-        self.assertEqual(self.received(), {**earlier, "B.1": b"b"})
+        self.assertEqual(self.send_files(["-s"], batch), ((0, "skipped A_1\ncomplete B\n", ""), [b"Dnew"]))
+        self.assertEqual(self.received(), {**earlier, "B": b"b"})
 
         self.start_afresh()
         self.fill_inbox(earlier)
-        self.assertEqual(self.send_files([], batch), ((0, "complete A_1.1\ncomplete B.1\n", ""), []))
-        self.assertEqual(self.received(), {**earlier, "A_1.1": b"new", "B.1": b"b"})
+        self.assertEqual(self.send_files([], batch), ((0, "complete A_1.1\ncomplete B\n", ""), []))
+        self.assertEqual(self.received(), {**earlier, "A_1.1": b"new", "B": b"b"})
 
     def test_its_line_goes_dead_in_a_skipped_file(self):
         earlier = {"A_1": b"old", "B.partial": b"part"}
@@ -327,13 +327,13 @@ class PlainKermit(ToolTest):
             self.assertEqual(self.received(), {"A": b"old", "B.partial": b"b", "C": b"c"})
             self.start_afresh()
 
-    def test_its_name_is_taken_by_a_folder_a_broken_link_or_an_earlier_file_of_the_batch(self):
+    def test_its_name_is_taken_by_a_folder_or_a_broken_link_but_not_an_earlier_file_of_the_batch(self):
         (self.inbox / "FOLDER").mkdir()
         (self.inbox / "LINK").symlink_to("gone")
         batch = [(name, name, b"") for name in (b"FOLDER", b"LINK", b"A;1", b"A:1")]
-        report = "skipped FOLDER\nskipped LINK\ncomplete A_1\nskipped A_1\n"
+        report = "skipped FOLDER\nskipped LINK\ncomplete A_1\ncomplete A_1.1\n"
         self.assertEqual(self.send_files(["-s"], batch)[0], (0, report, ""))
-        self.assertEqual(sorted(os.listdir(self.inbox)), ["A_1", "FOLDER", "LINK"])
+        self.assertEqual(sorted(os.listdir(self.inbox)), ["A_1", "A_1.1", "FOLDER", "LINK"])
         self.assertEqual((self.inbox / "A_1").read_bytes(), b"A;1")
 
     def assert_rescues(self, options, files, report, folder):

@@ -201,7 +201,7 @@ class BothEnds(ToolTest):
             (self.inbox / name).write_bytes(contents)
         self.write({"A": b"new"})
         self.transfer(["A"])
-        self.assertEqual(self.received(), {**earlier, "A.2": b"new"})
+        self.assertEqual(self.received(), {**earlier, "A.1": b"new"})
 
     def test_a_file_that_appears_during_the_transfer_is_not_overwritten(self):
         def line(data):

@@ -10,7 +10,7 @@ done
 dist/demo
 
 # These tests spend most of their time waiting, so their classes run side by side.
-for class in $(sed -n 's/^class \([A-Za-z]*\)(ToolTest).*/\1/p' hosts/c/test_*.py); do
+for class in $(sed -n 's/^class \([A-Za-z]*\)([A-Za-z]*Test).*/\1/p' hosts/c/test_*.py | grep -v 'Test$'); do
   RESCUE=dist/rescue python3 -B -m unittest discover -s hosts/c -k ".$class." &
   runs="$runs $!"
 done

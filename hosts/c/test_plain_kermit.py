@@ -50,7 +50,9 @@ def encode(contents):
     return field
 
 
-class PlainKermit(ToolTest):
+class KermitTest(ToolTest):
+    """Plays the plain Kermit."""
+
     check, unread = 1, b""
 
     def packet(self, sequence, kind, field=b""):
@@ -81,6 +83,16 @@ class PlainKermit(ToolTest):
             self.assertEqual(body[0] - 32, len(line) - 2)
         return body[1] - 32, body[2:3], body[6 if body[0] == 32 else 3:], len(line) - 2
 
+    def deliver(self, sequence, kind, field=b""):
+        """Sends a packet until it's acknowledged."""
+        self.put(sequence, kind, field)
+        while (answer := self.get()[:2]) != (sequence, b"Y"):
+            self.assertNotEqual(answer[1], b"E")
+            if answer[1] == b"N":
+                self.put(sequence, kind, field)
+
+
+class PlainKermit(KermitTest):
     def test_it_receives_long_packets_from_the_tool(self):
         self.write({"A": CONTENTS})
         sender, self.port = self.start(["-t", "90", "-l", "1000"], "send", ["A"])
@@ -399,3 +411,34 @@ class PlainKermit(ToolTest):
                   + self.answered(b"NY", 2, b"Z") + self.answered(b"NY", 3, b"B"))
         self.assertEqual(self.converse(["-s"], script), (0, "skipped A\n", ADVICE))
         self.assertEqual(self.received(), {"A": b"old"})
+
+
+class BatchAfterBatch(KermitTest):
+    def finish_a_batch(self, options):
+        """Returns the tool's process, once it has acknowledged the batch's end, which is packet 1."""
+        receiver, self.port = self.start(options, "receive", ["inbox"])
+        self.deliver(0, b"S", b"p! @-#Y1")
+        self.deliver(1, b"B")
+        return receiver
+
+    def test_a_finished_tool_leaves_in_time_for_the_next_batch(self):
+        first = self.finish_a_batch(["-t", "10"])
+        ended = time.monotonic()
+        for offered in (0, 10):
+            time.sleep(max(0, ended + offered - time.monotonic()))
+            self.put(0, b"S", b"p! @-#Y1")
+        self.assertEqual(first.wait(ended + 12 - time.monotonic()), 0)
+
+        second = self.launch(first.args)
+        time.sleep(ended + 20 - time.monotonic())
+        for sequence, (kind, field) in enumerate([(b"S", b"p! @-#Y1"), (b"F", b"B"), (b"D", b"b"), (b"Z", b""), (b"B", b"")]):
+            self.deliver(sequence, kind, field)
+        self.assertLess(time.monotonic() - ended, 35)
+        self.hang_up()
+        self.assertEqual((self.result(second), self.received()), ((0, "complete B\n", ""), {"B": b"b"}))
+
+    def test_a_finished_tool_answers_a_repeat_after_ten_seconds(self):
+        self.finish_a_batch(["-t", "10"])
+        time.sleep(10)
+        self.put(1, b"B")
+        self.assertEqual(self.get()[:2], (1, b"Y"))

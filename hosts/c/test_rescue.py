@@ -38,11 +38,13 @@ class ToolTest(unittest.TestCase):
         prepare(far, near)
         self.addCleanup(os.close, far)
         self.addCleanup(os.close, near)
-        words = [RESCUE, "-t", "1", *options, command, os.ttyname(near), *arguments]
+        return self.launch([RESCUE, "-t", "1", *options, command, os.ttyname(near), *arguments], **popen), far
+
+    def launch(self, words, **popen):
         process = self.enterContext(subprocess.Popen(
             words, cwd=self.folder, text=True, stdout=subprocess.PIPE, stderr=subprocess.PIPE, **popen))
         self.addCleanup(process.kill)
-        return process, far
+        return process
 
     def result(self, process):
         output, errors = process.communicate(timeout=TIME_LIMIT)

@@ -91,6 +91,13 @@ class KermitTest(ToolTest):
             if answer[1] == b"N":
                 self.put(sequence, kind, field)
 
+    def finish_a_batch(self, options):
+        """Returns the tool's process, once it has acknowledged the batch's end, which is packet 1."""
+        receiver, self.port = self.start(options, "receive", ["inbox"])
+        self.deliver(0, b"S", b"p! @-#Y1")
+        self.deliver(1, b"B")
+        return receiver
+
 
 class PlainKermit(KermitTest):
     def test_it_receives_long_packets_from_the_tool(self):
@@ -414,13 +421,6 @@ class PlainKermit(KermitTest):
 
 
 class BatchAfterBatch(KermitTest):
-    def finish_a_batch(self, options):
-        """Returns the tool's process, once it has acknowledged the batch's end, which is packet 1."""
-        receiver, self.port = self.start(options, "receive", ["inbox"])
-        self.deliver(0, b"S", b"p! @-#Y1")
-        self.deliver(1, b"B")
-        return receiver
-
     def test_a_finished_tool_leaves_in_time_for_the_next_batch(self):
         first = self.finish_a_batch(["-t", "10"])
         ended = time.monotonic()
@@ -442,3 +442,27 @@ class BatchAfterBatch(KermitTest):
         time.sleep(10)
         self.put(1, b"B")
         self.assertEqual(self.get()[:2], (1, b"Y"))
+
+
+class FinishedTool(KermitTest):
+    def test_its_wait_runs_from_the_last_repeat_even_a_damaged_one_whatever_else_comes(self):
+        rng = random.Random(13)
+        repeat, echo = self.packet(1, b"B"), self.packet(1, b"Y")
+
+        def chatter(seconds):
+            end = time.monotonic() + seconds
+            while time.monotonic() < end and receiver.poll() is None:
+                offer = self.packet(0, b"S", b"p! @-#Y3~"[:rng.randrange(10)])
+                os.write(self.port, rng.choice([offer, offer[:-2] + b"~\r", echo, self.packet(0, b"N"), b"$ \r\n"]))
+                time.sleep(rng.uniform(0.01, 0.2))
+
+        for first_repeat in (repeat, repeat[:-2] + b"~\r"):
+            receiver = self.finish_a_batch(["-t", "4", "-r", "3"])  # It waits 5 seconds.
+            for packet in (first_repeat, repeat):
+                chatter(3)
+                self.assertIsNone(receiver.poll(), "the tool has left")
+                os.write(self.port, packet)
+                if packet == repeat:
+                    self.assertEqual(self.get()[:2], (1, b"Y"))
+            chatter(7)
+            self.assertEqual(receiver.poll(), 0)

@@ -63,7 +63,8 @@
 - An end puts up with `max_retries` errors in a row, and that includes waiting for the other to start.
 - The sender never takes a NAK for an ACK. If the ACK of a file's ending never arrives, it reports the
   file interrupted, even though the receiver may have all of it.
-- A finished receiver waits for a repeat one second longer than either end's timeout.
+- A finished receiver waits for a repeat one second longer than either end's timeout. A repeat or a damaged
+  packet starts that wait again, but not one that's marked as an offer, an ACK or a NAK, and those get no answer.
 - If the ACK of the batch's end never arrives, the sender stops with `too_many_retries`. The files that
   it reported complete are still complete.
 - `rescue send`'s exit status is about the files, so it's 0 after such a stop. `rescue receive` exits with 1

@@ -149,6 +149,11 @@ pub fn read(line: [u8], mark: ControlCharacter, agreed: Check) -> Packet? {
   Packet { sequence: try Sequence.of(Int(sequence) - 32), kind, field: body[start..check_start] }
 }
 
+// Whether the packet at the line's last mark says that it's of this kind, even if it's damaged.
+pub fn looks_like(line: [u8], mark: ControlCharacter, kind: Kind) -> Bool {
+  line.find_last(mark) is some(start) and line.get(start + 3) == kind.letter
+}
+
 fn long_length(body: [u8]) -> Size? {
   [_, _, _, high, low, header_check, ..] = body else return none
   if check_of(body[..long_header], :sum6) != [header_check] { return none }

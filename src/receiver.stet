@@ -230,6 +230,14 @@ export fn Receiver.timeout_seconds(self) -> Int {
   max(@link.timeout_seconds(), @link.settings.timeout_seconds) + 1
 }
 
+// Whether a finished receiver's wait should start again after this event. It should for whatever
+// may be a repeat of the batch's end, even a damaged one, but not for the next batch's offer or an
+// echo.
+export fn Receiver.may_be_repeat(self, event: Event) -> Bool {
+  :packet(line) = event else return event is :damaged
+  not [Kind.send_init, :ack, :nak].any(kind => packets.looks_like(line, @link.settings.mark, kind))
+}
+
 // Whether either end asked for an eighth-bit prefix, and none was agreed. A file can then lose
 // those bits and still be complete, so warn the user. It's false until there are terms.
 export fn Receiver.is_eighth_bit_at_risk(self) -> Bool {
@@ -262,7 +270,8 @@ export fn Receiver.needs_two_copies(self) -> Bool {
 export fn Receiver.file_counts(self) -> FileCounts { @counts }
 
 // Takes an event from the line. A receiver that has finished still answers a repeat of the last
-// packet, so keep calling this until a timeout, in case its answer was lost.
+// packet, so keep calling this until a timeout, in case its answer was lost. `may_be_repeat` says
+// what puts off that timeout.
 export fn Receiver.handle(edit self, event: Event) -> Step {
   spec arrived = (old @link).arrived(event)
   spec is_held_back = arrived is some(packet) and (old self).holds_back(packet)

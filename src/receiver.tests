@@ -57,6 +57,17 @@ test "a finished receiver answers only a repeat of the last packet" {
   expect receiver.hear(2, "F", "A") == Step {} and receiver.status() == :finished
 }
 
+test "a finished receiver waits longer after a repeat or damage, but not an offer or an echo" {
+  var receiver = Receiver.new(Settings {})
+  _ = receiver.hear(0, "S", offer)
+  _ = receiver.hear(1, "B")
+  expect receiver.may_be_repeat(:damaged) and not receiver.may_be_repeat(:timeout)
+  for line in [packet(1, "B"), packet(0, "S", offer), packet(1, "Y"), packet(0, "N")] {
+    arrived = if each(false, true) { line } else { line[..line.size - 2] }
+    expect receiver.may_be_repeat(:packet(arrived)) == (line == packet(1, "B"))
+  }
+}
+
 test "damage, silence and a packet out of order are asked for again" {
   var receiver = receiver_in_file()
   lines = [copy "noise".bytes, packet(3, "D", "x"), packet(2, "D", "x#"), packet(0, "S", offer)]

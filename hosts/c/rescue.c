@@ -114,11 +114,11 @@ static int read_byte(int64_t deadline) {
 // What one character takes on the slowest line, at 50 baud.
 enum { CHARACTER_MS = 200 };
 
-// Passes over whatever comes before a mark, such as a prompt or noise. The event is good until the
-// next call.
-static kermit_Event read_event(int64_t seconds) {
+// Passes over whatever comes before a mark, such as a prompt or noise, and times out `seconds` after
+// `since`. The event is good until the next call.
+static kermit_Event read_event(int64_t since, int64_t seconds) {
   static uint8_t line[10000];  // The longest packet, with room to spare.
-  int64_t due = now_ms() + seconds * 1000, deadline = due;
+  int64_t due = since + seconds * 1000, deadline = due;
   bool has_mark = false;
   for (size_t size = 0; size < sizeof line;) {
     int byte = read_byte(deadline);
@@ -205,7 +205,7 @@ static kermit_Step next_sender_step(kermit_Sender *sender, Outgoing *out) {
     case kermit_Status_needs_file: return begin_next_file(sender, out);
     case kermit_Status_needs_data: return supply_data(sender, out);
     default: {
-      kermit_Event event = read_event(kermit_Sender_timeout_seconds(sender));
+      kermit_Event event = read_event(now_ms(), kermit_Sender_timeout_seconds(sender));
       return port.is_lost ? kermit_Sender_cancel(sender) : kermit_Sender_handle(sender, &event);
     }
   }
@@ -344,11 +344,16 @@ static void warn_if_doubtful(const char *name, kermit_FileCounts counts) {
           name, counts.damaged, counts.taken_on_one_copy);
 }
 
-// The sender repeats its last packet if the answer to that was lost.
+// The sender repeats its last packet if the answer to that was lost. Its next batch is for another
+// run, so an offer mustn't keep this one waiting.
 static void answer_repeats(kermit_Receiver *receiver) {
   for (int64_t count = 0; count < settings.max_retries; count++) {
-    kermit_Event event = read_event(kermit_Receiver_timeout_seconds(receiver));
-    if (event.kind == kermit_Event_timeout) return;
+    int64_t since = now_ms();
+    kermit_Event event;
+    do {
+      event = read_event(since, kermit_Receiver_timeout_seconds(receiver));
+      if (event.kind == kermit_Event_timeout) return;
+    } while (!kermit_Receiver_may_be_repeat(receiver, &event));
     kermit_Step step = kermit_Receiver_handle(receiver, &event);
     send_packet(step.packet);
     kermit_drop_Step(&step);
@@ -366,7 +371,7 @@ static bool receive_files(void) {
       fputs("note: asking for packets twice. If the old Kermit gives up, raise its retry limit.\n", stderr);
       has_advised = true;
     }
-    kermit_Event event = read_event(kermit_Receiver_timeout_seconds(&receiver));
+    kermit_Event event = read_event(now_ms(), kermit_Receiver_timeout_seconds(&receiver));
     kermit_Step step = port.is_lost ? kermit_Receiver_cancel(&receiver) : kermit_Receiver_handle(&receiver, &event);
     if (step.file.kind == kermit_FileAction_open && !has_warned && kermit_Receiver_is_eighth_bit_at_risk(&receiver)) {
       fputs("warning: eighth bits may be lost. Turn on the old Kermit's eighth-bit prefix, "

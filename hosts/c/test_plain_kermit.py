@@ -5,6 +5,7 @@ import os
 import random
 import re
 import select
+import shutil
 import time
 
 from test_rescue import TIME_LIMIT, ToolTest
@@ -13,6 +14,7 @@ CONTENTS = bytes(range(256)) * 8 + b" " * 300 + b"#&~!%`\r\n\n\r" + b"\x8d" * 5
 WARNING = ("warning: eighth bits may be lost. Turn on the old Kermit's eighth-bit prefix, "
            "or use -8 if the line carries all eight bits.\n")
 ADVICE = "note: asking for packets twice. If the old Kermit gives up, raise its retry limit.\n"
+REPLACED = "replaced by another file during the transfer"
 
 
 def chars(*numbers):
@@ -466,3 +468,38 @@ class FinishedTool(KermitTest):
                     self.assertEqual(self.get()[:2], (1, b"Y"))
             chatter(7)
             self.assertEqual(receiver.poll(), 0)
+
+
+class MeddledWith(KermitTest):
+    """Something else changes A.partial while it's being received."""
+
+    def begin_file(self, data):
+        receiver, self.port = self.start(["-t", "90"], "receive", ["inbox"])
+        for sequence, (kind, field) in enumerate([(b"S", b"pz @-#Y1"), (b"F", b"A"), (b"D", data)]):
+            self.deliver(sequence, kind, field)
+        return receiver
+
+    def assert_ending_is_refused(self, receiver, reason):
+        self.deliver(3, b"D", b"two")
+        self.put(4, b"Z")
+        self.assertEqual(self.get()[1], b"E")
+        self.assertEqual(self.result(receiver), (1, "interrupted A.partial\n", f"A.partial: {reason}\nstopped: canceled\n"))
+
+    def test_a_copy_in_its_place_is_not_the_complete_file(self):
+        receiver = self.begin_file(b"one")
+        os.replace(shutil.copy(self.inbox / "A.partial", self.folder), self.inbox / "A.partial")
+        self.assert_ending_is_refused(receiver, REPLACED)
+        self.assertEqual(self.received(), {"A.partial": b"one"})
+
+    def test_another_run_that_takes_its_name_is_unharmed(self):
+        first, first_port = self.begin_file(b"one"), self.port
+        (self.inbox / "A.partial").rename(self.folder / "moved")
+        second = self.begin_file(b"other")
+        self.port, second_port = first_port, self.port
+        self.assert_ending_is_refused(first, REPLACED)
+
+        self.port = second_port
+        self.deliver(3, b"Z")
+        self.deliver(4, b"B")
+        self.hang_up()
+        self.assertEqual((self.result(second), self.received()), ((0, "complete A\n", ""), {"A": b"other"}))

@@ -93,6 +93,11 @@ class KermitTest(ToolTest):
             if answer[1] == b"N":
                 self.put(sequence, kind, field)
 
+    def start_afresh(self):
+        """Closes the last run's port, and makes an empty folder for the next."""
+        self.doCleanups()
+        self.setUp()
+
     def finish_a_batch(self, options):
         """Returns the tool's process, once it has acknowledged the batch's end, which is packet 1."""
         receiver, self.port = self.start(options, "receive", ["inbox"])
@@ -206,11 +211,6 @@ class PlainKermit(KermitTest):
         self.assertEqual(self.get()[:2], (4, b"B"))
         self.put(4, b"E", b"halted")
         self.assertEqual(self.result(sender), (0, "complete A\n", "stopped: the other end stopped: halted\n"))
-
-    def start_afresh(self):
-        """Closes the last run's port, and makes an empty folder for the next."""
-        self.doCleanups()
-        self.setUp()
 
     def assert_menu(self, options, offer, field, stored, errors):
         """Sends two files, the first with this data field, and checks all that the tool does."""
@@ -503,3 +503,36 @@ class MeddledWith(KermitTest):
         self.deliver(4, b"B")
         self.hang_up()
         self.assertEqual((self.result(second), self.received()), ((0, "complete A\n", ""), {"A": b"other"}))
+
+    def test_whatever_is_done_to_its_name_it_is_complete_just_if_the_name_is_its_own_again(self):
+        rng = random.Random(14)
+        replacements = {
+            "nothing": lambda: None,
+            "a copy": lambda: shutil.copy2(moved, partial),
+            "the same bytes as the whole file": lambda: partial.write_bytes(b"onetwo"),
+            "a symbolic link to it": lambda: partial.symlink_to(moved),
+            "a folder": lambda: partial.mkdir(),
+            "a pipe": lambda: os.mkfifo(partial),
+            "itself": lambda: os.link(moved, partial),
+        }
+
+        for _ in range(60):
+            self.start_afresh()
+            partial, moved = self.inbox / "A.partial", self.folder / "moved"
+            receiver = self.begin_file(b"one")
+            partial.rename(moved)
+            replacement = rng.choice(list(replacements))
+            replacements[replacement]()
+            if rng.randrange(2):
+                (self.inbox / "A").write_bytes(b"notes")
+            before = {path.name: path.lstat()[:2] for path in self.inbox.iterdir()}  # Kinds and inodes.
+
+            if replacement == "itself":
+                for sequence, (kind, field) in enumerate([(b"D", b"two"), (b"Z", b""), (b"B", b"")], 3):
+                    self.deliver(sequence, kind, field)
+                self.hang_up()
+                name = "A.1" if "A" in before else "A"
+                self.assertEqual((self.result(receiver), self.received()[name]), ((0, f"complete {name}\n", ""), b"onetwo"))
+            else:
+                self.assert_ending_is_refused(receiver, "No such file or directory" if replacement == "nothing" else REPLACED)
+                self.assertEqual({path.name: path.lstat()[:2] for path in self.inbox.iterdir()}, before, replacement)

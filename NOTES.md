@@ -23,6 +23,7 @@
 11. **Only that file.** Skipping a file changes no other file, in the batch or in the folder.
 12. **A lost answer spoils nothing.** Losing our answer to the offer never makes a file wrong.
 13. **Nothing left out.** Into an empty folder, `-s` skips nothing.
+14. **The file that was stored.** A file that `rescue` reports complete is the one that it stored.
 
 ## Other rules
 - Until the other end's offer is accepted, packets are at most 20 long, and have this end's own padding
@@ -84,6 +85,7 @@
   inner `.` or `-` into `_`.
 - A complete file takes the first of NAME, NAME.1, NAME.2 and so on that's free when it ends. Until then, and if
   it's interrupted, it has the first of those that was free both with and without `.partial`, and `.partial` added.
+- `rescue` looks for a moved or replaced `.partial` only at a plain ending, which then gets an error packet.
 - `rescue -s receive` skips a file if anything in the folder has its safe name, before numbering, when the
   file opens. That includes a folder and a broken link, but not a name that this run gave to a file, complete or
   interrupted. Nor does it skip a file whose safe name an earlier file of the batch had. It prints

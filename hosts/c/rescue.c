@@ -238,7 +238,7 @@ static bool send_files(char **paths, int count) {
 typedef struct {
   int fd;  // -1 between files, and for one that's skipped.
   char stem[200], name[220], partial[230];
-  bool is_skipped, has_interrupted;
+  bool is_skipped, is_replaced, has_interrupted;
 } Incoming;
 
 // A link that leads nowhere takes up its name too.
@@ -293,14 +293,28 @@ static bool create_or_skip_file(kermit_Receiver *receiver, Incoming *in, kermit_
   return true;
 }
 
+// Whether this name is the open file's. No other file can get its inode while it's open.
+static bool names_open_file(Incoming *in, const char *name) {
+  struct stat own, named;
+  if (fstat(in->fd, &own) != 0 || lstat(name, &named) != 0) return false;
+  in->is_replaced = named.st_dev != own.st_dev || named.st_ino != own.st_ino;
+  return !in->is_replaced;
+}
+
 // Takes the first name that's free. A link never replaces anything, as a rename would, but some file
 // systems have no links.
 static bool give_final_name(Incoming *in) {
+  if (!names_open_file(in, in->partial)) return false;
   for (int number = 0;; number++) {
     number_name(in, number);
-    if (link(in->partial, in->name) == 0) return unlink(in->partial) == 0;
-    if (!is_taken(in->name)) return rename(in->partial, in->name) == 0;
+    if (link(in->partial, in->name) == 0) break;
+    if (!is_taken(in->name)) return rename(in->partial, in->name) == 0 && names_open_file(in, in->name);
   }
+
+  // The partial file may have been replaced just before the link was made.
+  if (names_open_file(in, in->name)) return unlink(in->partial) == 0;
+  unlink(in->name);
+  return false;
 }
 
 static void close_file(Incoming *in, bool is_complete) {
@@ -380,7 +394,8 @@ static bool receive_files(void) {
     }
     if (!apply(&receiver, &in, step.file)) {
       // The step's packet would tell the sender that this was done, so it mustn't be sent.
-      perror(in.partial);
+      const char *reason = in.is_replaced ? "replaced by another file during the transfer" : strerror(errno);
+      fprintf(stderr, "%s: %s\n", in.partial, reason);
       close_file(&in, false);
       kermit_drop_Step(&step);
       step = kermit_Receiver_cancel(&receiver);

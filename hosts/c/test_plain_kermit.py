@@ -536,3 +536,43 @@ class MeddledWith(KermitTest):
             else:
                 self.assert_ending_is_refused(receiver, "No such file or directory" if replacement == "nothing" else REPLACED)
                 self.assertEqual({path.name: path.lstat()[:2] for path in self.inbox.iterdir()}, before, replacement)
+
+
+class ClosedStreams(KermitTest):
+    """The tool is started without some of its standard streams. `get` fails on anything but a packet."""
+
+    def start_without(self, streams, command, arguments):
+        self.unread = b""
+        process, self.port = self.start(["-t", "90"], command, arguments,
+                                        preexec_fn=lambda: [os.close(stream) for stream in streams])
+        return process
+
+    def receive_without(self, streams):
+        receiver = self.start_without(streams, "receive", ["inbox"])
+        for sequence, (kind, field) in enumerate([(b"S", b"pz @-#Y1"), (b"F", b"A"), (b"D", b"one")]):
+            self.deliver(sequence, kind, field)
+        os.write(self.port, self.packet(3, b"D", b"two").replace(b"two", b"twp"))
+        self.assertEqual(self.get()[:2], (3, b"N"))
+        for sequence, (kind, field) in enumerate([(b"D", b"two"), (b"Z", b""), (b"B", b"")], 3):
+            self.deliver(sequence, kind, field)
+        self.assertEqual(self.unread, b"")
+        self.hang_up()
+        self.assertEqual(self.received(), {"A": b"onetwo"})
+        return self.result(receiver)
+
+    def send_without(self, streams):
+        self.write({"A": b"one"})
+        sender = self.start_without(streams, "send", ["A"])
+        for sequence, field in enumerate([b"pz @-#Y1", b"", b"", b""]):
+            self.get()
+            self.put(sequence, b"Y", field)
+        self.assertEqual(self.get()[:2], (4, b"B"))
+        self.put(4, b"E", b"halted")
+        result = self.result(sender)
+        self.assertEqual((self.unread, select.select([self.port], [], [], 0.1)[0]), (b"", []))
+        return result
+
+    def test_no_message_goes_into_the_file_or_down_the_line(self):
+        for run in (self.receive_without, self.send_without):
+            with self.subTest(run.__name__):
+                self.assertEqual(run([1, 2]), (0, "", ""))

@@ -576,3 +576,16 @@ class ClosedStreams(KermitTest):
         for run in (self.receive_without, self.send_without):
             with self.subTest(run.__name__):
                 self.assertEqual(run([1, 2]), (0, "", ""))
+
+    def test_closing_any_streams_changes_nothing_but_their_own_messages(self):
+        messages = {
+            "receive_without": ADVICE + "warning: A: damaged packets 1, taken on one copy 2\n",
+            "send_without": "stopped: the other end stopped: halted\n",
+        }
+
+        for (run, errors), *are_closed in itertools.product(messages.items(), *[(False, True)] * 3):
+            streams = list(itertools.compress(range(3), are_closed))
+            with self.subTest(run, streams=streams):
+                self.start_afresh()
+                expected = (0, "" if 1 in streams else "complete A\n", "" if 2 in streams else errors)
+                self.assertEqual(getattr(self, run)(streams), expected)

@@ -23,7 +23,8 @@
 11. **Only that file.** Skipping a file changes no other file, in the batch or in the folder.
 12. **A lost answer spoils nothing.** Losing our answer to the offer never makes a file wrong.
 13. **Nothing left out.** Into an empty folder, `-s` skips nothing.
-14. **The file that was stored.** A file that `rescue` reports complete is the one that it stored.
+14. **The file that was stored.** A file that `rescue` reports complete is the one that it stored, with none of
+    its own messages in it.
 
 ## Other rules
 - Until the other end's offer is accepted, packets are at most 20 long, and have this end's own padding
@@ -79,6 +80,7 @@
 - A skipped file of which no data was declined, such as an empty one, is complete on a plain ending.
 - `rescue` ignores whatever comes before a mark, so a packet whose mark is lost costs a timeout. It waits
   up to a fifth of a second longer for each character of what may be a packet.
+- A message of `rescue`'s for a standard stream that's closed goes nowhere, and doesn't change its exit status.
 - If the port sends nothing for `-t` seconds, `rescue` overrides any XOFF. If that happens more than
   `-r` times in a row, it stops and says that the port was lost.
 - `rescue` keeps a received name's first 199 bytes, and turns whatever isn't a letter, a digit or an

@@ -436,7 +436,20 @@ static kermit_TwoCopies option_two_copies(void) {
   exit_with_usage();
 }
 
+// The port or a file would take the number of a standard stream that's closed, and get its messages.
+static bool plug_closed_streams(void) {
+  for (int fd = STDIN_FILENO; fd <= STDERR_FILENO; fd++) {
+    if (fcntl(fd, F_GETFD) < 0 && open("/dev/null", O_RDWR) != fd) return false;
+  }
+  return true;
+}
+
 int main(int argc, char **argv) {
+  if (!plug_closed_streams()) {
+    perror("/dev/null");
+    return 1;
+  }
+
   settings = kermit_default_settings();
   for (int option; (option = getopt(argc, argv, "78c:l:m:pr:st:")) != -1;) {
     switch (option) {

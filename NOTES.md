@@ -1,10 +1,5 @@
 # Notes
 
-## Open questions
-- The ticket has a skipped file's ending handled as before. But a sender that misses or ignores the `X` sends
-  a plain ending, which would complete a file that lacks data, against rules 1 and 5. So once data has been
-  declined, a plain ending interrupts the file, and its ACK has `X` to tell the sender. Is that what you want?
-
 ## Rules that must always hold
 1. **Exact bytes.** A file arrives with every byte as it was, including its old line endings.
 2. **Nothing for the line to swallow.** Between its start mark and its terminator, a packet holds no
@@ -77,7 +72,8 @@
   reports that file interrupted. This library's own receiver sends X for a skipped file, and never Z.
 - Each new data packet of a skipped file is acknowledged with just `X`, and no receipt. It's otherwise taken
   like any other, so it may need two copies, and it's in the file's counts.
-- A skipped file of which no data was declined, such as an empty one, is complete on a plain ending.
+- Once data has been declined, a plain ending interrupts the file, and its ACK has `X`. A skipped file of which
+  no data was declined, such as an empty one, is complete on a plain ending.
 - `rescue` ignores whatever comes before a mark, so a packet whose mark is lost costs a timeout. It waits
   up to a fifth of a second longer for each character of what may be a packet.
 - A message of `rescue`'s for a standard stream that's closed goes nowhere, and doesn't change its exit status.

@@ -1,5 +1,9 @@
 # Notes
 
+## Open questions
+- `-s` compares this run's names letter for letter. So on a disk that takes `a` and `A` for one name, such as FAT,
+  it would skip `A` after receiving `a`, against rule 13. README.md warns of that. Do you rescue onto such disks?
+
 ## Rules that must always hold
 1. **Exact bytes.** A file arrives with every byte as it was, including its old line endings.
 2. **Nothing for the line to swallow.** Between its start mark and its terminator, a packet holds no
@@ -44,8 +48,8 @@
   copy. A timeout or a packet out of order isn't damage. None of those but a differing copy moves the held one.
 - An undamaged echo of the receiver's own packet gets no reply, uses no retry and isn't damage, whichever check
   it was written with.
-- A first copy is held and gets a NAK of its number, which neither uses up a retry nor restores any. A copy
-  that differs replaces it, and is one error. Only one is held, so that goes for an offer and a name too.
+- A first copy is held and gets a NAK, of its number except as above, which neither uses up a retry nor restores
+  any. A copy that differs replaces it, and is one error. Only one is held, so that goes for an offer and a name too.
 - A packet that would stop the transfer also needs its two copies, apart from the other end's error.
 - A repeat of the packet last taken is acknowledged at once, and so is a late copy of the offer last taken.
 - A receiver that has finished or stopped says that it doesn't need two copies.

@@ -1,5 +1,7 @@
 # Reviews
 
+The five bugs below have since been mended, and so have the two points about `-s`.
+
 ## 2027-01-08, at afb61a1
 
 Tried, with callers that aren't committed:

@@ -25,9 +25,10 @@ fn OldKermit.carry(edit self, take packet: List<u8>) -> List<u8>? {
 fn OldKermit.deliver(edit self, kind: Kind, field: [u8] = []) -> List<u8> {
   sent = Packet { sequence: @count % 64, kind, field }
   @count += 1
-  var is_due = true
+  var is_due = true, tries = 0
   loop {
-    expect @bench.receiver.status() is :needs_event | :finished
+    tries += 1
+    expect tries <= 20 and @bench.receiver.status() is :needs_event
     line = if is_due { @carry(packets.write(sent, 1, @format)) } else { none }
     step = @bench.receiver.handle(if line is some(bytes) { :packet(bytes) } else { :timeout })
     @bench.follow_receiver(step)

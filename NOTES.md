@@ -1,9 +1,5 @@
 # Notes
 
-## Open questions
-- `-s` compares this run's names letter for letter. So on a disk that takes `a` and `A` for one name, such as FAT,
-  it would skip `A` after receiving `a`, against rule 13. README.md warns of that. Do you rescue onto such disks?
-
 ## Rules that must always hold
 1. **Exact bytes.** A file arrives with every byte as it was, including its old line endings.
 2. **Nothing for the line to swallow.** Between its start mark and its terminator, a packet holds no
@@ -21,7 +17,7 @@
 10. **Skipped means skipped.** Nothing more of a file is stored once it's skipped.
 11. **Only that file.** Skipping a file changes no other file, in the batch or in the folder.
 12. **A lost answer spoils nothing.** Losing our answer to the offer never makes a file wrong.
-13. **Nothing left out.** Into an empty folder, `-s` skips nothing.
+13. **Nothing left out.** Into an empty folder that tells `a` from `A`, `-s` skips nothing.
 14. **The file that was stored.** A file that `rescue` reports complete is the one that it stored, with none of
     its own messages in it.
 

@@ -415,6 +415,27 @@ test "after damage, a lone offer with another control prefix stops a default rec
   expect receiver.status() == :stopped(:changed_offer)
 }
 
+test "a lone offer with another control prefix stops nothing if the ends then confirm" {
+  var receiver = Receiver.new(Settings { two_copies: :always })
+  expect receiver.hear_twice(0, "S", "pz @-#Y1 !0") == answered(weak_answer)
+  expect receiver.hear(0, "S", "pz @-!Y1 !0") == nak(0)
+  expect receiver.hear_twice(1, "P", "#& #& Y1p  N")
+    == Step { packet: packet(1, "Y", "#& #& Y1p  N") }
+  expect receiver.hear_twice(2, "F", "A") == ack(2, :open(['A']))
+  expect receiver.status() == :needs_event
+}
+
+test "as packet 1, a held end of the batch gets NAK 1, and held data gets NAK 0" {
+  var receiver = Receiver.new(Settings { two_copies: :always })
+  expect receiver.hear_twice(0, "S", "pz @-#Y1") == answered(weak_answer)
+
+  var misled = copy receiver
+  expect receiver.hear_twice(1, "B") == ack(1) and receiver.status() == :finished
+  expect misled.hear(1, "D", "x") == nak(0)
+  expect misled.hear(1, "D", "x") == Step { packet: packet(1, "E", "unexpected packet") }
+  expect misled.status() == :stopped(:unexpected_packet)
+}
+
 // Its check is that of the data "two".
 const failing_packet = packet(3, "D", "two").replace("two", "twp")
 

@@ -8,13 +8,4 @@ for program in demo rescue; do
 done
 
 dist/demo
-
-# These tests spend most of their time waiting, so their classes run side by side.
-for class in $(sed -n 's/^class \([A-Za-z]*\)([A-Za-z]*Test).*/\1/p' hosts/c/test_*.py | grep -v 'Test$'); do
-  RESCUE=dist/rescue python3 -B -m unittest discover -s hosts/c -k ".$class." &
-  runs="$runs $!"
-done
-
-status=0
-for run in $runs; do wait "$run" || status=1; done
-exit $status
+RESCUE="$PWD/dist/rescue" python3 -B hosts/c/run_tests.py

@@ -8,7 +8,7 @@ import select
 import shutil
 import time
 
-from test_rescue import TIME_LIMIT, ToolTest
+from harness import TIME_LIMIT, ToolTest
 
 CONTENTS = bytes(range(256)) * 8 + b" " * 300 + b"#&~!%`\r\n\n\r" + b"\x8d" * 5
 WARNING = ("warning: eighth bits may be lost. Turn on the old Kermit's eighth-bit prefix, "
@@ -92,11 +92,6 @@ class KermitTest(ToolTest):
             self.assertNotEqual(answer[1], b"E")
             if answer[1] == b"N":
                 self.put(sequence, kind, field)
-
-    def start_afresh(self):
-        """Closes the last run's port, and makes an empty folder for the next."""
-        self.doCleanups()
-        self.setUp()
 
     def finish_a_batch(self, options):
         """Returns the tool's process, once it has acknowledged the batch's end, which is packet 1."""
@@ -290,10 +285,6 @@ class PlainKermit(KermitTest):
             self.assertEqual(self.converse([*options, "-c", "always"], script), (0, "complete A\n", ADVICE))
             self.assertEqual(self.received(), {"A": b"one"})
             self.start_afresh()
-
-    def fill_inbox(self, files):
-        for name, contents in files.items():
-            (self.inbox / name).write_bytes(contents)
 
     def send_files(self, options, files, obeys_x=True):
         """Sends a batch of names, each with its data and ending. Returns the tool's result, and what got an X."""
@@ -524,7 +515,7 @@ class MeddledWith(KermitTest):
             replacement = rng.choice(list(replacements))
             replacements[replacement]()
             if rng.randrange(2):
-                (self.inbox / "A").write_bytes(b"notes")
+                self.fill_inbox({"A": b"notes"})
             before = {path.name: path.lstat()[:2] for path in self.inbox.iterdir()}  # Kinds and inodes.
 
             if replacement == "itself":

@@ -1,4 +1,4 @@
-"""Runs the built tool, whose path is in RESCUE, at both ends of a pair of pseudo-terminals."""
+"""Runs the built tool at one or both ends of a line."""
 
 import contextlib
 import os
@@ -6,16 +6,11 @@ import random
 import resource
 import select
 import signal
-import subprocess
-import tempfile
 import termios
 import time
-import tty
-import unittest
 from pathlib import Path
 
-RESCUE = os.path.abspath(os.environ["RESCUE"])
-TIME_LIMIT = 120
+from harness import TIME_LIMIT, ToolTest
 
 
 def obey_xoff(far, near):
@@ -23,39 +18,6 @@ def obey_xoff(far, near):
     mode = termios.tcgetattr(near)
     mode[0] |= termios.IXON
     termios.tcsetattr(near, termios.TCSANOW, mode)
-
-
-class ToolTest(unittest.TestCase):
-    def setUp(self):
-        self.folder = Path(self.enterContext(tempfile.TemporaryDirectory()))
-        self.inbox = self.folder / "inbox"
-        self.inbox.mkdir()
-
-    def start(self, options, command, arguments, prepare=lambda far, near: None, **popen):
-        """Returns the tool's process, and the far end of its port."""
-        far, near = os.openpty()
-        tty.setraw(near)
-        prepare(far, near)
-        self.addCleanup(os.close, far)
-        self.addCleanup(os.close, near)
-        return self.launch([RESCUE, "-t", "1", *options, command, os.ttyname(near), *arguments], **popen), far
-
-    def launch(self, words, **popen):
-        process = self.enterContext(subprocess.Popen(
-            words, cwd=self.folder, text=True, stdout=subprocess.PIPE, stderr=subprocess.PIPE, **popen))
-        self.addCleanup(process.kill)
-        return process
-
-    def result(self, process):
-        output, errors = process.communicate(timeout=TIME_LIMIT)
-        return process.returncode, output, errors
-
-    def write(self, files):
-        for name, contents in files.items():
-            (self.folder / name).write_bytes(contents)
-
-    def received(self):
-        return {path.name: path.read_bytes() for path in self.inbox.iterdir()}
 
 
 class BothEnds(ToolTest):
@@ -192,15 +154,14 @@ class BothEnds(ToolTest):
         self.assertEqual(receiver, (1, "interrupted FOLDER.partial\ncomplete B\n", ""))
 
     def test_nothing_is_overwritten(self):
-        (self.inbox / "A").write_bytes(b"old")
+        self.fill_inbox({"A": b"old"})
         self.write({"A": b"new"})
         self.transfer(["A"])
         self.assertEqual(self.received(), {"A": b"old", "A.1": b"new"})
 
     def test_a_partial_file_is_not_overwritten_either(self):
         earlier = {"A": b"old", "A.1.partial": b"ol"}
-        for name, contents in earlier.items():
-            (self.inbox / name).write_bytes(contents)
+        self.fill_inbox(earlier)
         self.write({"A": b"new"})
         self.transfer(["A"])
         self.assertEqual(self.received(), {**earlier, "A.1": b"new"})
@@ -208,7 +169,7 @@ class BothEnds(ToolTest):
     def test_a_file_that_appears_during_the_transfer_is_not_overwritten(self):
         def line(data):
             if (self.inbox / "A.partial").exists() and not (self.inbox / "A").exists():
-                (self.inbox / "A").write_bytes(b"notes")
+                self.fill_inbox({"A": b"notes"})
             return data
 
         self.write({"A": b"new"})
@@ -243,8 +204,7 @@ class BothEnds(ToolTest):
 
     def test_a_batch_that_is_run_again_skips_what_is_there_and_the_sender_ignores_the_option(self):
         earlier = {"A": b"old", "EMPTY": b"old too"}
-        for name, contents in earlier.items():
-            (self.inbox / name).write_bytes(contents)
+        self.fill_inbox(earlier)
         files = {"A": random.Random(10).randbytes(100_000), "EMPTY": b"", "B": bytes(range(256))}
         self.write(files)
         sender, receiver = self.transfer(files, ["-s"])

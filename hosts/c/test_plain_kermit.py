@@ -1,4 +1,4 @@
-"""Runs the built tool against a plain Kermit, which shares no code with the library."""
+"""Runs the built tool against a plain Kermit, which is the "it" of a test's name unless its class says otherwise."""
 
 import itertools
 import os
@@ -21,7 +21,9 @@ START_OF_A = [(b"F", b"A"), (b"D", b"one")]
 ENDINGS = [(b"Z", b""), (b"B", b"")]
 
 
-class PlainKermit(KermitTest):
+class Terms(KermitTest):
+    """What the tool offers and answers, and that it then keeps to the terms."""
+
     def test_it_receives_long_packets_from_the_tool(self):
         self.write({"A": CONTENTS})
         sender = self.start_tool(["-l", "1000"], "send", ["A"])
@@ -53,27 +55,6 @@ class PlainKermit(KermitTest):
             self.start_tool(["-p"], "receive", ["inbox"])
             self.assertEqual(self.send(0, b"S", offer), b"~z @-#&1  ")
 
-    def answer_to_slow(self, packet):
-        """Opens a transfer, and then sends a packet that takes longer than the timeout to arrive."""
-        self.start_receiver(offer=b"~# @-#")  # A timeout of 3 seconds.
-        for byte in packet:
-            self.assertFalse(select.select([self.port], [], [], 0.1)[0], "the tool cut in")  # As at 110 baud.
-            os.write(self.port, bytes([byte]))
-        return self.get()[:2]
-
-    def test_its_packet_may_take_longer_than_the_timeout_on_a_slow_line(self):
-        self.assertEqual(self.answer_to_slow(self.packet(1, b"F", b"N" * 40)), (1, b"Y"))
-
-    def test_its_slow_packet_is_heard_out_even_if_the_mark_is_lost(self):
-        self.assertEqual(self.answer_to_slow(self.packet(1, b"F", b"N" * 40)[1:]), (0, b"N"))
-
-    def test_its_repeat_of_the_last_packet_is_answered_though_the_timeouts_differ(self):
-        # The tool is asked to wait only 2 seconds. Say that the line loses its ACK of the batch's end.
-        receiver = self.start_receiver([], [(b"B", b"")], offer=b"~\" @-#")
-        time.sleep(5)
-        self.assertIsNone(receiver.poll(), "the tool has left")
-        self.assertEqual(self.exchange(self.packet(1, b"B"))[:2], (1, b"Y"))
-
     def test_it_sends_each_packet_twice_with_its_own_prefixes_and_an_unsafe_name(self):
         receiver = self.start_tool(["-l", "1000"], "receive", ["inbox"])
         self.assertEqual(self.send(0, b"S", b"~\" @-!%2"), b"~z @-#Y2 #0!*R")
@@ -88,6 +69,24 @@ class PlainKermit(KermitTest):
         self.assertEqual(self.result_after_hanging_up(receiver), (0, "complete _._DK0_A.MAC\n", ""))
         self.assertEqual(self.received(), {"_._DK0_A.MAC": CONTENTS})
 
+
+class SlowLine(KermitTest):
+    def answer_to_slow(self, packet):
+        """Opens a transfer, and then sends a packet that takes longer than the timeout to arrive."""
+        self.start_receiver(offer=b"~# @-#")  # A timeout of 3 seconds.
+        for byte in packet:
+            self.assertFalse(select.select([self.port], [], [], 0.1)[0], "the tool cut in")  # As at 110 baud.
+            os.write(self.port, bytes([byte]))
+        return self.get()[:2]
+
+    def test_its_packet_may_take_longer_than_the_timeout_on_a_slow_line(self):
+        self.assertEqual(self.answer_to_slow(self.packet(1, b"F", b"N" * 40)), (1, b"Y"))
+
+    def test_its_slow_packet_is_heard_out_even_if_the_mark_is_lost(self):
+        self.assertEqual(self.answer_to_slow(self.packet(1, b"F", b"N" * 40)[1:]), (0, b"N"))
+
+
+class Stops(KermitTest):
     def test_its_data_after_a_complete_file_stops_the_tool(self):
         receiver = self.start_receiver([], [*START_OF_A, (b"Z", b"")])
         self.send(4, b"D", b"two", answers=b"E")
@@ -97,6 +96,8 @@ class PlainKermit(KermitTest):
     def test_its_error_at_the_end_of_the_batch_is_reported_though_every_file_is_complete(self):
         self.assertEqual(self.halt_at_the_end_of_the_batch(), (0, "complete A\n", HALTED))
 
+
+class EighthBits(KermitTest):
     def assert_menu(self, options, offer, field, stored, errors):
         """Sends two files, the first with this data field, and checks all that the tool does."""
         packets = [(b"F", b"MENU.TXT"), (b"D", field), (b"Z", b""), (b"F", b"B.TXT"), (b"D", b"plain")]
@@ -127,6 +128,8 @@ class PlainKermit(KermitTest):
                 self.assertEqual(self.result_after_hanging_up(receiver), (0, "complete A\n", errors))
             self.start_afresh()
 
+
+class TwoCopies(KermitTest):
     def test_its_packets_are_compared_after_damage_and_the_user_is_told(self):
         for options, name in (([], "A"), (["-c", "auto"], "A.1")):
             receiver = self.start_receiver(options, START_OF_A)
@@ -164,6 +167,8 @@ class PlainKermit(KermitTest):
             self.assertEqual(self.received(), {"A": b"one"})
             self.start_afresh()
 
+
+class Skipping(KermitTest):
     def test_its_file_is_skipped_on_request_if_its_safe_name_is_taken(self):
         earlier, batch = {"A_1": b"old", "B.partial": b"part"}, [(b"A;1", b"new", b""), (b"B", b"b", b"")]
         self.fill_inbox(earlier)
@@ -200,6 +205,18 @@ class PlainKermit(KermitTest):
         self.assertEqual(self.send_files(["-s"], batch)[0], (0, report, ""))
         self.assertEqual(sorted(os.listdir(self.inbox)), ["A_1", "A_1.1", "FOLDER", "LINK"])
         self.assertEqual((self.inbox / "A_1").read_bytes(), b"A;1")
+
+    def test_its_skipped_file_gets_no_warning(self):
+        self.fill_inbox({"A": b"old"})
+        receiver = self.start_receiver(["-s"], [(b"F", b"A")])
+        self.send_damaged(2)
+        self.send_each(2, ENDINGS, answers=b"NY")
+        self.assertEqual(self.result_after_hanging_up(receiver), (0, "skipped A\n", ADVICE))
+        self.assertEqual(self.received(), {"A": b"old"})
+
+
+class Names(KermitTest):
+    """Which name each file gets, with and without -s."""
 
     def assert_rescues(self, options, files, report, folder):
         """Sends a batch of names and contents, and checks what the tool prints and leaves in the folder."""
@@ -257,16 +274,22 @@ class PlainKermit(KermitTest):
             result, _ = self.send_files(options, batch)
             self.assertEqual((result, self.received()), ((int("interrupted" in report), report, ""), folder), run)
 
-    def test_its_skipped_file_gets_no_warning(self):
-        self.fill_inbox({"A": b"old"})
-        receiver = self.start_receiver(["-s"], [(b"F", b"A")])
-        self.send_damaged(2)
-        self.send_each(2, ENDINGS, answers=b"NY")
-        self.assertEqual(self.result_after_hanging_up(receiver), (0, "skipped A\n", ADVICE))
-        self.assertEqual(self.received(), {"A": b"old"})
 
+class FinishedReceiver(KermitTest):
+    """The tool has acknowledged the batch's end, and waits in case that ACK was lost."""
 
-class BatchAfterBatch(KermitTest):
+    def test_its_repeat_of_the_last_packet_is_answered_though_the_timeouts_differ(self):
+        # The tool is asked to wait only 2 seconds. Say that the line loses its ACK of the batch's end.
+        receiver = self.start_receiver([], [(b"B", b"")], offer=b"~\" @-#")
+        time.sleep(5)
+        self.assertIsNone(receiver.poll(), "the tool has left")
+        self.assertEqual(self.exchange(self.packet(1, b"B"))[:2], (1, b"Y"))
+
+    def test_a_finished_tool_answers_a_repeat_after_ten_seconds(self):
+        self.start_receiver(["-t", "10"], [(b"B", b"")], HASTY_OFFER)
+        time.sleep(10)
+        self.assertEqual(self.exchange(self.packet(1, b"B"))[:2], (1, b"Y"))
+
     def test_a_finished_tool_leaves_in_time_for_the_next_batch(self):
         first = self.start_receiver(["-t", "10"], [(b"B", b"")], HASTY_OFFER)
         ended = time.monotonic()
@@ -282,14 +305,7 @@ class BatchAfterBatch(KermitTest):
         self.assertEqual(self.result_after_hanging_up(second), (0, "complete B\n", ""))
         self.assertEqual(self.received(), {"B": b"b"})
 
-    def test_a_finished_tool_answers_a_repeat_after_ten_seconds(self):
-        self.start_receiver(["-t", "10"], [(b"B", b"")], HASTY_OFFER)
-        time.sleep(10)
-        self.assertEqual(self.exchange(self.packet(1, b"B"))[:2], (1, b"Y"))
-
-
-class FinishedTool(KermitTest):
-    def test_its_wait_runs_from_the_last_repeat_even_a_damaged_one_whatever_else_comes(self):
+    def test_the_wait_runs_from_the_last_repeat_even_a_damaged_one_whatever_else_comes(self):
         rng = random.Random(13)
         repeat, echo = self.packet(1, b"B"), self.packet(1, b"Y")
 
@@ -313,7 +329,7 @@ class FinishedTool(KermitTest):
 
 
 class MeddledWith(KermitTest):
-    """Something else changes A.partial while it's being received."""
+    """Something else changes A.partial, which is "it" here, while it's being received."""
 
     def assert_ending_is_refused(self, receiver, reason):
         self.send(3, b"D", b"two")

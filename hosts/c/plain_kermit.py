@@ -88,6 +88,9 @@ class KermitTest(ToolTest):
             self.assertEqual(body[0] - 32, len(line) - 2)
         return Packet(body[1] - 32, body[2:3], body[6 if body[0] == 32 else 3:], len(line) - 2)
 
+    def assert_silent(self):
+        self.assertEqual((self.unread, select.select([self.port], [], [], 0.1)[0]), (b"", []))
+
     def exchange(self, line):
         """Writes these bytes, and returns the tool's next packet."""
         os.write(self.port, line)

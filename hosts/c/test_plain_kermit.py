@@ -96,6 +96,25 @@ class Stops(KermitTest):
     def test_its_error_at_the_end_of_the_batch_is_reported_though_every_file_is_complete(self):
         self.assertEqual(self.halt_at_the_end_of_the_batch(), (0, "complete A\n", HALTED))
 
+    def test_it_declines_the_rest_of_the_batch(self):
+        self.write({"A": b"one", "B": b"b"})
+        sender = self.start_tool([], "send", ["A", "B"])
+        sent = [self.acknowledge(field)[:3] for field in (OFFER, b"", b"Z", b"", b"")]
+        self.assertEqual(sent[1:], [(1, b"F", b"A"), (2, b"D", b"one"), (3, b"Z", b"D"), (4, b"B", b"")])
+        message = "stopped: the receiver declined the rest of the batch\n"
+        self.assertEqual(self.result(sender), (1, "interrupted A\n", message))
+        self.assert_silent()
+
+    def test_it_has_no_prefix_for_an_eighth_bit_that_the_tool_has_to_send(self):
+        self.write({"A": b"caf\xe9", "B": b"b"})
+        sender = self.start_tool([], "send", ["A", "B"])
+        self.acknowledge(b"pz @-#N1")
+        self.assertEqual(self.acknowledge()[:3], (1, b"F", b"A"))
+        self.assertEqual(self.get()[:2], (2, b"E"))
+        message = "stopped: can't send 8-bit data without an eighth-bit prefix\n"
+        self.assertEqual(self.result(sender), (1, "interrupted A\n", message))
+        self.assert_silent()
+
 
 class EighthBits(KermitTest):
     def assert_menu(self, options, offer, field, stored, errors):
@@ -150,6 +169,14 @@ class TwoCopies(KermitTest):
         warning = "warning: A: damaged packets 1, taken on one copy 4\n"
         self.assertEqual(self.result_after_hanging_up(receiver), (0, "complete A\n", warning))
         self.assertEqual(self.received(), {"A": b"oneuvo"})
+
+    def test_its_line_that_is_longer_than_any_packet_is_one_damaged_packet(self):
+        receiver = self.start_receiver(["-c", "never"], [(b"F", b"A")])
+        self.assertEqual(self.exchange(b"\x01" + b"x" * 12_000 + b"\r")[:2], (2, b"N"))
+        self.send_each(2, [(b"D", b"one"), *ENDINGS])
+        warning = "warning: A: damaged packets 1, taken on one copy 3\n"
+        self.assertEqual(self.result_after_hanging_up(receiver), (0, "complete A\n", warning))
+        self.assertEqual(self.received(), {"A": b"one"})
 
     def test_its_interrupted_file_gets_no_warning(self):
         receiver = self.start_receiver([], START_OF_A)
@@ -223,6 +250,12 @@ class Names(KermitTest):
         result, _ = self.send_files(options, [(name, contents, b"") for name, contents in files])
         self.assertEqual((result, self.received()), ((0, report, ""), folder))
 
+    def test_its_empty_name_and_the_name_of_the_parent_folder_are_made_safe(self):
+        packets = [(b"F", b""), (b"D", b""), (b"D", b"one"), (b"Z", b""), (b"F", b".."), *ENDINGS]
+        receiver = self.start_receiver([], packets)
+        self.assertEqual(self.result_after_hanging_up(receiver), (0, "complete _\ncomplete _.\n", ""))
+        self.assertEqual(self.received(), {"_": b"one", "_.": b""})
+
     def test_its_files_with_one_safe_name_all_arrive_and_a_rerun_skips_only_the_first(self):
         batch, folder = [(b"A+B", b"first"), (b"A$B", b"second")], {"A_B": b"first", "A_B.1": b"second"}
         self.assert_rescues(["-s"], batch, "complete A_B\ncomplete A_B.1\n", folder)
@@ -289,6 +322,11 @@ class FinishedReceiver(KermitTest):
         self.start_receiver(["-t", "10"], [(b"B", b"")], HASTY_OFFER)
         time.sleep(10)
         self.assertEqual(self.exchange(self.packet(1, b"B"))[:2], (1, b"Y"))
+
+    def test_a_finished_tool_leaves_at_once_after_as_many_repeats_as_it_has_retries(self):
+        receiver = self.start_receiver(["-r", "2"])
+        self.send(1, b"B", answers=b"YYY")
+        self.assertEqual(receiver.wait(10), 0)  # A timeout would take 91 seconds.
 
     def test_a_finished_tool_leaves_in_time_for_the_next_batch(self):
         first = self.start_receiver(["-t", "10"], [(b"B", b"")], HASTY_OFFER)
@@ -400,7 +438,7 @@ class ClosedStreams(KermitTest):
 
     def send_without(self, streams):
         result = self.halt_at_the_end_of_the_batch(preexec_fn=lambda: [os.close(stream) for stream in streams])
-        self.assertEqual((self.unread, select.select([self.port], [], [], 0.1)[0]), (b"", []))
+        self.assert_silent()
         return result
 
     def test_no_message_goes_into_the_file_or_down_the_line(self):

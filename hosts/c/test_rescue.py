@@ -1,6 +1,7 @@
 """Runs the built tool at one or both ends of a line."""
 
 import contextlib
+import errno
 import os
 import random
 import resource
@@ -10,7 +11,7 @@ import termios
 import time
 from pathlib import Path
 
-from harness import TIME_LIMIT, ToolTest
+from harness import RESCUE, TIME_LIMIT, ToolTest
 
 
 def obey_xoff(far, near):
@@ -218,6 +219,8 @@ class BothEnds(ToolTest):
         self.transfer([f"./{name}" for name in files], ["-l", "1000"])
         self.assertEqual(self.received(), {"_a-b": b"1", "_a.b": b"2", "a_b__": b"3", "N" * 199: b"4"})
 
+
+class CommandLine(ToolTest):
     def test_a_bad_setting_is_refused(self):
         for options in (["-l", "19"], ["-l", "9025"], ["-m", "13"], ["-t", "x"], ["-7", "-8"]):
             process, _ = self.start(options, "receive", ["inbox"])
@@ -228,6 +231,20 @@ class BothEnds(ToolTest):
         code, output, errors = self.result(process)
         self.assertEqual((code, output), (2, ""))
         self.assertRegex(errors, r"\Ausage: rescue")
+
+    def test_a_port_that_is_missing_or_a_plain_file_is_named_with_the_reason(self):
+        self.write({"plain": b""})
+        for port, code in (("missing", errno.ENOENT), ("plain", errno.ENOTTY)):
+            process = self.launch([RESCUE, "receive", port, "inbox"])
+            self.assertEqual(self.result(process), (1, "", f"{port}: {os.strerror(code)}\n"))
+        self.assertEqual(sorted(os.listdir(self.folder)), ["inbox", "plain"])
+        self.assertEqual((self.received(), (self.folder / "plain").read_bytes()), ({}, b""))
+
+    def test_a_missing_folder_is_named_with_the_reason(self):
+        process, far = self.start([], "receive", ["missing"])
+        self.assertEqual(self.result(process), (1, "", f"missing: {os.strerror(errno.ENOENT)}\n"))
+        self.assertEqual((os.listdir(self.folder), self.received()), (["inbox"], {}))
+        self.assertFalse(select.select([far], [], [], 0.1)[0], "the tool sent something")
 
 
 class EchoingLine(ToolTest):

@@ -211,7 +211,7 @@ static kermit_Step next_sender_step(kermit_Sender *sender, Outgoing *out) {
   }
 }
 
-// Returns whether the receiver confirmed every file.
+// Returns whether every file was complete.
 static bool send_files(char **paths, int count) {
   Outgoing out = {.paths = paths};
   kermit_Sender sender;
@@ -232,36 +232,21 @@ static bool send_files(char **paths, int count) {
   return out.complete == count;
 }
 
-// ---- Receiving ----
+// ---- Storing one file ----
 
 // A file is NAME.partial until it's complete, and stays so if it's interrupted.
 typedef struct {
-  int fd;  // -1 between files, and for one that's skipped.
+  int fd;  // -1 unless a file is being stored.
   char stem[200], name[220], partial[230];
-  bool is_skipped, is_replaced, has_interrupted;
 } Incoming;
+
+// Why a file couldn't be stored, or NULL if nothing went wrong.
+typedef const char *Failure;
 
 // A link that leads nowhere takes up its name too.
 static bool is_taken(const char *name) {
   struct stat status;
   return lstat(name, &status) == 0;
-}
-
-// The safe names of the batch so far, and the names that its files were given. -s skips no file for these.
-static void *used_names;
-
-static int compare_names(const void *left, const void *right) { return strcmp(left, right); }
-
-// Notes that this run has used a name, and returns whether that's the first time.
-static bool use_name(const char *name) {
-  if (tfind(name, &used_names, compare_names)) return false;
-  char *copy = strdup(name);
-  if (!copy || !tsearch(copy, &used_names, compare_names)) abort();
-  return true;
-}
-
-static void number_name(Incoming *in, int number) {
-  snprintf(in->name, sizeof in->name, number ? "%s.%d" : "%s", in->stem, number);
 }
 
 // Makes the name safe to use in the current folder.
@@ -273,82 +258,91 @@ static void choose_stem(Incoming *in, kermit_U8List name) {
   }
 }
 
+static void number_name(Incoming *in, int number) {
+  snprintf(in->name, sizeof in->name, number ? "%s.%d" : "%s", in->stem, number);
+}
+
 // Numbers the partial file if its name is taken, either by a whole file or by a partial one.
-static bool create_file(Incoming *in) {
+static Failure create_file(Incoming *in) {
   int number = 0;
   do {
     number_name(in, number++);
     snprintf(in->partial, sizeof in->partial, "%s.partial", in->name);
   } while (is_taken(in->name) || is_taken(in->partial));
   in->fd = open(in->partial, O_WRONLY | O_CREAT | O_EXCL, 0666);
-  return in->fd >= 0;
+  return in->fd < 0 ? strerror(errno) : NULL;
 }
 
-static bool create_or_skip_file(kermit_Receiver *receiver, Incoming *in, kermit_U8List name) {
-  choose_stem(in, name);
-  in->is_skipped = skips_taken_names && use_name(in->stem) && is_taken(in->stem);
-  if (!in->is_skipped) return create_file(in);
-  kermit_Receiver_skip_file(receiver);
-  printf("skipped %s\n", in->stem);
-  return true;
+static Failure write_all(int fd, kermit_U8List bytes) {
+  for (size_t at = 0; at < bytes.size;) {
+    ssize_t written = write(fd, bytes.data + at, bytes.size - at);
+    if (written <= 0) return strerror(errno);
+    at += (size_t)written;
+  }
+  return NULL;
 }
 
-// Whether this name is the open file's. No other file can get its inode while it's open.
-static bool names_open_file(Incoming *in, const char *name) {
+// **The file that was stored.** Fails unless this name is the open file's. No other file can get its
+// inode while it's open.
+static Failure check_same_file(int fd, const char *name) {
   struct stat own, named;
-  if (fstat(in->fd, &own) != 0 || lstat(name, &named) != 0) return false;
-  in->is_replaced = named.st_dev != own.st_dev || named.st_ino != own.st_ino;
-  return !in->is_replaced;
+  if (fstat(fd, &own) != 0 || lstat(name, &named) != 0) return strerror(errno);
+  bool is_same = named.st_dev == own.st_dev && named.st_ino == own.st_ino;
+  return is_same ? NULL : "replaced by another file during the transfer";
 }
 
 // Takes the first name that's free. A link never replaces anything, as a rename would, but some file
 // systems have no links.
-static bool give_final_name(Incoming *in) {
-  if (!names_open_file(in, in->partial)) return false;
+static Failure give_final_name(Incoming *in) {
+  Failure failure = check_same_file(in->fd, in->partial);
+  if (failure) return failure;
   for (int number = 0;; number++) {
     number_name(in, number);
     if (link(in->partial, in->name) == 0) break;
-    if (!is_taken(in->name)) return rename(in->partial, in->name) == 0 && names_open_file(in, in->name);
+    if (is_taken(in->name)) continue;
+    return rename(in->partial, in->name) != 0 ? strerror(errno) : check_same_file(in->fd, in->name);
   }
 
   // The partial file may have been replaced just before the link was made.
-  if (names_open_file(in, in->name)) return unlink(in->partial) == 0;
-  unlink(in->name);
-  return false;
-}
-
-static void close_file(Incoming *in, bool is_complete) {
-  if (in->fd < 0) return;
-  close(in->fd);
-  in->fd = -1;
-  in->has_interrupted |= !is_complete;
-  const char *name = is_complete ? in->name : in->partial;
-  if (skips_taken_names) use_name(name);
-  printf("%s %s\n", is_complete ? "complete" : "interrupted", name);
-}
-
-static bool write_all(int fd, kermit_U8List bytes) {
-  for (size_t at = 0; at < bytes.size;) {
-    ssize_t written = write(fd, bytes.data + at, bytes.size - at);
-    if (written <= 0) return false;
-    at += (size_t)written;
+  failure = check_same_file(in->fd, in->name);
+  if (failure) {
+    unlink(in->name);
+    return failure;
   }
-  return true;
+  return unlink(in->partial) != 0 ? strerror(errno) : NULL;
 }
 
-static bool apply(kermit_Receiver *receiver, Incoming *in, kermit_FileAction action) {
-  switch (action.kind) {
-    case kermit_FileAction_open: return create_or_skip_file(receiver, in, action.open);
-    case kermit_FileAction_store: return write_all(in->fd, action.store);
-    case kermit_FileAction_complete: {
-      if (in->is_skipped) return true;  // It was empty, so there was nothing to decline.
-      bool is_saved = fsync(in->fd) == 0 && give_final_name(in);
-      if (is_saved) close_file(in, true);
-      return is_saved;
-    }
-    case kermit_FileAction_interrupted: close_file(in, false); return true;
-    default: return true;
-  }
+// ---- Receiving a batch ----
+
+static struct {
+  // **Nothing left out.** -s skips no file for these: the safe names so far, and those that files were given.
+  void *used_names;
+  bool has_interrupted_file, has_advised_of_copies, has_warned_of_eighth_bits;
+} batch;
+
+static int compare_names(const void *left, const void *right) { return strcmp(left, right); }
+
+static bool is_used(const char *name) { return tfind(name, &batch.used_names, compare_names) != NULL; }
+
+static void note_used(const char *name) {
+  if (!skips_taken_names || is_used(name)) return;
+  char *copy = strdup(name);
+  if (!copy || !tsearch(copy, &batch.used_names, compare_names)) abort();
+}
+
+static bool should_skip(const char *stem) { return skips_taken_names && !is_used(stem) && is_taken(stem); }
+
+static void advise_if_copies_are_needed(const kermit_Receiver *receiver) {
+  if (batch.has_advised_of_copies || !kermit_Receiver_needs_two_copies(receiver)) return;
+  fputs("note: asking for packets twice. If the old Kermit gives up, raise its retry limit.\n", stderr);
+  batch.has_advised_of_copies = true;
+}
+
+static void warn_if_eighth_bits_are_at_risk(const kermit_Receiver *receiver) {
+  if (batch.has_warned_of_eighth_bits || !kermit_Receiver_is_eighth_bit_at_risk(receiver)) return;
+  fputs("warning: eighth bits may be lost. Turn on the old Kermit's eighth-bit prefix, "
+        "or use -8 if the line carries all eight bits.\n", stderr);
+  batch.has_warned_of_eighth_bits = true;
 }
 
 // Where some damage was caught, more may have passed a weak check.
@@ -356,6 +350,68 @@ static void warn_if_doubtful(const char *name, kermit_FileCounts counts) {
   if (counts.damaged == 0 || counts.taken_on_one_copy == 0) return;
   fprintf(stderr, "warning: %s: damaged packets %" PRIu64 ", taken on one copy %" PRIu64 "\n",
           name, counts.damaged, counts.taken_on_one_copy);
+}
+
+static Failure create_or_skip_file(kermit_Receiver *receiver, Incoming *in, kermit_U8List name) {
+  choose_stem(in, name);
+  bool skips = should_skip(in->stem);
+  note_used(in->stem);
+  if (!skips) return create_file(in);
+  kermit_Receiver_skip_file(receiver);
+  printf("skipped %s\n", in->stem);
+  return NULL;
+}
+
+// Closes the file, and reports it under the name that it's left with.
+static void close_file(Incoming *in, const char *outcome, const char *name) {
+  close(in->fd);
+  in->fd = -1;
+  note_used(name);
+  printf("%s %s\n", outcome, name);
+}
+
+static Failure complete_file(const kermit_Receiver *receiver, Incoming *in) {
+  Failure failure = fsync(in->fd) != 0 ? strerror(errno) : give_final_name(in);
+  if (failure) return failure;
+  close_file(in, "complete", in->name);
+  warn_if_doubtful(in->name, kermit_Receiver_file_counts(receiver));
+  return NULL;
+}
+
+static void interrupt_file(Incoming *in) {
+  close_file(in, "interrupted", in->partial);
+  batch.has_interrupted_file = true;
+}
+
+// A skipped file still gets an outcome from the library, but nothing is being stored for it.
+static Failure apply(kermit_Receiver *receiver, Incoming *in, kermit_FileAction action) {
+  switch (action.kind) {
+    case kermit_FileAction_open:
+      warn_if_eighth_bits_are_at_risk(receiver);
+      return create_or_skip_file(receiver, in, action.open);
+    case kermit_FileAction_store: return write_all(in->fd, action.store);
+    case kermit_FileAction_complete: return in->fd >= 0 ? complete_file(receiver, in) : NULL;
+    case kermit_FileAction_interrupted:
+      if (in->fd >= 0) interrupt_file(in);
+      return NULL;
+    default: return NULL;
+  }
+}
+
+// Does what a step says about the file, and returns the step whose packet is to be sent. After a failure
+// that's a cancel's, since the first one's packet would tell the sender that all was well.
+static kermit_Step apply_or_cancel(kermit_Receiver *receiver, Incoming *in, kermit_Step step) {
+  Failure failure = apply(receiver, in, step.file);
+  if (!failure) return step;
+  fprintf(stderr, "%s: %s\n", in->partial, failure);
+  if (in->fd >= 0) interrupt_file(in);
+  kermit_drop_Step(&step);
+  return kermit_Receiver_cancel(receiver);
+}
+
+static kermit_Step next_receiver_step(kermit_Receiver *receiver) {
+  kermit_Event event = read_event(now_ms(), kermit_Receiver_timeout_seconds(receiver));
+  return port.is_lost ? kermit_Receiver_cancel(receiver) : kermit_Receiver_handle(receiver, &event);
 }
 
 // The sender repeats its last packet if the answer to that was lost. Its next batch is for another
@@ -377,31 +433,11 @@ static void answer_repeats(kermit_Receiver *receiver) {
 // Returns whether the batch ended, with every file complete or skipped.
 static bool receive_files(void) {
   Incoming in = {.fd = -1};
-  bool has_warned = false, has_advised = false;
   kermit_Receiver receiver;
   kermit_Receiver_new(&settings, &receiver);
   while (!is_over(kermit_Receiver_status(&receiver))) {
-    if (!has_advised && kermit_Receiver_needs_two_copies(&receiver)) {
-      fputs("note: asking for packets twice. If the old Kermit gives up, raise its retry limit.\n", stderr);
-      has_advised = true;
-    }
-    kermit_Event event = read_event(now_ms(), kermit_Receiver_timeout_seconds(&receiver));
-    kermit_Step step = port.is_lost ? kermit_Receiver_cancel(&receiver) : kermit_Receiver_handle(&receiver, &event);
-    if (step.file.kind == kermit_FileAction_open && !has_warned && kermit_Receiver_is_eighth_bit_at_risk(&receiver)) {
-      fputs("warning: eighth bits may be lost. Turn on the old Kermit's eighth-bit prefix, "
-            "or use -8 if the line carries all eight bits.\n", stderr);
-      has_warned = true;
-    }
-    if (!apply(&receiver, &in, step.file)) {
-      // The step's packet would tell the sender that this was done, so it mustn't be sent.
-      const char *reason = in.is_replaced ? "replaced by another file during the transfer" : strerror(errno);
-      fprintf(stderr, "%s: %s\n", in.partial, reason);
-      close_file(&in, false);
-      kermit_drop_Step(&step);
-      step = kermit_Receiver_cancel(&receiver);
-    } else if (step.file.kind == kermit_FileAction_complete && !in.is_skipped) {
-      warn_if_doubtful(in.name, kermit_Receiver_file_counts(&receiver));
-    }
+    advise_if_copies_are_needed(&receiver);
+    kermit_Step step = apply_or_cancel(&receiver, &in, next_receiver_step(&receiver));
     send_packet(step.packet);
     kermit_drop_Step(&step);
   }
@@ -411,7 +447,7 @@ static bool receive_files(void) {
   if (is_finished) answer_repeats(&receiver);
   kermit_drop_Status(&status);
   kermit_drop_Receiver(&receiver);
-  return is_finished && !in.has_interrupted;
+  return is_finished && !batch.has_interrupted_file;
 }
 
 // ---- The command line ----

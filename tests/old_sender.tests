@@ -1,91 +1,91 @@
-// Transfers from an old Kermit that fills every packet, and never shrinks one.
+// Plays an old Kermit that sends a file to the bench's receiver. It fills every packet, and never
+// shrinks one.
 
-import kermit { Settings, TwoCopies }
 import ../src/escaping { escape }
 import ../src/offers { Offer }
-import ../src/packets { Format, Kind, LongLimit, Packet }
-import ../src/terms { agree }
-import ./bench { Bench, File, Line }
+import ../src/packets { Check, Kind, Packet, next_sequence }
+import ../src/terms { Terms, agree }
+import ./bench { Bench, File }
 
-// Sends one packet until it's acknowledged, or the receiver stops.
-fn deliver(edit bench: Bench, format: Format, count: Size, kind: Kind, field: [u8] = []) {
-  sent = Packet { sequence: count % 64, kind, field }
-  while bench.receiver.status() is :needs_event {
-    for bytes in bench.carry(packets.write(sent, 1, format)) {
-      bench.follow_receiver(bench.receiver.handle(:packet(bytes)))
-    }
+pub type Fate = arrives | lost | damaged
 
-    answer = bench.to_sender.pop_front() else continue
-    reply = packets.read(answer, 1, format.check) else continue
-    if reply.kind is :ack and reply.sequence == sent.sequence { return }
-  }
+pub data OldSender {
+  bench: Bench,
+  // What becomes of the next packets, whichever way they go, on top of what the bench's line does.
+  fates: List<Fate> = [],
+  // Without one, it sends nothing more until it hears from the receiver.
+  has_timer: Bool = true,
+  // Whether it takes a NAK of its next packet for an empty ACK, even after its offer.
+  takes_nak_for_ack: Bool = false,
+  // The test fails if one packet takes more tries than this.
+  max_tries: Size? = none,
+  terms: Terms = Terms {},
+  count: Size = 0,
 }
 
-fn source_file(lines: Size) -> File {
-  File { name: ['A'], bytes: "\tMOVE A,#1 ; x & y\r\n".repeat(lines).bytes }
+pub fn OldSender.send_offer(edit self, offer: [u8]) {
+  answer = @deliver(:send_init, offer)
+  @terms = agree(Offer.read(offer) else panic("usable"), Offer.read(answer) else panic("usable"))
 }
 
-// Sends a file over a line that spoils one byte in 500, once the offer has been answered.
-fn send_over_noisy_line(file: File, offer: Offer, receiver: Settings, seed: u64) -> Bench {
-  var bench = Bench([], Line { drops_byte: 1000, flips_bit: 1000 }, receiver: receiver, seed: seed)
-
-  opening = Packet { sequence: 0, kind: :send_init, field: offer.field(17) }
-  line = packets.write(opening, 1, Format {})
-  if bench.receiver.needs_two_copies() { _ = bench.receiver.handle(:packet(line)) }
-  step = bench.receiver.handle(:packet(line))
-  answer = packets.read(step.packet, 1, :sum6) else panic("the offer is answered")
-  agreed = agree(offer, Offer.read(answer.field) else panic("the answer is usable"))
-
-  deliver(edit bench, agreed.format, 1, :file_name, file.name)
-  var count: Size = 2, sent: Size = 0
+// Sends the file, and then ends the batch.
+pub fn OldSender.send_file(edit self, file: File) {
+  _ = @deliver(:file_name, escape(file.name, @terms.outgoing, @terms.format.room()).field)
+  var sent: Size = 0
   while sent < file.bytes.size {
-    piece = escape(file.bytes[sent..], agreed.outgoing, agreed.format.room())
-    deliver(edit bench, agreed.format, count, :file_data, piece.field)
+    piece = escape(file.bytes[sent..], @terms.outgoing, @terms.format.room())
+    _ = @deliver(:file_data, piece.field)
     sent += piece.count
-    count += 1
   }
 
-  deliver(edit bench, agreed.format, count, :end_of_file)
-  bench
+  _ = @deliver(:end_of_file)
+  _ = @deliver(:end_of_batch)
 }
 
-// Whether a default receiver gets a source file from a Kermit that has the CRC.
-fn crosses_noisy_line(long_limit: LongLimit, lines: Size, seed: u64) -> Bool {
-  file = source_file(lines)
-  offer = Offer { short_limit: 94, eighth_bit: :willing, check: :crc16, long_limit }
-  bench = send_over_noisy_line(file, offer, Settings {}, seed)
-  bench.stored == [file] and bench.receivers_outcomes == [:complete]
-}
+// Sends one packet until it seems to be acknowledged, or the receiver is done. Returns the ACK's
+// field.
+fn OldSender.deliver(edit self, kind: Kind, field: [u8] = []) -> List<u8> {
+  sent = Packet { sequence: @count % 64, kind, field }
+  @count += 1
+  var is_due = true, tries = 0
+  while @bench.receiver.status() is :needs_event {
+    tries += 1
+    expect tries <= (@max_tries else tries)
+    line = if is_due { @carry(packets.write(sent, 1, @terms.format)) } else { none }
+    step = @bench.receiver.handle(if line is some(bytes) { :packet(bytes) } else { :timeout })
+    @bench.follow_receiver(step)
 
-test "an old Kermit with packets of 1000 gets 100 kB to a default receiver over a noisy line" {
-  expect crosses_noisy_line(1000, 5000, u64(each(0..20)))
-}
+    is_due = @has_timer
+    written = @bench.to_sender.pop_front() else continue
+    answer = @meet_fate(written) else continue
+    if @takes_nak_for_ack and nak_in(answer)?.sequence == next_sequence(sent.sequence) { return [] }
 
-test "whatever length an old Kermit offers, the defaults get its file over a noisy line" (
-  long_limit: LongLimit,
-  seed: u64,
-) {
-  expect crosses_noisy_line(long_limit, 500, seed)
-}
-
-test "with the six-bit check, noise spoils some files of 100 kB unless copies are compared" {
-  set_time_limit(120s)
-  two_copies = each(TwoCopies.all)
-  file = source_file(5000)
-  offer = Offer { short_limit: 94, eighth_bit: :willing }
-  var spoiled = 0, stopped = 0
-  for seed in 0..20 {
-    bench = send_over_noisy_line(file, offer, Settings { two_copies }, u64(seed))
-    if bench.receivers_outcomes != [:complete] {
-      // Damage can turn a D into an E and pass the check, and an error needs only one copy.
-      stopped += 1
-      expect bench.receiver.status() is :stopped(:other_end(message)) and message.contains("MOVE")
-    } else if bench.stored != [file] {
-      spoiled += 1
-      counts = bench.receiver.file_counts()
-      expect counts.damaged > 0 and counts.taken_on_one_copy > 0
+    reply = packets.read(answer, 1, @terms.format.check)
+    if reply is some(ack) and ack.kind is :ack and ack.sequence == sent.sequence {
+      return ack.field
     }
+
+    if reply?.kind != :ack { is_due = true }
   }
 
-  expect (spoiled > 0) == (two_copies is :never) and stopped <= 1
+  []
+}
+
+fn OldSender.carry(edit self, packet: [u8]) -> List<u8>? {
+  @meet_fate(try @bench.carry(packet).first())
+}
+
+fn OldSender.meet_fate(edit self, take packet: List<u8>) -> List<u8>? {
+  match if @fates.is_empty() { Fate.arrives } else { @fates.remove(0) } {
+    :arrives => packet
+    :lost => none
+    :damaged => packet[..packet.size - 2] + "~\r"  // No check has that character.
+  }
+}
+
+// A NAK has no field, so its length says which check it has.
+fn nak_in(line: [u8]) -> Packet? {
+  Check.all
+    .filter_map(check => packets.read(line, 1, check))
+    .first_where(reply => reply.kind is :nak and reply.field.is_empty())
 }

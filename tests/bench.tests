@@ -64,7 +64,9 @@ pub fn with_matching_check(packet: [u8]) -> List<u8> {
 }
 
 // The letter of a packet that has the usual mark.
-pub fn kind_of(packet: [u8]) -> u8? { packet.get(packet.find_or_end(1) + 3) }
+fn kind_of(packet: [u8]) -> u8 { packet[packet.find_or_end(1) + 3] }
+
+pub fn kinds_of(packets: [List<u8>]) -> Text { packets.map(packet => kind_of(packet)).utf8_lossy() }
 
 // Keeps the features, and gives every end the same mark and terminator, and some patience.
 pub fn on_default_line(settings: Settings) -> Settings {
@@ -76,7 +78,10 @@ pub fn Bench.hear_earlier_sender(edit self, settings: Settings) {
   var earlier = Sender(settings)
   offer = earlier.start().packet
   var step = @receiver.handle(:packet(offer))
-  if kind_of(step.packet) == 'N' { step = @receiver.handle(:packet(offer)) }
+  if not step.packet.is_empty() and kind_of(step.packet) == 'N' {
+    step = @receiver.handle(:packet(offer))
+  }
+
   @follow_receiver(step)
 }
 

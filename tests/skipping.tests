@@ -1,7 +1,7 @@
 // Transfers between the library's two ends, in which the receiver's caller skips files.
 
 import kermit { Settings }
-import ./bench { Bench, File, Line, kind_of, on_default_line, sample_file, with_matching_check }
+import ./bench { Bench, File, Line, kinds_of, on_default_line, sample_file, with_matching_check }
 
 const every_byte = File { name: ['B'], bytes: List.filled_by(256, byte => u8(byte)) }
 
@@ -14,7 +14,7 @@ test "a file of 100 kB that's skipped as it opens costs one data packet" {
   var bench = Bench([File { ..sample_file(100_000), name: ['A'] }, every_byte])
   skip_first_file(edit bench)
   bench.run()
-  expect bench.senders_packets.filter_map(packet => kind_of(packet)).starts_with("SPFDZF")
+  expect kinds_of(bench.senders_packets).starts_with("SPFDZF")
   expect bench.senders_outcomes == [:interrupted, :complete]
   expect bench.receivers_outcomes == [:interrupted, :complete]
   expect bench.stored == [File { name: ['A'], bytes: [] }, every_byte]

@@ -1,7 +1,7 @@
 // Whole transfers between the library's two ends.
 
 import kermit { PacketLength, Sender, Settings, TwoCopies }
-import ./bench { Bench, File, Line, on_default_line, sample_file, with_matching_check }
+import ./bench { Bench, File, Line, kinds_of, on_default_line, sample_file, with_matching_check }
 
 const noisy = Line {
   drops_byte: 600,
@@ -24,10 +24,6 @@ fn batch(seed: u64) -> List<File> {
 // What a packet's length counts: all that follows its mark and its length character.
 fn length_of(packet: [u8], mark: u8) -> Int {
   packet.size - (packet.find(mark) else panic("a packet has a mark")) - 3
-}
-
-fn kinds_of(packets: [List<u8>]) -> Text {
-  packets.map(packet => packet[packet.find_or_end(1) + 3]).utf8_lossy()
 }
 
 test "any two ends that share a mark pass a batch, within what both accept" (

@@ -2,22 +2,83 @@ import ./old_kermit { offer, packet }
 import ./packets { Format, Kind }
 import ./settings { EighthBit, TwoCopies }
 
-fn Receiver.hear(edit self, sequence: Int, kind: Str, field: Str = "") -> Step {
-  @handle(:packet(packet(sequence, kind, field)))
+const weak_offer = "p! @-#Y1"
+const crc_offer = "p! @-#Y3"
+const weak_answer = "~* @-#&1 !0"
+
+const always_twice = Settings { two_copies: :always }
+const never_twice = Settings { two_copies: :never }
+
+// Its check is that of the data "two".
+const failing_packet = packet(3, "D", "two").replace("two", "twp")
+
+fn with_crc(sequence: Sequence, kind: Kind, field: Str = "") -> List<u8> {
+  packets.write(Packet { sequence, kind, field: field.bytes }, 1, Format { check: :crc16 })
 }
 
-fn receiver_in_file() -> Receiver {
-  var receiver = Receiver.new(Settings { max_retries: 2 })
-  _ = receiver.hear(0, "S", offer)
-  _ = receiver.hear(1, "F", "A")
-  receiver
-}
+fn answered(field: Str) -> Step { Step { packet: packet(0, "Y", field) } }
+fn nak(sequence: Int) -> Step { Step { packet: packet(sequence, "N") } }
 
 fn ack(sequence: Int, take file: FileAction = :nothing) -> Step {
   Step { file, packet: packet(sequence, "Y") }
 }
 
-fn nak(sequence: Int) -> Step { Step { packet: packet(sequence, "N") } }
+fn declined(sequence: Int, take file: FileAction = :nothing) -> Step {
+  Step { file, packet: packet(sequence, "Y", "X") }
+}
+
+fn Receiver.hear(edit self, sequence: Int, kind: Str, field: Str = "") -> Step {
+  @handle(:packet(packet(sequence, kind, field)))
+}
+
+// Expects the first copy to get only a NAK, and returns the step for the second.
+fn Receiver.hear_twice(edit self, sequence: Int, kind: Str, field: Str = "") -> Step {
+  expect @hear(sequence, kind, field) == nak(sequence)
+  @hear(sequence, kind, field)
+}
+
+// Gives as many copies as the settings call for on a clean line with the six-bit check.
+fn Receiver.hear_enough(edit self, sequence: Int, kind: Str, field: Str) -> Step {
+  if @link.settings.two_copies is :always { return @hear_twice(sequence, kind, field) }
+  @hear(sequence, kind, field)
+}
+
+// Expects the file B, and then the batch's end, to be received as usual.
+fn Receiver.hear_last_file(edit self, first: Int) {
+  expect @hear(first, "F", "B") == ack(first, :open(['B']))
+  expect @hear(first + 1, "D", "b") == ack(first + 1, :store(['b']))
+  expect @hear(first + 2, "Z") == ack(first + 2, :complete)
+  expect @hear(first + 3, "B") == ack(first + 3) and @status() == :finished
+}
+
+fn receiver_after_offer(
+  settings: Settings = Settings {},
+  field: Str = weak_offer,
+  answer: Str = weak_answer,
+) -> Receiver {
+  var receiver = Receiver.new(settings)
+  expect receiver.hear_enough(0, "S", field) == answered(answer)
+  receiver
+}
+
+// It has opened A, and expects packet 2.
+fn receiver_in_file(
+  settings: Settings = Settings {},
+  field: Str = weak_offer,
+  answer: Str = weak_answer,
+) -> Receiver {
+  var receiver = receiver_after_offer(settings, field, answer)
+  expect receiver.hear_enough(1, "F", "A") == ack(1, :open(['A']))
+  receiver
+}
+
+// It has stored "one" in A before the skip, and expects packet 3.
+fn receiver_after_skip() -> Receiver {
+  var receiver = receiver_in_file()
+  expect receiver.hear(2, "D", "one") == ack(2, :store("one".bytes))
+  receiver.skip_file()
+  receiver
+}
 
 test "a batch is received from an old machine" {
   var receiver = Receiver.new(Settings {})
@@ -35,7 +96,7 @@ test "a batch is received from an old machine" {
 }
 
 test "a repeated packet is acknowledged again and stored once, as the numbers wrap around" {
-  var receiver = receiver_in_file()
+  var receiver = receiver_in_file(Settings { max_retries: 2 }, offer)
   expect receiver.hear(1, "F", "A") == ack(1)
   for count in 2..130 {
     expect receiver.hear(count % 64, "D", "x") == ack(count % 64, :store(['x']))
@@ -49,8 +110,7 @@ test "a repeated packet is acknowledged again and stored once, as the numbers wr
 }
 
 test "a finished receiver answers only a repeat of the last packet" {
-  var receiver = Receiver.new(Settings {})
-  _ = receiver.hear(0, "S", offer)
+  var receiver = receiver_after_offer(Settings {}, offer)
   expect receiver.hear(1, "B") == ack(1)
   expect receiver.hear(1, "B") == ack(1)
   expect receiver.handle(:timeout) == Step {} and receiver.cancel() == Step {}
@@ -58,8 +118,7 @@ test "a finished receiver answers only a repeat of the last packet" {
 }
 
 test "a finished receiver waits longer after a repeat or damage, but not an offer or an echo" {
-  var receiver = Receiver.new(Settings {})
-  _ = receiver.hear(0, "S", offer)
+  var receiver = receiver_after_offer(Settings {}, offer)
   _ = receiver.hear(1, "B")
   expect receiver.may_be_repeat(:damaged) and not receiver.may_be_repeat(:timeout)
   for line in [packet(1, "B"), packet(0, "S", offer), packet(1, "Y"), packet(0, "N")] {
@@ -69,7 +128,7 @@ test "a finished receiver waits longer after a repeat or damage, but not an offe
 }
 
 test "damage, silence and a packet out of order are asked for again" {
-  var receiver = receiver_in_file()
+  var receiver = receiver_in_file(Settings { max_retries: 2 }, offer)
   lines = [copy "noise".bytes, packet(3, "D", "x"), packet(2, "D", "x#"), packet(0, "S", offer)]
   event = each(Event.damaged, :timeout)
   at = each(0..4)
@@ -154,7 +213,7 @@ test "a file that the sender abandons is interrupted, and the batch goes on" {
 }
 
 test "a dead line interrupts the file, and a late ending doesn't complete it" {
-  var receiver = receiver_in_file()
+  var receiver = receiver_in_file(Settings { max_retries: 2 }, offer)
   for _ in 0..2 { expect receiver.handle(:timeout) == nak(2) }
   expect receiver.handle(:timeout)
     == Step { file: :interrupted, packet: packet(2, "E", "too many retries") }
@@ -169,9 +228,7 @@ test "a new name or the batch's end in the middle of a file interrupts it" {
 }
 
 test "data after a file's ending stops the transfer, though the file is complete" {
-  var receiver = Receiver.new(Settings {})
-  _ = receiver.hear(0, "S", "p! @-#Y1")
-  _ = receiver.hear(1, "F", "A")
+  var receiver = receiver_in_file()
   expect receiver.hear(2, "D", "one") == ack(2, :store("one".bytes))
   expect receiver.hear(3, "Z") == ack(3, :complete)
   expect receiver.hear(4, "D", "two") == Step { packet: packet(4, "E", "unexpected packet") }
@@ -191,9 +248,7 @@ test "canceling interrupts the file once, and tells the sender" {
 }
 
 test "a repeat of another length gets the receipt of what was stored" {
-  var receiver = Receiver.new(Settings { two_copies: :never })
-  _ = receiver.hear(0, "S", offer + "N1 !@")
-  _ = receiver.hear(1, "F", "A")
+  var receiver = receiver_in_file(never_twice, offer + "N1 !@", "~* @-#&1 !P")
   receipt = packet(2, "Y", "= $")
   expect receiver.hear(2, "D", "ab#M") == Step { file: :store("ab\r".bytes), packet: receipt }
   expect receiver.hear(2, "D", "a") == Step { packet: receipt }
@@ -207,7 +262,7 @@ test "an error message that wasn't escaped is kept as it came" {
 
 // This is a limit of Kermit's, which README.md describes.
 test "with no prefix for them, two eighth bits that the line strips pass the six-bit check" {
-  var receiver = receiver_in_file()
+  var receiver = receiver_in_file(Settings {}, offer)
   stripped = packet(2, "D", "caf\u{e9}").map(byte => byte % 128)
   expect receiver.handle(:packet(stripped)) == ack(2, :store("cafC)".bytes))
   expect receiver.hear(3, "Z") == ack(3, :complete)
@@ -237,25 +292,6 @@ test "eighth bits aren't at risk before there are terms" (settings: Settings) {
   expect not receiver.is_eighth_bit_at_risk()
 }
 
-const weak_offer = "p! @-#Y1"
-const crc_offer = "p! @-#Y3"
-const weak_answer = "~* @-#&1 !0"
-
-fn answered(field: Str) -> Step { Step { packet: packet(0, "Y", field) } }
-
-// Expects the first copy to get only a NAK, and returns the step for the second.
-fn Receiver.hear_twice(edit self, sequence: Int, kind: Str, field: Str = "") -> Step {
-  expect @hear(sequence, kind, field) == nak(sequence)
-  @hear(sequence, kind, field)
-}
-
-fn comparing_in_file(max_retries: Size) -> Receiver {
-  var receiver = Receiver.new(Settings { two_copies: :always, max_retries })
-  expect receiver.hear_twice(0, "S", weak_offer) == answered(weak_answer)
-  expect receiver.hear_twice(1, "F", "A") == ack(1, :open(['A']))
-  receiver
-}
-
 test "the echo of the answer gets no reply, uses no retry and isn't damage, whatever the check" {
   (field, check) = each(("~% @-#Y3", Check.crc16), ("~% @-#Y2", Check.sum12))
   var receiver = Receiver.new(Settings { max_retries: 0 })
@@ -267,12 +303,8 @@ test "the echo of the answer gets no reply, uses no retry and isn't damage, what
   expect receiver.handle(:packet(name)).file == :open(['A'])
 }
 
-fn with_crc(sequence: Sequence, kind: Kind, field: Str = "") -> List<u8> {
-  packets.write(Packet { sequence, kind, field: field.bytes }, 1, Format { check: :crc16 })
-}
-
 test "with always, each packet is taken on its second copy, and the first costs no retry" {
-  var receiver = comparing_in_file(0)
+  var receiver = receiver_in_file(Settings { ..always_twice, max_retries: 0 })
   expect receiver.hear_twice(2, "D", "one") == ack(2, :store("one".bytes))
   expect receiver.hear_twice(3, "Z") == ack(3, :complete)
   expect receiver.hear(4, "B") == nak(4) and receiver.status() == :needs_event
@@ -282,7 +314,7 @@ test "with always, each packet is taken on its second copy, and the first costs 
 }
 
 test "copies that never agree interrupt the file" {
-  var receiver = comparing_in_file(2)
+  var receiver = receiver_in_file(Settings { ..always_twice, max_retries: 2 })
   for field in ["a", "b", "c"] { expect receiver.hear(2, "D", field) == nak(2) }
   expect receiver.hear(2, "D", "d")
     == Step { file: :interrupted, packet: packet(2, "E", "too many retries") }
@@ -291,13 +323,13 @@ test "copies that never agree interrupt the file" {
 }
 
 test "a first copy restores no retry" {
-  var receiver = comparing_in_file(1)
+  var receiver = receiver_in_file(Settings { ..always_twice, max_retries: 1 })
   expect receiver.handle(:timeout) == nak(2) and receiver.hear(2, "D", "a") == nak(2)
   expect receiver.handle(:timeout).file == :interrupted
 }
 
 test "a damaged offer isn't agreed to, and the sender's error needs only one copy" {
-  var receiver = Receiver.new(Settings { two_copies: :always })
+  var receiver = Receiver.new(always_twice)
   expect receiver.hear(0, "S", each("p! @-fY1", "%")) == nak(0)
   expect receiver.hear_twice(0, "S", weak_offer) == answered(weak_answer)
   expect receiver.hear(0, "S", weak_offer) == answered(weak_answer)
@@ -309,8 +341,7 @@ test "a damaged offer isn't agreed to, and the sender's error needs only one cop
 }
 
 test "a repeat of the offer that passes its check as packet 1 is held, and gets NAK 0" {
-  var receiver = Receiver.new(Settings { two_copies: :always })
-  expect receiver.hear_twice(0, "S", weak_offer) == answered(weak_answer)
+  var receiver = receiver_after_offer(always_twice)
   damaged = packet(0, "S", weak_offer).replace(" S", "!R")
   expect damaged == packet(1, "R", weak_offer) and receiver.handle(:packet(damaged)) == nak(0)
   expect receiver.hear(0, "S", weak_offer) == answered(weak_answer)
@@ -318,7 +349,7 @@ test "a repeat of the offer that passes its check as packet 1 is held, and gets 
 }
 
 test "silence, damage, a repeat and a packet out of order leave the held copy in place" {
-  var receiver = comparing_in_file(9)
+  var receiver = receiver_in_file(Settings { ..always_twice, max_retries: 9 })
   expect receiver.hear(2, "D", "one") == nak(2)
   expect receiver.handle(:timeout) == nak(2) and receiver.handle(:damaged) == nak(2)
   expect receiver.hear(2, "D", "on#") == nak(2) and receiver.hear(3, "D", "two") == nak(2)
@@ -328,21 +359,20 @@ test "silence, damage, a repeat and a packet out of order leave the held copy in
 
 test "copies differ if their kinds or fields do, even where they stand for the same bytes" {
   (kind, field) = each(("Z", "a"), ("F", "a"), ("?", "a"), ("D", "#a"))
-  var receiver = comparing_in_file(1)
+  var receiver = receiver_in_file(Settings { ..always_twice, max_retries: 1 })
   expect receiver.hear(2, kind, field) == nak(2)
   expect receiver.hear_twice(2, "D", "a") == ack(2, :store(['a']))
 }
 
 test "a different offer needs its own two copies, and gets a NAK that its sender can read" {
-  var receiver = Receiver.new(Settings { two_copies: :always })
+  var receiver = Receiver.new(always_twice)
   _ = receiver.hear_twice(0, "S", each(weak_offer, crc_offer))
   expect receiver.hear(0, "S", offer) == nak(0) and receiver.timeout_seconds() == 1
   expect receiver.hear(0, "S", offer) == answered(weak_answer) and receiver.timeout_seconds() == 8
 }
 
 test "a confirmation needs two copies, so one that's damaged doesn't stop the transfer" {
-  var receiver = Receiver.new(Settings { two_copies: :always })
-  _ = receiver.hear_twice(0, "S", weak_offer + " !0")
+  var receiver = receiver_after_offer(always_twice, weak_offer + " !0")
   confirmed = Step { packet: packet(1, "Y", "#& #& Y1p  N") }
   expect receiver.hear(1, "P", "f& #& Y1p  N") == nak(1)
   expect receiver.hear_twice(1, "P", "#& #& Y1p  N") == confirmed
@@ -366,38 +396,27 @@ test "under the CRC, only the offer needs two copies, and only with always" {
 }
 
 test "one copy of another offer changes no terms, and a name after it needs its own two copies" {
-  var receiver = Receiver.new(Settings { two_copies: :always })
-  _ = receiver.hear_twice(0, "S", weak_offer)
+  var receiver = receiver_after_offer(always_twice)
   expect receiver.hear(0, "S", each("H( @-#Y3", "%")) == nak(0)
   expect receiver.hear_twice(1, "F", "#I") == ack(1, :open(['\t']))
 }
 
-test "a name stops the transfer if the latest offer came once, and has other prefixes" {
-  (first, second) =
-    each(("p! @-#N1", "p! @-#&1"), ("p! @-#Y1~", weak_offer), (weak_offer, "p! @-fY1"))
+test "a lone offer with other prefixes stops the first name, unless the first offer returns" {
+  (eighth_bit, first, answer, lone) = each(
+    (EighthBit.required, weak_offer, weak_answer, "p! @-!Y1"),
+    (EighthBit.if_asked, weak_offer, "~* @-#Y1 !0", "p! @-fY1"),
+    (EighthBit.if_asked, "p! @-#N1", "~* @-#Y1 !0", "p! @-#&1"),
+    (EighthBit.if_asked, "p! @-#Y1~", "~* @-#Y1~!0", weak_offer),
+  )
 
-  var receiver = Receiver.new(Settings { two_copies: :always, eighth_bit: :if_asked })
-  _ = receiver.hear_twice(0, "S", first)
-  expect receiver.hear(0, "S", second) == nak(0)
-
-  is_first_repeated = each(false, true)
-  if is_first_repeated { _ = receiver.hear(0, "S", first) }
-  step = receiver.hear_twice(1, "F", "A")
-  if is_first_repeated {
-    expect step == ack(1, :open(['A']))
-  } else {
-    expect step.file == :nothing and receiver.status() == :stopped(:changed_offer)
-  }
-}
-
-test "a lone offer with another control prefix stops at the first name, unless the first returns" {
-  var receiver = Receiver.new(Settings { two_copies: :always })
-  expect receiver.hear_twice(0, "S", weak_offer) == answered(weak_answer)
-  expect receiver.hear(0, "S", "p! @-!Y1") == nak(0)
+  two_copies = each(TwoCopies.always, :auto)
+  var receiver = receiver_after_offer(Settings { two_copies, eighth_bit }, first, answer)
+  if two_copies is :auto { _ = receiver.handle(:damaged) }
+  expect receiver.hear(0, "S", lone) == nak(0)
 
   is_first_repeated = each(false, true)
   if is_first_repeated {
-    expect receiver.hear(0, "S", weak_offer) == answered(weak_answer)
+    expect receiver.hear(0, "S", first) == answered(answer)
     expect receiver.hear_twice(1, "F", "A") == ack(1, :open(['A']))
   } else {
     expect receiver.hear_twice(1, "F", "A")
@@ -406,18 +425,8 @@ test "a lone offer with another control prefix stops at the first name, unless t
   }
 }
 
-test "after damage, a lone offer with another control prefix stops a default receiver too" {
-  var receiver = Receiver.new(Settings {})
-  _ = receiver.hear(0, "S", weak_offer)
-  _ = receiver.handle(:damaged)
-  expect receiver.hear(0, "S", "p! @-!Y1") == nak(0)
-  expect receiver.hear_twice(1, "F", "A").file == :nothing
-  expect receiver.status() == :stopped(:changed_offer)
-}
-
 test "a lone offer with another control prefix stops nothing if the ends then confirm" {
-  var receiver = Receiver.new(Settings { two_copies: :always })
-  expect receiver.hear_twice(0, "S", "pz @-#Y1 !0") == answered(weak_answer)
+  var receiver = receiver_after_offer(always_twice, "pz @-#Y1 !0")
   expect receiver.hear(0, "S", "pz @-!Y1 !0") == nak(0)
   expect receiver.hear_twice(1, "P", "#& #& Y1p  N")
     == Step { packet: packet(1, "Y", "#& #& Y1p  N") }
@@ -426,8 +435,7 @@ test "a lone offer with another control prefix stops nothing if the ends then co
 }
 
 test "as packet 1, a held end of the batch gets NAK 1, and held data gets NAK 0" {
-  var receiver = Receiver.new(Settings { two_copies: :always })
-  expect receiver.hear_twice(0, "S", "pz @-#Y1") == answered(weak_answer)
+  var receiver = receiver_after_offer(always_twice, "pz @-#Y1")
 
   var misled = copy receiver
   expect receiver.hear_twice(1, "B") == ack(1) and receiver.status() == :finished
@@ -436,12 +444,8 @@ test "as packet 1, a held end of the batch gets NAK 1, and held data gets NAK 0"
   expect misled.status() == :stopped(:unexpected_packet)
 }
 
-// Its check is that of the data "two".
-const failing_packet = packet(3, "D", "two").replace("two", "twp")
-
 test "by default, damage makes packets need two copies, which catches what the check misses" {
-  var receiver = Receiver.new(Settings {})
-  expect receiver.hear(0, "S", weak_offer) == answered(weak_answer)
+  var receiver = receiver_after_offer()
   expect receiver.handle(:timeout) == nak(0) and receiver.hear(1, "F", "A") == ack(1, :open(['A']))
   expect receiver.handle(:timeout) == nak(2)
   expect receiver.hear(2, "D", "one") == ack(2, :store("one".bytes))
@@ -459,9 +463,7 @@ test "by default, damage makes packets need two copies, which catches what the c
 }
 
 test "with never, damage is only counted" {
-  var receiver = Receiver.new(Settings { two_copies: :never })
-  _ = receiver.hear(0, "S", weak_offer)
-  _ = receiver.hear(1, "F", "A")
+  var receiver = receiver_in_file(never_twice)
   _ = receiver.hear(2, "D", "one")
   expect receiver.handle(:packet(failing_packet)) == nak(3) and not receiver.needs_two_copies()
   expect receiver.hear(3, "D", "uvo") == ack(3, :store("uvo".bytes))
@@ -488,16 +490,14 @@ test "the 100 packets after the latest damage need two copies, unless it came be
 }
 
 test "after damage, a default receiver needs two copies of a different offer, but not of a repeat" {
-  var receiver = Receiver.new(Settings {})
-  _ = receiver.hear(0, "S", weak_offer)
+  var receiver = receiver_after_offer()
   expect receiver.handle(:damaged) == nak(0)
   expect receiver.hear(0, "S", weak_offer) == answered(weak_answer)
   expect receiver.hear_twice(0, "S", offer) == answered(weak_answer)
 }
 
 test "the counts are those of one file, and last until the next is opened" {
-  var receiver = Receiver.new(Settings { two_copies: :never })
-  _ = receiver.hear(0, "S", weak_offer)
+  var receiver = receiver_after_offer(never_twice)
   _ = receiver.handle(:damaged)
   expect receiver.file_counts() == FileCounts { damaged: 0, taken_on_one_copy: 0 }
 
@@ -511,30 +511,9 @@ test "the counts are those of one file, and last until the next is opened" {
   expect receiver.file_counts() == FileCounts { damaged: 0, taken_on_one_copy: 1 }
 }
 
-fn declined(sequence: Int, take file: FileAction = :nothing) -> Step {
-  Step { file, packet: packet(sequence, "Y", "X") }
-}
-
-// A default receiver that has opened A and stored "one".
-fn receiver_with_data() -> Receiver {
-  var receiver = Receiver.new(Settings {})
-  expect receiver.hear(0, "S", weak_offer) == answered(weak_answer)
-  expect receiver.hear(1, "F", "A") == ack(1, :open(['A']))
-  expect receiver.hear(2, "D", "one") == ack(2, :store("one".bytes))
-  receiver
-}
-
-// Expects the file B, and then the batch's end, to be received as usual.
-fn Receiver.hear_last_file(edit self, first: Int) {
-  expect @hear(first, "F", "B") == ack(first, :open(['B']))
-  expect @hear(first + 1, "D", "b") == ack(first + 1, :store(['b']))
-  expect @hear(first + 2, "Z") == ack(first + 2, :complete)
-  expect @hear(first + 3, "B") == ack(first + 3) and @status() == :finished
-}
-
 test "a file that's skipped, once or again, has its data declined, and the batch goes on" {
-  var receiver = receiver_with_data()
-  for _ in 0..each(1, 2) { receiver.skip_file() }
+  var receiver = receiver_after_skip()
+  if each(false, true) { receiver.skip_file() }
   expect receiver.hear(3, "D", "two") == declined(3)
   expect receiver.hear(3, "D", "two") == declined(3)
   expect receiver.hear(4, "Z", "D") == ack(4, :interrupted)
@@ -556,14 +535,13 @@ test "skipping with no file open does nothing" {
 }
 
 test "a repeat of what was stored before a skip gets the same answer as before" {
-  var receiver = receiver_with_data()
-  receiver.skip_file()
+  var receiver = receiver_after_skip()
   expect receiver.hear(2, "D", "one") == ack(2)
   expect receiver.hear(3, "D", "two") == declined(3)
 }
 
 test "with always, a skipped file's data is declined on its second copy" {
-  var receiver = comparing_in_file(0)
+  var receiver = receiver_in_file(Settings { ..always_twice, max_retries: 0 })
   is_skipped_between_copies = each(false, true)
   if not is_skipped_between_copies { receiver.skip_file() }
   expect receiver.hear(2, "D", "one") == nak(2)
@@ -573,16 +551,13 @@ test "with always, a skipped file's data is declined on its second copy" {
 }
 
 test "declined data gets just an X, even where receipts were agreed" {
-  var receiver = Receiver.new(Settings { two_copies: :never })
-  _ = receiver.hear(0, "S", offer + "N1 !@")
-  _ = receiver.hear(1, "F", "A")
+  var receiver = receiver_in_file(never_twice, offer + "N1 !@", "~* @-#&1 !P")
   receiver.skip_file()
   expect receiver.hear(2, "D", "ab#M") == declined(2) and receiver.hear(2, "D", "a") == declined(2)
 }
 
 test "a sender that ignores the X can't complete the file, and is told so" {
-  var receiver = receiver_with_data()
-  receiver.skip_file()
+  var receiver = receiver_after_skip()
   for sequence in 3..6 {
     expect receiver.hear(sequence, "D", "two") == declined(sequence)
   }
@@ -595,15 +570,13 @@ test "a sender that ignores the X can't complete the file, and is told so" {
 
 test "a file that's skipped after its last data ends as it would have" {
   (field, outcome) = each(("", FileAction.complete), ("D", FileAction.interrupted))
-  var receiver = receiver_with_data()
-  receiver.skip_file()
+  var receiver = receiver_after_skip()
   expect receiver.hear(3, "Z", field) == ack(3, outcome)
   receiver.hear_last_file(4)
 }
 
 test "a skipped file's damage and packets are counted, and a stop interrupts it" {
-  var receiver = receiver_with_data()
-  receiver.skip_file()
+  var receiver = receiver_after_skip()
   expect receiver.hear(3, "D", "two") == declined(3)
   expect receiver.hear(4, "D", "x#") == nak(4) and receiver.needs_two_copies()
   expect receiver.cancel() == Step { file: :interrupted, packet: packet(4, "E", "canceled") }

@@ -80,6 +80,8 @@ fn receiver_after_skip() -> Receiver {
   receiver
 }
 
+// ---- A batch and its files ----
+
 test "a batch is received from an old machine" {
   var receiver = Receiver.new(Settings {})
   expect receiver.timeout_seconds() == 10
@@ -109,48 +111,25 @@ test "a repeated packet is acknowledged again and stored once, as the numbers wr
   expect receiver.hear(2, "Z") == ack(2)
 }
 
-test "a finished receiver answers only a repeat of the last packet" {
-  var receiver = receiver_after_offer(Settings {}, offer)
-  expect receiver.hear(1, "B") == ack(1)
-  expect receiver.hear(1, "B") == ack(1)
-  expect receiver.handle(:timeout) == Step {} and receiver.cancel() == Step {}
-  expect receiver.hear(2, "F", "A") == Step {} and receiver.status() == :finished
+test "a repeat of another length gets the receipt of what was stored" {
+  var receiver = receiver_in_file(never_twice, offer + "N1 !@", "~* @-#&1 !P")
+  receipt = packet(2, "Y", "= $")
+  expect receiver.hear(2, "D", "ab#M") == Step { file: :store("ab\r".bytes), packet: receipt }
+  expect receiver.hear(2, "D", "a") == Step { packet: receipt }
 }
 
-test "a finished receiver waits longer after a repeat or damage, but not an offer or an echo" {
-  var receiver = receiver_after_offer(Settings {}, offer)
-  _ = receiver.hear(1, "B")
-  expect receiver.may_be_repeat(:damaged) and not receiver.may_be_repeat(:timeout)
-  for line in [packet(1, "B"), packet(0, "S", offer), packet(1, "Y"), packet(0, "N")] {
-    arrived = if each(false, true) { line } else { line[..line.size - 2] }
-    expect receiver.may_be_repeat(:packet(arrived)) == (line == packet(1, "B"))
-  }
+test "a file that the sender abandons is interrupted, and the batch goes on" {
+  var receiver = receiver_in_file()
+  expect receiver.hear(2, "Z", each("D", "?")) == ack(2, :interrupted)
+  expect receiver.hear(3, "F", "B") == ack(3, :open(['B']))
 }
 
-test "damage, silence and a packet out of order are asked for again" {
-  var receiver = receiver_in_file(Settings { max_retries: 2 }, offer)
-  lines = [copy "noise".bytes, packet(3, "D", "x"), packet(2, "D", "x#"), packet(0, "S", offer)]
-  event = each(Event.damaged, :timeout)
-  at = each(0..4)
-  expect receiver.handle(event) == nak(2)
-  expect receiver.handle(:packet(lines[at])) == nak(2)
-
-  is_damage = event is :damaged or at is 0 | 2
-  expect receiver.needs_two_copies() == is_damage
-  if is_damage { expect receiver.hear(2, "D", "x") == nak(2) }
-  expect receiver.hear(2, "D", "x") == ack(2, :store(['x']))
-  expect receiver.handle(:timeout) == nak(3)
-}
+// ---- Offers ----
 
 test "what's left of an earlier transfer doesn't start one" {
   var receiver = Receiver.new(Settings {})
   expect receiver.hear(each(0, 63), "D", "x") == nak(0)
   expect receiver.hear(5, "S", offer) == nak(0)
-}
-
-test "an echo of the receiver's own packet is ignored" {
-  var receiver = receiver_in_file()
-  expect receiver.hear(1, each("Y", "N")) == Step {}
 }
 
 test "a sender that restarts with another offer gets new terms" {
@@ -185,6 +164,14 @@ test "an offer of long packets is taken up only on request" {
   expect receiver.hear(0, "S", "~% @-#Y3~\"!*R").packet == packet(0, "Y", field)
 }
 
+test "an unusable offer stops the transfer" {
+  var receiver = Receiver.new(Settings {})
+  expect receiver.hear(0, "S", "%") == Step { packet: packet(0, "E", "unusable offer") }
+  expect receiver.status() == :stopped(:unusable_offer)
+}
+
+// ---- Confirming ----
+
 test "a confirmation that's left out, or that wasn't agreed, stops the transfer" {
   (capabilities, kind, field) = each(("!0", "F", "A"), ("!0", "B", ""), ("", "P", "#& #& Y1H  N"))
   var receiver = Receiver.new(Settings {})
@@ -200,17 +187,50 @@ test "confirmation is left out of the answer if it's turned off, or would crowd 
   expect receiver.hear(0, "S", length + "* @-#Y1 \"!*R").packet == packet(0, "Y", "~* @-#&1 \"!*R")
 }
 
-test "an unusable offer stops the transfer" {
-  var receiver = Receiver.new(Settings {})
-  expect receiver.hear(0, "S", "%") == Step { packet: packet(0, "E", "unusable offer") }
-  expect receiver.status() == :stopped(:unusable_offer)
+test "a confirmation needs two copies, so one that's damaged doesn't stop the transfer" {
+  var receiver = receiver_after_offer(always_twice, weak_offer + " !0")
+  confirmed = Step { packet: packet(1, "Y", "#& #& Y1p  N") }
+  expect receiver.hear(1, "P", "f& #& Y1p  N") == nak(1)
+  expect receiver.hear_twice(1, "P", "#& #& Y1p  N") == confirmed
+  expect receiver.hear(1, "P", "#& #& Y1p  N") == confirmed
+  _ = receiver.hear_twice(1, "P", "f& #& Y1p  N")
+  expect receiver.status() == :stopped(:mismatched_terms)
 }
 
-test "a file that the sender abandons is interrupted, and the batch goes on" {
-  var receiver = receiver_in_file()
-  expect receiver.hear(2, "Z", each("D", "?")) == ack(2, :interrupted)
-  expect receiver.hear(3, "F", "B") == ack(3, :open(['B']))
+// ---- Errors and echoes ----
+
+test "damage, silence and a packet out of order are asked for again" {
+  var receiver = receiver_in_file(Settings { max_retries: 2 }, offer)
+  lines = [copy "noise".bytes, packet(3, "D", "x"), packet(2, "D", "x#"), packet(0, "S", offer)]
+  event = each(Event.damaged, :timeout)
+  at = each(0..4)
+  expect receiver.handle(event) == nak(2)
+  expect receiver.handle(:packet(lines[at])) == nak(2)
+
+  is_damage = event is :damaged or at is 0 | 2
+  expect receiver.needs_two_copies() == is_damage
+  if is_damage { expect receiver.hear(2, "D", "x") == nak(2) }
+  expect receiver.hear(2, "D", "x") == ack(2, :store(['x']))
+  expect receiver.handle(:timeout) == nak(3)
 }
+
+test "an echo of the receiver's own packet is ignored" {
+  var receiver = receiver_in_file()
+  expect receiver.hear(1, each("Y", "N")) == Step {}
+}
+
+test "the echo of the answer gets no reply, uses no retry and isn't damage, whatever the check" {
+  (field, check) = each(("~% @-#Y3", Check.crc16), ("~% @-#Y2", Check.sum12))
+  var receiver = Receiver.new(Settings { max_retries: 0 })
+  echo = receiver.hear(0, "S", field).packet
+  expect receiver.handle(:packet(echo)) == Step {}
+  expect receiver.status() == :needs_event and not receiver.needs_two_copies()
+
+  name = packets.write(Packet { sequence: 1, kind: :file_name, field: ['A'] }, 1, Format { check })
+  expect receiver.handle(:packet(name)).file == :open(['A'])
+}
+
+// ---- Stops ----
 
 test "a dead line interrupts the file, and a late ending doesn't complete it" {
   var receiver = receiver_in_file(Settings { max_retries: 2 }, offer)
@@ -241,24 +261,39 @@ test "the sender's error interrupts the file, and its message is made safe to pr
   expect receiver.status() == :stopped(:other_end("disk?error"))
 }
 
+test "an error message that wasn't escaped is kept as it came" {
+  var receiver = receiver_in_file()
+  _ = receiver.hear(2, "E", "bad block #")
+  expect receiver.status() == :stopped(:other_end("bad block #"))
+}
+
 test "canceling interrupts the file once, and tells the sender" {
   var receiver = receiver_in_file()
   expect receiver.cancel() == Step { file: :interrupted, packet: packet(2, "E", "canceled") }
   expect receiver.cancel() == Step {}
 }
 
-test "a repeat of another length gets the receipt of what was stored" {
-  var receiver = receiver_in_file(never_twice, offer + "N1 !@", "~* @-#&1 !P")
-  receipt = packet(2, "Y", "= $")
-  expect receiver.hear(2, "D", "ab#M") == Step { file: :store("ab\r".bytes), packet: receipt }
-  expect receiver.hear(2, "D", "a") == Step { packet: receipt }
+// ---- A finished receiver ----
+
+test "a finished receiver answers only a repeat of the last packet" {
+  var receiver = receiver_after_offer(Settings {}, offer)
+  expect receiver.hear(1, "B") == ack(1)
+  expect receiver.hear(1, "B") == ack(1)
+  expect receiver.handle(:timeout) == Step {} and receiver.cancel() == Step {}
+  expect receiver.hear(2, "F", "A") == Step {} and receiver.status() == :finished
 }
 
-test "an error message that wasn't escaped is kept as it came" {
-  var receiver = receiver_in_file()
-  _ = receiver.hear(2, "E", "bad block #")
-  expect receiver.status() == :stopped(:other_end("bad block #"))
+test "a finished receiver waits longer after a repeat or damage, but not an offer or an echo" {
+  var receiver = receiver_after_offer(Settings {}, offer)
+  _ = receiver.hear(1, "B")
+  expect receiver.may_be_repeat(:damaged) and not receiver.may_be_repeat(:timeout)
+  for line in [packet(1, "B"), packet(0, "S", offer), packet(1, "Y"), packet(0, "N")] {
+    arrived = if each(false, true) { line } else { line[..line.size - 2] }
+    expect receiver.may_be_repeat(:packet(arrived)) == (line == packet(1, "B"))
+  }
 }
+
+// ---- Eighth bits ----
 
 // This is a limit of Kermit's, which README.md describes.
 test "with no prefix for them, two eighth bits that the line strips pass the six-bit check" {
@@ -292,16 +327,7 @@ test "eighth bits aren't at risk before there are terms" (settings: Settings) {
   expect not receiver.is_eighth_bit_at_risk()
 }
 
-test "the echo of the answer gets no reply, uses no retry and isn't damage, whatever the check" {
-  (field, check) = each(("~% @-#Y3", Check.crc16), ("~% @-#Y2", Check.sum12))
-  var receiver = Receiver.new(Settings { max_retries: 0 })
-  echo = receiver.hear(0, "S", field).packet
-  expect receiver.handle(:packet(echo)) == Step {}
-  expect receiver.status() == :needs_event and not receiver.needs_two_copies()
-
-  name = packets.write(Packet { sequence: 1, kind: :file_name, field: ['A'] }, 1, Format { check })
-  expect receiver.handle(:packet(name)).file == :open(['A'])
-}
+// ---- When two copies are needed ----
 
 test "with always, each packet is taken on its second copy, and the first costs no retry" {
   var receiver = receiver_in_file(Settings { ..always_twice, max_retries: 0 })
@@ -312,6 +338,57 @@ test "with always, each packet is taken on its second copy, and the first costs 
   expect not receiver.needs_two_copies() and receiver.hear(5, "F", "B") == Step {}
   expect receiver.file_counts() == FileCounts { damaged: 0, taken_on_one_copy: 0 }
 }
+
+test "by default, damage makes packets need two copies, which catches what the check misses" {
+  var receiver = receiver_after_offer()
+  expect receiver.handle(:timeout) == nak(0) and receiver.hear(1, "F", "A") == ack(1, :open(['A']))
+  expect receiver.handle(:timeout) == nak(2)
+  expect receiver.hear(2, "D", "one") == ack(2, :store("one".bytes))
+  expect not receiver.needs_two_copies()
+
+  expect receiver.handle(:packet(failing_packet)) == nak(3) and receiver.needs_two_copies()
+  expect packet(3, "D", "uvo") == packet(3, "D", "two").replace("two", "uvo")
+  expect receiver.hear(3, "D", "uvo") == nak(3) and receiver.hear(3, "D", "two") == nak(3)
+  expect receiver.handle(:timeout) == nak(3)
+  expect receiver.hear(3, "D", "two") == ack(3, :store("two".bytes))
+  expect receiver.hear(3, "D", "two") == ack(3)
+  expect receiver.hear_twice(4, "Z") == ack(4, :complete)
+  expect receiver.hear_twice(5, "B") == ack(5) and receiver.status() == :finished
+  expect receiver.file_counts() == FileCounts { damaged: 2, taken_on_one_copy: 2 }
+}
+
+test "the 100 packets after the latest damage need two copies, unless it came before the offer" {
+  (damaged_after, last_doubled) = each((0, 100), (60, 160))
+  var receiver = Receiver.new(Settings {})
+  expect receiver.handle(:damaged) == nak(0)
+  expect receiver.hear(0, "S", weak_offer) == answered(weak_answer)
+  expect receiver.hear(1, "F", "A") == ack(1, :open(['A']))
+  expect receiver.handle(:damaged) == nak(2)
+  for count in 1..=last_doubled + 1 {
+    sequence = (count + 1) % 64
+    expect receiver.needs_two_copies() == (count <= last_doubled)
+    if count <= last_doubled { expect receiver.hear(sequence, "D", "x") == nak(sequence) }
+    expect receiver.hear(sequence, "D", "x") == ack(sequence, :store(['x']))
+    expect receiver.hear(sequence, "D", "x") == ack(sequence)
+    if count == damaged_after { _ = receiver.handle(:damaged) }
+  }
+}
+
+test "under the CRC, only the offer needs two copies, and only with always" {
+  two_copies = each(TwoCopies.all)
+  var receiver = Receiver.new(Settings { two_copies })
+  expect receiver.needs_two_copies() == (two_copies is :always)
+  if two_copies is :always { expect receiver.hear(0, "S", crc_offer) == nak(0) }
+  expect receiver.hear(0, "S", crc_offer) == answered("~* @-#&3 !0")
+  expect receiver.handle(:damaged).packet == with_crc(0, :nak) and not receiver.needs_two_copies()
+  expect receiver.handle(:packet(with_crc(1, :file_name, "A"))).file == :open(['A'])
+  expect receiver.handle(:damaged).packet == with_crc(2, :nak) and not receiver.needs_two_copies()
+  expect receiver.handle(:packet(with_crc(2, :file_data, "a"))).file == :store(['a'])
+  expect receiver.handle(:packet(with_crc(3, :end_of_file))).file == :complete
+  expect receiver.file_counts() == FileCounts { damaged: 1, taken_on_one_copy: 0 }
+}
+
+// ---- The held copy ----
 
 test "copies that never agree interrupt the file" {
   var receiver = receiver_in_file(Settings { ..always_twice, max_retries: 2 })
@@ -326,26 +403,6 @@ test "a first copy restores no retry" {
   var receiver = receiver_in_file(Settings { ..always_twice, max_retries: 1 })
   expect receiver.handle(:timeout) == nak(2) and receiver.hear(2, "D", "a") == nak(2)
   expect receiver.handle(:timeout).file == :interrupted
-}
-
-test "a damaged offer isn't agreed to, and the sender's error needs only one copy" {
-  var receiver = Receiver.new(always_twice)
-  expect receiver.hear(0, "S", each("p! @-fY1", "%")) == nak(0)
-  expect receiver.hear_twice(0, "S", weak_offer) == answered(weak_answer)
-  expect receiver.hear(0, "S", weak_offer) == answered(weak_answer)
-  expect receiver.hear_twice(1, "F", "A") == ack(1, :open(['A']))
-  expect receiver.hear_twice(2, "D", "#I") == ack(2, :store(['\t']))
-  expect receiver.hear(3, "Z") == nak(3)
-  expect receiver.hear(3, "E", "disk") == Step { file: :interrupted }
-  expect receiver.status() == :stopped(:other_end("disk"))
-}
-
-test "a repeat of the offer that passes its check as packet 1 is held, and gets NAK 0" {
-  var receiver = receiver_after_offer(always_twice)
-  damaged = packet(0, "S", weak_offer).replace(" S", "!R")
-  expect damaged == packet(1, "R", weak_offer) and receiver.handle(:packet(damaged)) == nak(0)
-  expect receiver.hear(0, "S", weak_offer) == answered(weak_answer)
-  expect receiver.hear_twice(1, "F", "A") == ack(1, :open(['A']))
 }
 
 test "silence, damage, a repeat and a packet out of order leave the held copy in place" {
@@ -364,6 +421,38 @@ test "copies differ if their kinds or fields do, even where they stand for the s
   expect receiver.hear_twice(2, "D", "a") == ack(2, :store(['a']))
 }
 
+test "a repeat of the offer that passes its check as packet 1 is held, and gets NAK 0" {
+  var receiver = receiver_after_offer(always_twice)
+  damaged = packet(0, "S", weak_offer).replace(" S", "!R")
+  expect damaged == packet(1, "R", weak_offer) and receiver.handle(:packet(damaged)) == nak(0)
+  expect receiver.hear(0, "S", weak_offer) == answered(weak_answer)
+  expect receiver.hear_twice(1, "F", "A") == ack(1, :open(['A']))
+}
+
+test "as packet 1, a held end of the batch gets NAK 1, and held data gets NAK 0" {
+  var receiver = receiver_after_offer(always_twice, "pz @-#Y1")
+
+  var misled = copy receiver
+  expect receiver.hear_twice(1, "B") == ack(1) and receiver.status() == :finished
+  expect misled.hear(1, "D", "x") == nak(0)
+  expect misled.hear(1, "D", "x") == Step { packet: packet(1, "E", "unexpected packet") }
+  expect misled.status() == :stopped(:unexpected_packet)
+}
+
+// ---- Offers that need two copies ----
+
+test "a damaged offer isn't agreed to, and the sender's error needs only one copy" {
+  var receiver = Receiver.new(always_twice)
+  expect receiver.hear(0, "S", each("p! @-fY1", "%")) == nak(0)
+  expect receiver.hear_twice(0, "S", weak_offer) == answered(weak_answer)
+  expect receiver.hear(0, "S", weak_offer) == answered(weak_answer)
+  expect receiver.hear_twice(1, "F", "A") == ack(1, :open(['A']))
+  expect receiver.hear_twice(2, "D", "#I") == ack(2, :store(['\t']))
+  expect receiver.hear(3, "Z") == nak(3)
+  expect receiver.hear(3, "E", "disk") == Step { file: :interrupted }
+  expect receiver.status() == :stopped(:other_end("disk"))
+}
+
 test "a different offer needs its own two copies, and gets a NAK that its sender can read" {
   var receiver = Receiver.new(always_twice)
   _ = receiver.hear_twice(0, "S", each(weak_offer, crc_offer))
@@ -371,28 +460,11 @@ test "a different offer needs its own two copies, and gets a NAK that its sender
   expect receiver.hear(0, "S", offer) == answered(weak_answer) and receiver.timeout_seconds() == 8
 }
 
-test "a confirmation needs two copies, so one that's damaged doesn't stop the transfer" {
-  var receiver = receiver_after_offer(always_twice, weak_offer + " !0")
-  confirmed = Step { packet: packet(1, "Y", "#& #& Y1p  N") }
-  expect receiver.hear(1, "P", "f& #& Y1p  N") == nak(1)
-  expect receiver.hear_twice(1, "P", "#& #& Y1p  N") == confirmed
-  expect receiver.hear(1, "P", "#& #& Y1p  N") == confirmed
-  _ = receiver.hear_twice(1, "P", "f& #& Y1p  N")
-  expect receiver.status() == :stopped(:mismatched_terms)
-}
-
-test "under the CRC, only the offer needs two copies, and only with always" {
-  two_copies = each(TwoCopies.all)
-  var receiver = Receiver.new(Settings { two_copies })
-  expect receiver.needs_two_copies() == (two_copies is :always)
-  if two_copies is :always { expect receiver.hear(0, "S", crc_offer) == nak(0) }
-  expect receiver.hear(0, "S", crc_offer) == answered("~* @-#&3 !0")
-  expect receiver.handle(:damaged).packet == with_crc(0, :nak) and not receiver.needs_two_copies()
-  expect receiver.handle(:packet(with_crc(1, :file_name, "A"))).file == :open(['A'])
-  expect receiver.handle(:damaged).packet == with_crc(2, :nak) and not receiver.needs_two_copies()
-  expect receiver.handle(:packet(with_crc(2, :file_data, "a"))).file == :store(['a'])
-  expect receiver.handle(:packet(with_crc(3, :end_of_file))).file == :complete
-  expect receiver.file_counts() == FileCounts { damaged: 1, taken_on_one_copy: 0 }
+test "after damage, a default receiver needs two copies of a different offer, but not of a repeat" {
+  var receiver = receiver_after_offer()
+  expect receiver.handle(:damaged) == nak(0)
+  expect receiver.hear(0, "S", weak_offer) == answered(weak_answer)
+  expect receiver.hear_twice(0, "S", offer) == answered(weak_answer)
 }
 
 test "one copy of another offer changes no terms, and a name after it needs its own two copies" {
@@ -434,33 +506,7 @@ test "a lone offer with another control prefix stops nothing if the ends then co
   expect receiver.status() == :needs_event
 }
 
-test "as packet 1, a held end of the batch gets NAK 1, and held data gets NAK 0" {
-  var receiver = receiver_after_offer(always_twice, "pz @-#Y1")
-
-  var misled = copy receiver
-  expect receiver.hear_twice(1, "B") == ack(1) and receiver.status() == :finished
-  expect misled.hear(1, "D", "x") == nak(0)
-  expect misled.hear(1, "D", "x") == Step { packet: packet(1, "E", "unexpected packet") }
-  expect misled.status() == :stopped(:unexpected_packet)
-}
-
-test "by default, damage makes packets need two copies, which catches what the check misses" {
-  var receiver = receiver_after_offer()
-  expect receiver.handle(:timeout) == nak(0) and receiver.hear(1, "F", "A") == ack(1, :open(['A']))
-  expect receiver.handle(:timeout) == nak(2)
-  expect receiver.hear(2, "D", "one") == ack(2, :store("one".bytes))
-  expect not receiver.needs_two_copies()
-
-  expect receiver.handle(:packet(failing_packet)) == nak(3) and receiver.needs_two_copies()
-  expect packet(3, "D", "uvo") == packet(3, "D", "two").replace("two", "uvo")
-  expect receiver.hear(3, "D", "uvo") == nak(3) and receiver.hear(3, "D", "two") == nak(3)
-  expect receiver.handle(:timeout) == nak(3)
-  expect receiver.hear(3, "D", "two") == ack(3, :store("two".bytes))
-  expect receiver.hear(3, "D", "two") == ack(3)
-  expect receiver.hear_twice(4, "Z") == ack(4, :complete)
-  expect receiver.hear_twice(5, "B") == ack(5) and receiver.status() == :finished
-  expect receiver.file_counts() == FileCounts { damaged: 2, taken_on_one_copy: 2 }
-}
+// ---- A file's counts ----
 
 test "with never, damage is only counted" {
   var receiver = receiver_in_file(never_twice)
@@ -470,30 +516,6 @@ test "with never, damage is only counted" {
   for _ in 0..3 { expect receiver.hear(3, "D", "two") == ack(3) }
   expect receiver.hear(4, "Z") == ack(4, :complete)
   expect receiver.file_counts() == FileCounts { damaged: 1, taken_on_one_copy: 4 }
-}
-
-test "the 100 packets after the latest damage need two copies, unless it came before the offer" {
-  (damaged_after, last_doubled) = each((0, 100), (60, 160))
-  var receiver = Receiver.new(Settings {})
-  expect receiver.handle(:damaged) == nak(0)
-  expect receiver.hear(0, "S", weak_offer) == answered(weak_answer)
-  expect receiver.hear(1, "F", "A") == ack(1, :open(['A']))
-  expect receiver.handle(:damaged) == nak(2)
-  for count in 1..=last_doubled + 1 {
-    sequence = (count + 1) % 64
-    expect receiver.needs_two_copies() == (count <= last_doubled)
-    if count <= last_doubled { expect receiver.hear(sequence, "D", "x") == nak(sequence) }
-    expect receiver.hear(sequence, "D", "x") == ack(sequence, :store(['x']))
-    expect receiver.hear(sequence, "D", "x") == ack(sequence)
-    if count == damaged_after { _ = receiver.handle(:damaged) }
-  }
-}
-
-test "after damage, a default receiver needs two copies of a different offer, but not of a repeat" {
-  var receiver = receiver_after_offer()
-  expect receiver.handle(:damaged) == nak(0)
-  expect receiver.hear(0, "S", weak_offer) == answered(weak_answer)
-  expect receiver.hear_twice(0, "S", offer) == answered(weak_answer)
 }
 
 test "the counts are those of one file, and last until the next is opened" {
@@ -510,6 +532,8 @@ test "the counts are those of one file, and last until the next is opened" {
   _ = receiver.hear(3, "F", "B")
   expect receiver.file_counts() == FileCounts { damaged: 0, taken_on_one_copy: 1 }
 }
+
+// ---- Skipping ----
 
 test "a file that's skipped, once or again, has its data declined, and the batch goes on" {
   var receiver = receiver_after_skip()

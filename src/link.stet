@@ -11,7 +11,7 @@ pub type Link { pub readonly settings: Settings, pub terms: Terms, errors_in_a_r
 // Until the other end has made its offer, it's taken to need what this one does, and is sent
 // nothing longer than an opening packet.
 pub fn Link.new(settings: Settings) -> Link {
-  claim result.settings == settings and result.is_opening()
+  claim result.settings == settings and result.has_initial_terms()
   claim result.retries_left() == settings.max_retries
 
   format = Format {
@@ -91,7 +91,7 @@ pub fn Link.read_problem(self, field: [u8]) -> Problem {
 }
 
 // Whether the terms are still those that any Kermit accepts.
-pub spec fn Link.is_opening(self) -> Bool {
+pub spec fn Link.has_initial_terms(self) -> Bool {
   plain = Prefixes { control: '#', eighth_bit: none, repeat: none }
   @terms == Terms {
     format: Format {

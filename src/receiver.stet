@@ -83,7 +83,7 @@ pub type Receiver {
   }
 
   claim if @phase is :awaiting_offer {
-    @link.is_opening() and @expected == 0 and @answers.is_empty()
+    @link.has_initial_terms() and @expected == 0 and @answers.is_empty()
   }
   claim if @phase is :awaiting_confirmation {
     @expected == 1 and @link.terms.confirmation and @link.terms.format.short_limit >= opening_length
@@ -522,7 +522,7 @@ export fn Receiver.handle(edit self, event: Event) -> Step {
     // Only a line that echoes would bring these to a receiver.
     :ack | :nak => Step {}
     :error => @stop(@link.read_problem(packet.field))
-    :send_init => @open(packet)
+    :send_init => @take_offer(packet)
     :confirmation | :file_name | :file_data | :end_of_file | :end_of_batch | :unknown =>
       @take_in_order(packet)
   }
@@ -616,7 +616,7 @@ fn Receiver.note_taken(edit self) {
 
 // A repeated offer is answered afresh, since the sender may have been restarted with other
 // settings.
-fn Receiver.open(edit self, packet: Packet) -> Step {
+fn Receiver.take_offer(edit self, packet: Packet) -> Step {
   if not @is_opening() or packet.sequence != 0 { return @ask_again() }
 
   is_repeat = @last_offer == packet.field
@@ -643,13 +643,14 @@ fn Receiver.open(edit self, packet: Packet) -> Step {
   @last_offer = packet.field
 
   // A late copy of the offer doesn't undo a confirmation, which the sender wouldn't send again.
-  is_confirmed = @phase is :awaiting_first_file and agreed.confirmation and agreed == @link.terms
+  keeps_confirmation =
+    @phase is :awaiting_first_file and agreed.confirmation and agreed == @link.terms
 
   @link.terms = plain_terms
   ack = @link.write(0, :ack, field)
   @link.terms = agreed
   @link.clear_errors()
-  if not is_confirmed {
+  if not keeps_confirmation {
     @last_ack = ack
     @expected = 1
     @phase = if agreed.confirmation { :awaiting_confirmation } else { :awaiting_first_file }

@@ -71,7 +71,7 @@ pub type Sender {
   claim every pub method except [handle] { @link.terms == old @link.terms }
   claim @link.terms.keep_to(@link.settings)
   claim if @phase is :unstarted | :awaiting_ack(:offer) {
-    @link.is_opening() and @backlog.bytes.is_empty()
+    @link.has_initial_terms() and @backlog.bytes.is_empty()
   }
 
   // **Same terms.** `handle` says what settles them.
@@ -140,7 +140,7 @@ internal spec fn Sender.has_sent(self, field: [u8]) -> Bool {
 }
 
 // Whether an ACK says that the receiver stored this version of the data packet.
-internal spec fn Sender.is_confirmed(self, field: [u8], ack: Packet) -> Bool {
+internal spec fn Sender.was_stored(self, field: [u8], ack: Packet) -> Bool {
   @has_sent(field)
     and ack.field.first() is not some('X' | 'Z')
     and if @link.terms.shorter_retries { receipts.read(ack.field) == field.size }
@@ -361,7 +361,7 @@ export fn Sender.handle(edit self, event: Event) -> Step {
 
   // **Exact bytes.** The backlog loses just the bytes of the version that was stored.
   claim every field: List<u8> {
-    if ack is some(packet) and (old self).is_confirmed(field, packet) {
+    if ack is some(packet) and (old self).was_stored(field, packet) {
       (old self).unsent() == meaning(field, @link.terms.outgoing) + @unsent()
         and @sequence == (old @sequence + 1) % 64
         and @phase is :awaiting_data | :awaiting_ack(:piece(_) | :ending)

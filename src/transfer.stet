@@ -30,7 +30,7 @@ pub type Transfer {
   pub readonly given: Given = Given {},
   pub readonly taken: Taken = Taken {},
   // Whether the sender has reported the file complete.
-  pub readonly is_confirmed: Bool = false,
+  pub readonly is_reported_complete: Bool = false,
   // What each end has written since the sender last moved on, as the other would read it undamaged.
   packets: ProofOnly<List<Packet>> = proof_only([]),
   answers: ProofOnly<List<Packet>> = proof_only([]),
@@ -44,7 +44,7 @@ pub type Transfer {
   claim if @taken.is_complete {
     @given.is_ended and @taken.name == @given.name and @taken.bytes == @given.bytes
   }
-  claim if @is_confirmed { @taken.is_complete }
+  claim if @is_reported_complete { @taken.is_complete }
 
   // **No false finish.**
   claim if @sender.is_finished() { @receiver.is_finished() }
@@ -74,7 +74,7 @@ pub fn Transfer.begin_file(edit self, name: [u8]) -> Step {
   step = @sender.begin_file(name)
   @given = Given { name }
   @taken = Taken {}
-  @is_confirmed = false
+  @is_reported_complete = false
   @packets = proof_only(@packets + reading(step, @receiver.link))
   step
 }
@@ -136,7 +136,7 @@ pub fn Transfer.tell_sender(edit self, event: Event) -> Step {
 
   spec sequence = @sender.sequence
   step = @sender.handle(event)
-  if step.file is :complete { @is_confirmed = true }
+  if step.file is :complete { @is_reported_complete = true }
 
   spec has_moved_on = @sender.sequence != sequence
   proof reads_as_written(
@@ -374,7 +374,7 @@ spec fn Transfer.is_truthful(self, ack: Packet) -> Bool {
     :send_init => offer_in(ack.field) == @reply()
     :confirmation => confirms(ack.field, @sender.link.terms)
     :file_data if ack.field == ['X'] => @given.bytes == @taken.bytes + @sender.unsent()
-    :file_data => @sender.is_confirmed(@last_stored, ack)
+    :file_data => @sender.was_stored(@last_stored, ack)
       and @given.bytes
         == @taken.bytes
           + @sender.unsent()[meaning(@last_stored, @sender.link.terms.outgoing).size..]

@@ -16,11 +16,11 @@ test "a transfer's record follows each file of a batch" {
   transfer.carry(transfer.end_file())
   expect transfer.given == Given { name: ['A'], bytes: "a\r\n".bytes, is_ended: true }
   expect transfer.taken == Taken { name: "A".bytes, bytes: "a\r\n".bytes, is_complete: true }
-  expect transfer.is_confirmed
+  expect transfer.is_reported_complete
 
   transfer.carry(transfer.begin_file("B"))
   transfer.carry(transfer.abandon_file())
-  expect transfer.taken == Taken { name: "B".bytes } and not transfer.is_confirmed
+  expect transfer.taken == Taken { name: "B".bytes } and not transfer.is_reported_complete
 
   transfer.carry(transfer.finish())
   expect transfer.sender.status() == :finished and transfer.receiver.status() == :finished

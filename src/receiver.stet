@@ -23,8 +23,11 @@ type Intake =
 
 type Phase =
   | awaiting_offer
-  | awaiting_confirmation
-  | awaiting_first_file
+  // The offer has been answered, but nothing since then shows that the sender has heard. Packet 1
+  // is the confirmation if that was agreed, and otherwise begins the batch.
+  | answered
+  // The sender has listed the same terms, and packet 2 begins the batch.
+  | confirmed
   | in_file(Intake)
   | between_files
   | finished
@@ -85,17 +88,13 @@ pub type Receiver {
   claim if @phase is :awaiting_offer {
     @link.has_initial_terms() and @expected == 0 and @answers.is_empty()
   }
-  claim if @phase is :awaiting_confirmation {
-    @expected == 1 and @link.terms.confirmation and @link.terms.format.short_limit >= opening_length
-  }
-  claim if @phase is :awaiting_first_file {
-    if @link.terms.confirmation {
-      @expected == 2
-        and @last_answer() is some(ack)
-        and ack.field == confirmation.write(@link.terms)
-    } else {
-      @expected == 1
-    }
+  claim if @phase is :answered { @expected == 1 }
+  claim if @awaits_confirmation() { @link.terms.format.short_limit >= opening_length }
+  claim if @phase is :confirmed {
+    @link.terms.confirmation
+      and @expected == 2
+      and @last_answer() is some(ack)
+      and ack.field == confirmation.write(@link.terms)
   }
 
   claim if @phase is not :awaiting_offer | :stopped(_) {
@@ -106,10 +105,14 @@ pub type Receiver {
 
 internal spec fn Receiver.awaits_offer(self) -> Bool { @phase is :awaiting_offer }
 
-internal spec fn Receiver.awaits_confirmation(self) -> Bool { @phase is :awaiting_confirmation }
+internal spec fn Receiver.awaits_confirmation(self) -> Bool {
+  @phase is :answered and @link.terms.confirmation
+}
 
 // Whether the receiver takes files under its terms.
-spec fn Receiver.is_settled(self) -> Bool { @phase is :awaiting_first_file or @is_past_opening() }
+spec fn Receiver.is_settled(self) -> Bool {
+  (@phase is :answered | :confirmed and not @awaits_confirmation()) or @is_past_opening()
+}
 
 internal spec fn Receiver.is_past_opening(self) -> Bool {
   @phase is :in_file(_) | :between_files | :finished
@@ -141,7 +144,7 @@ spec fn Receiver.is_new(self, packet: Packet) -> Bool {
   if not @is_past_opening()
       and packet.sequence == 1
       and (@link.terms.confirmation or packet.kind is :confirmation) {
-    return not (@expected == 2
+    return not (@phase is :confirmed
       and packet.kind is :confirmation
       and confirms(packet.field, @link.terms))
   }
@@ -164,7 +167,7 @@ spec fn Receiver.is_damage(self, event: Event) -> Bool {
 
 // The packet that `last_ack` is.
 internal spec fn Receiver.last_answer(self) -> Packet? {
-  if @may_lack_answer() { @answer_in(@last_ack) } else { @link.written(@last_ack) }
+  if @phase is :answered { @answer_in(@last_ack) } else { @link.written(@last_ack) }
 }
 
 // The answer to an offer is a short packet with the six-bit check, since the sender doesn't yet
@@ -180,11 +183,10 @@ spec fn Receiver.may_return(self, step: Step) -> Bool {
   if step.packet.is_empty() { return true }
   if @phase is :stopped(_) { return written?.kind == :error }
   written
-      == Packet { sequence: if @may_lack_answer() { 0 } else { @expected }, kind: :nak, field: [] }
+      == Packet { sequence: if @phase is :answered { 0 } else { @expected }, kind: :nak, field: [] }
     or @asks_for_held(step.packet)
     or (@phase is not :awaiting_offer and step.packet == @last_ack)
-    or (@phase is :awaiting_first_file
-      and @link.terms.confirmation
+    or (@phase is :confirmed
       and @answer_in(step.packet) is some(reply)
       and reply.kind is :ack
       and reply.sequence == 0)
@@ -194,7 +196,7 @@ spec fn Receiver.may_return(self, step: Step) -> Bool {
 spec fn Receiver.asks_for_held(self, bytes: [u8]) -> Bool {
   held = @held else return false
   written = if held.kind is :send_init { @answer_in(bytes) } else { @link.written(bytes) }
-  is_doubtful = @may_lack_answer() and held.kind is not :confirmation | :file_name | :end_of_batch
+  is_doubtful = @phase is :answered and held.kind is not :confirmation | :file_name | :end_of_batch
   written == Packet { sequence: if is_doubtful { 0 } else { held.sequence }, kind: :nak, field: [] }
 }
 
@@ -215,7 +217,7 @@ export fn Receiver.status(self) -> Status {
   }
 
   match @phase {
-    :awaiting_offer | :awaiting_confirmation | :awaiting_first_file => :needs_event
+    :awaiting_offer | :answered | :confirmed => :needs_event
     :in_file(_) | :between_files => :needs_event
     :finished => :finished
     :stopped(problem) => :stopped(problem)
@@ -284,7 +286,7 @@ export fn Receiver.handle(edit self, event: Event) -> Step {
 
   // **Only what was accepted.** The terms change only when an offer is answered, and are then those
   // of the offer that was read and the answer that was written.
-  claim if old @phase is :awaiting_offer | :awaiting_confirmation | :awaiting_first_file
+  claim if old @phase is :awaiting_offer | :answered | :confirmed
       and arrived is some(packet)
       and packet.kind is :send_init
       and packet.sequence == 0
@@ -296,12 +298,11 @@ export fn Receiver.handle(edit self, event: Event) -> Step {
     } else if (old @answers).all(
       earlier => agree(earlier, theirs) == agree(reply_to(theirs, @link.settings), theirs)
     ) {
-      @phase is :awaiting_confirmation | :awaiting_first_file
-        and (if old @expected == 2 and @link.terms == old @link.terms {
-          @expected == 2 and @last_ack == old @last_ack
-        } else {
-          @expected == 1 and result.packet == @last_ack
-        })
+      (if old @phase is :confirmed and @link.terms == old @link.terms {
+        @phase is :confirmed and @last_ack == old @last_ack
+      } else {
+        @phase is :answered and result.packet == @last_ack
+      })
         and @answer_in(result.packet) is some(reply)
         and reply.kind is :ack
         and reply.sequence == 0
@@ -332,13 +333,13 @@ export fn Receiver.handle(edit self, event: Event) -> Step {
   }
 
   // A list that matches is answered with this end's own, and any other stops the transfer.
-  claim if old @phase is :awaiting_confirmation | :awaiting_first_file
+  claim if old @phase is :answered | :confirmed
       and arrived is some(packet)
       and packet.kind is :confirmation
       and packet.sequence == 1
       and not is_held_back {
     if @link.terms.confirmation and confirms(packet.field, @link.terms) {
-      @phase is :awaiting_first_file and result.packet == @last_ack
+      @phase is :confirmed and result.packet == @last_ack
     } else {
       @status() is :stopped(:mismatched_terms)
     }
@@ -402,7 +403,7 @@ export fn Receiver.handle(edit self, event: Event) -> Step {
       and arrived is some(packet)
       and packet.kind is :file_name | :file_data | :end_of_file | :end_of_batch
       and (packet.sequence + 1) % 64 == old @expected
-      and not (old @phase is :awaiting_first_file and @link.terms.confirmation) {
+      and old @phase is not :confirmed {
     result.file is :nothing
       and result.packet == old @last_ack
       and @phase == old @phase
@@ -420,7 +421,8 @@ export fn Receiver.handle(edit self, event: Event) -> Step {
 
   // **No false finish.** Only the batch's end, in its turn and outside a file, finishes a transfer.
   claim if @status() is :finished and old @phase is not :finished {
-    old @phase is :awaiting_first_file | :between_files
+    (old self).is_settled()
+      and not (old self).is_in_file()
       and arrived?.kind == :end_of_batch
       and arrived?.sequence == old @expected
   }
@@ -550,12 +552,7 @@ export fn Receiver.cancel(edit self) -> Step {
   @stop(:canceled)
 }
 
-fn Receiver.is_opening(self) -> Bool {
-  @phase is :awaiting_offer | :awaiting_confirmation | :awaiting_first_file
-}
-
-// Whether the offer has been answered, but nothing since then shows that the sender has heard.
-fn Receiver.may_lack_answer(self) -> Bool { @is_opening() and @expected == 1 }
+fn Receiver.is_opening(self) -> Bool { @phase is :awaiting_offer | :answered | :confirmed }
 
 // Whether this is the echo of a packet that the receiver wrote with a check that it has since left.
 fn Receiver.is_early_echo(self, event: Event) -> Bool {
@@ -600,7 +597,7 @@ fn Receiver.hold(edit self, packet: Packet) -> Step {
 
   // Only these can follow an answer, so any other packet 1 may be a damaged repeat of the offer.
   follows_answer = packet.kind is :confirmation | :file_name | :end_of_batch
-  sequence = if @may_lack_answer() and not follows_answer { 0 } else { packet.sequence }
+  sequence = if @phase is :answered and not follows_answer { 0 } else { packet.sequence }
   Step { packet: @link.write(sequence, :nak) }
 }
 
@@ -643,8 +640,7 @@ fn Receiver.take_offer(edit self, packet: Packet) -> Step {
   @last_offer = packet.field
 
   // A late copy of the offer doesn't undo a confirmation, which the sender wouldn't send again.
-  keeps_confirmation =
-    @phase is :awaiting_first_file and agreed.confirmation and agreed == @link.terms
+  keeps_confirmation = @phase is :confirmed and agreed == @link.terms
 
   @link.terms = plain_terms
   ack = @link.write(0, :ack, field)
@@ -653,7 +649,7 @@ fn Receiver.take_offer(edit self, packet: Packet) -> Step {
   if not keeps_confirmation {
     @last_ack = ack
     @expected = 1
-    @phase = if agreed.confirmation { :awaiting_confirmation } else { :awaiting_first_file }
+    @phase = :answered
   }
 
   Step { packet: ack }
@@ -679,9 +675,9 @@ fn Receiver.take_in_order(edit self, packet: Packet) -> Step {
 
   if packet.sequence != @expected { return @ask_again() }
 
-  if @phase is :awaiting_confirmation {
+  if @phase is :answered and @link.terms.confirmation {
     if @lacks_copy(packet) { return @hold(packet) }
-    return @acknowledge(:awaiting_first_file, :nothing, confirmation.write(@link.terms))
+    return @acknowledge(:confirmed, :nothing, confirmation.write(@link.terms))
   }
 
   // A field that makes no sense is damage that a weak check missed.
@@ -694,11 +690,10 @@ fn Receiver.take_in_order(edit self, packet: Packet) -> Step {
 
   match (@phase, packet.kind) {
     // A restarted sender may have gone by an earlier answer, and so never repeated its offer.
-    (:awaiting_first_file, :file_name) if @doubts_prefixes and not @link.terms.confirmation =>
-      @stop(:changed_offer)
-    (:awaiting_first_file | :between_files, :file_name) =>
+    (:answered, :file_name) if @doubts_prefixes => @stop(:changed_offer)
+    (:answered | :confirmed | :between_files, :file_name) =>
       @acknowledge(:in_file(:storing), :open(bytes))
-    (:awaiting_first_file | :between_files, :end_of_batch) => @acknowledge(:finished, :nothing)
+    (:answered | :confirmed | :between_files, :end_of_batch) => @acknowledge(:finished, :nothing)
     (:in_file(:storing), :file_data) if @link.terms.shorter_retries =>
       @acknowledge(:in_file(:storing), :store(bytes), receipts.write(packet.field.size))
     (:in_file(:storing), :file_data) => @acknowledge(:in_file(:storing), :store(bytes))
@@ -736,9 +731,7 @@ fn Receiver.acknowledge(
   require field.size <= @link.room()
   proved require @link.terms.can_pass(field)
   proved require phase is :in_file(_) | :between_files | :finished
-    or (phase is :awaiting_first_file
-      and @phase is :awaiting_confirmation
-      and field == confirmation.write(@link.terms))
+    or (phase is :confirmed and @awaits_confirmation() and field == confirmation.write(@link.terms))
 
   if file is :open(_) { @counts = FileCounts {} }
   is_of_file = file is :open(_) or @phase is :in_file(_)
@@ -760,7 +753,7 @@ fn Receiver.ask_again(edit self) -> Step {
 
   // A sender that missed the answer would take NAK 1 for an empty one, and go on under other terms.
   // NAK 0 brings its offer again, or its next packet if it did hear.
-  Step { packet: @link.write(if @may_lack_answer() { 0 } else { @expected }, :nak) }
+  Step { packet: @link.write(if @phase is :answered { 0 } else { @expected }, :nak) }
 }
 
 fn Receiver.stop(edit self, take problem: Problem) -> Step {
@@ -792,7 +785,7 @@ pub fn never_naks_past_the_offer(edit receiver: Receiver, event: Event, check: C
   claim result
 
   sent = receiver.handle(event).packet
-  if sent.is_empty() or not receiver.is_opening() or receiver.expected == 2 { return true }
+  if sent.is_empty() or receiver.phase is not :awaiting_offer | :answered { return true }
 
   mark = receiver.link.settings.mark
   proof reads_as_written(receiver.link.terms, sent, mark, check)

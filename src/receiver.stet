@@ -177,7 +177,8 @@ spec fn Receiver.answer_in(self, bytes: [u8]) -> Packet? {
 }
 
 // Whether a call may have returned this step. Its only packets are the last ACK, the answer to an
-// offer, a NAK of the packet that's wanted or held, and the error that a receiver stops with.
+// offer, a NAK, and the error that a receiver stops with. A NAK is of the packet that's wanted or
+// held, or else is NAK 0 while the sender may lack the answer.
 spec fn Receiver.may_return(self, step: Step) -> Bool {
   written = @link.written(step.packet)
   if step.packet.is_empty() { return true }
@@ -593,12 +594,7 @@ fn Receiver.hold(edit self, packet: Packet) -> Step {
   }
 
   @held = packet
-  if packet.kind is :send_init { return Step { packet: @link.write_offer_nak() } }
-
-  // Only these can follow an answer, so any other packet 1 may be a damaged repeat of the offer.
-  follows_answer = packet.kind is :confirmation | :file_name | :end_of_batch
-  sequence = if @phase is :answered and not follows_answer { 0 } else { packet.sequence }
-  Step { packet: @link.write(sequence, :nak) }
+  @ask_for(packet.sequence, packet.kind)
 }
 
 fn Receiver.note_damage(edit self) {
@@ -750,10 +746,19 @@ fn Receiver.acknowledge(
 fn Receiver.ask_again(edit self) -> Step {
   if @phase is :finished { return Step {} }
   if not @link.retry() { return @stop(:too_many_retries) }
+  @ask_for(@expected, none)
+}
+
+// Returns the NAK of a packet. Its kind is known if a copy of it has just come.
+fn Receiver.ask_for(self, sequence: Sequence, kind: Kind?) -> Step {
+  if kind == :send_init { return Step { packet: @link.write_offer_nak() } }
 
   // A sender that missed the answer would take NAK 1 for an empty one, and go on under other terms.
-  // NAK 0 brings its offer again, or its next packet if it did hear.
-  Step { packet: @link.write(if @phase is :answered { 0 } else { @expected }, :nak) }
+  // NAK 0 brings its offer again, or its next packet if it did hear. Only these kinds show that it
+  // did, since any other packet 1 may be a damaged repeat of the offer.
+  may_lack_answer =
+    @phase is :answered and kind is not some(:confirmation | :file_name | :end_of_batch)
+  Step { packet: @link.write(if may_lack_answer { 0 } else { sequence }, :nak) }
 }
 
 fn Receiver.stop(edit self, take problem: Problem) -> Step {

@@ -41,13 +41,16 @@ pub fn Link.write(self, sequence: Sequence, kind: Kind, field: [u8] = []) -> Lis
   packets.write(Packet { sequence, kind, field }, @settings.mark, @terms.format)
 }
 
-// Whatever was agreed before, the sender of an offer reads only plain packets until it's answered.
-pub fn Link.write_offer_nak(self) -> List<u8> {
+// Writes a short packet with the six-bit check. Whatever was agreed before, the sender of an offer
+// reads no other until it has heard the answer.
+pub fn Link.write_plain(self, sequence: Sequence, kind: Kind, field: [u8] = []) -> List<u8> {
+  require field.size <= Format { short_limit: @terms.format.short_limit }.room()
+  proved require @terms.without_features().can_pass(field)
   claim @terms.without_features().written(result, @settings.mark)
-    == Packet { sequence: 0, kind: :nak, field: [] }
+    == Packet { sequence, kind, field }
 
   format = Format { ..@terms.format, check: :sum6, long_limit: none }
-  Link { ..self, terms: Terms { format } }.write(0, :nak)
+  Link { ..self, terms: Terms { format } }.write(sequence, kind, field)
 }
 
 // Returns the packet that arrived, if one did and it's sound.

@@ -8,7 +8,7 @@ import ./packets { Check, Kind, Packet, Sequence, next_sequence, packet_in, prev
 import ./receipts
 import ./settings { Settings, opening_length }
 import ./steps { Event, FileAction, Problem, Status, Step }
-import ./terms { Terms, agree, answer, is_garbled, reads_as_written, reply_to }
+import ./terms { Reply, Terms, agree, is_garbled, reads_as_written, reply_to }
 
 // How many packets need two copies after damage, with the setting `auto`.
 const wary_span = 100
@@ -611,44 +611,47 @@ fn Receiver.note_taken(edit self) {
 // settings.
 fn Receiver.take_offer(edit self, packet: Packet) -> Step {
   if not @is_opening() or packet.sequence != 0 { return @ask_again() }
+  if @last_offer != packet.field {
+    if @lacks_copy(packet) { return @hold_offer(packet) }
+    @note_taken()
+  }
 
-  is_repeat = @last_offer == packet.field
-  is_lone = not is_repeat and @lacks_copy(packet)
-  @doubts_prefixes = is_lone and @would_change_prefixes(packet.field)
-  if is_lone { return @hold(packet) }
-  if not is_repeat { @note_taken() }
-
+  @doubts_prefixes = false
   theirs = Offer.read(packet.field) else return @stop(:unusable_offer)
   if is_garbled(theirs, @link.settings) { return @stop(:mismatched_terms) }
-  mine = answer(@link.settings, theirs)
 
-  // The answer has to suit the sender, but can't use the features that it's about to agree to.
-  plain_terms = agree(Offer { short_limit: mine.short_limit }, theirs)
-  field = mine.field(plain_terms.format.room())
+  reply = Reply.to(theirs, @link.settings)
+  if @has_given_other_terms(theirs, reply.terms) { return @stop(:changed_offer) }
+  @answer_offer(packet.field, reply)
+}
 
-  // The answer may have been cut to fit, and the sender knows only what's left of it.
-  reply = Offer.read(field) else panic("our own offer is usable")
-  agreed = agree(reply, theirs)
+// Nothing in an answer says which offer it's for, so the sender may go by an earlier one.
+fn Receiver.has_given_other_terms(self, theirs: Offer, terms: Terms) -> Bool {
+  @answers.any(earlier => agree(earlier, theirs) != terms)
+}
 
-  // Nothing in an answer says which offer it's for, so the sender may go by an earlier one.
-  if @answers.any(earlier => agree(earlier, theirs) != agreed) { return @stop(:changed_offer) }
-  @answers.push_unique(reply)
-  @last_offer = packet.field
-
+fn Receiver.answer_offer(edit self, offer: [u8], reply: Reply) -> Step {
   // A late copy of the offer doesn't undo a confirmation, which the sender wouldn't send again.
-  keeps_confirmation = @phase is :confirmed and agreed == @link.terms
+  stays_confirmed = @phase is :confirmed and reply.terms == @link.terms
 
-  @link.terms = plain_terms
-  ack = @link.write(0, :ack, field)
-  @link.terms = agreed
+  @last_offer = offer
+  @answers.push_unique(reply.offer)
+  @link.terms = reply.terms
   @link.clear_errors()
-  if not keeps_confirmation {
+  ack = @link.write_plain(0, :ack, reply.field)
+  if not stays_confirmed {
     @last_ack = ack
     @expected = 1
     @phase = :answered
   }
 
   Step { packet: ack }
+}
+
+// The sender of a lone offer may go by an earlier answer, and so never repeat it.
+fn Receiver.hold_offer(edit self, packet: Packet) -> Step {
+  @doubts_prefixes = @would_change_prefixes(packet.field)
+  @hold(packet)
 }
 
 // Whether a sender that made this offer, and read an earlier answer, would write with other
@@ -751,7 +754,7 @@ fn Receiver.ask_again(edit self) -> Step {
 
 // Returns the NAK of a packet. Its kind is known if a copy of it has just come.
 fn Receiver.ask_for(self, sequence: Sequence, kind: Kind?) -> Step {
-  if kind == :send_init { return Step { packet: @link.write_offer_nak() } }
+  if kind == :send_init { return Step { packet: @link.write_plain(0, :nak) } }
 
   // A sender that missed the answer would take NAK 1 for an empty one, and go on under other terms.
   // NAK 0 brings its offer again, or its next packet if it did hear. Only these kinds show that it

@@ -96,6 +96,18 @@ pub fn answer(settings: Settings, theirs: Offer) -> Offer {
   offer
 }
 
+// A receiver's answer as it's sent, and the terms that follow from it.
+pub data Reply { field: List<u8>, offer: Offer, terms: Terms }
+
+pub fn Reply.to(theirs: Offer, settings: Settings) -> Reply {
+  mine = answer(settings, theirs)
+  field = mine.field(Format { short_limit: min(mine.short_limit, theirs.short_limit) }.room())
+
+  // The answer may have been cut to fit, and the sender knows only what's left of it.
+  offer = Offer.read(field) else panic("our own offer is usable")
+  Reply { field, offer, terms: agree(offer, theirs) }
+}
+
 // Whether both ends offer to confirm, but the other's offer must have been damaged, since this
 // library makes none like it. Confirming wouldn't show that: a packet so short may not hold the
 // terms, and such a prefix leaves both ends without one.

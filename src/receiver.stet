@@ -33,6 +33,18 @@ type Phase =
   | finished
   | stopped(Problem)
 
+// What a sender's packet is to the receiver, if it's sound and isn't an offer or an error.
+type Role =
+  | out_of_order
+  // The packet that was taken last has come again.
+  | repeat
+  // It's in its turn, but its field makes no sense, which is damage that a weak check missed.
+  | unreadable
+  | same_terms
+  | other_terms
+  // It's the batch's next packet, and its field stands for these bytes.
+  | of_batch(List<u8>)
+
 // What happened to one file. If both are above 0, damage may have got into it unseen.
 pub data FileCounts {
   // The damaged packets that were met while it was open.
@@ -662,31 +674,42 @@ fn Receiver.would_change_prefixes(self, field: [u8]) -> Bool {
 }
 
 fn Receiver.take_in_order(edit self, packet: Packet) -> Step {
-  if @phase is :awaiting_offer { return @ask_again() }
-  if @shows_other_terms(packet) {
-    return if @lacks_copy(packet) { @hold(packet) } else { @stop(:mismatched_terms) }
+  match @role_of(packet) {
+    :out_of_order => @ask_again()
+    :repeat => @acknowledge_again()
+    :unreadable => {
+      @note_damage()
+      @ask_again()
+    }
+
+    // The rest would have an effect.
+    _ if @lacks_copy(packet) => @hold(packet)
+    :other_terms => @stop(:mismatched_terms)
+    :same_terms => @acknowledge(:confirmed, :nothing, confirmation.write(@link.terms))
+    :of_batch(bytes) => @continue_batch(packet, bytes)
   }
+}
 
-  if packet.sequence == previous_sequence(@expected) {
-    @link.clear_errors()
-    return Step { packet: @last_ack }
-  }
+fn Receiver.role_of(self, packet: Packet) -> Role {
+  if @phase is :awaiting_offer { return :out_of_order }
+  if @shows_other_terms(packet) { return :other_terms }
+  if packet.sequence == previous_sequence(@expected) { return :repeat }
+  if packet.sequence != @expected { return :out_of_order }
+  if @phase is :answered and @link.terms.confirmation { return :same_terms }
+  bytes = unescape(packet.field, @link.terms.incoming) else return :unreadable
+  :of_batch(bytes)
+}
 
-  if packet.sequence != @expected { return @ask_again() }
+// The packet after the offer has to confirm the terms just if that was agreed. A repeat of it is
+// compared too, since it may be from a restarted sender.
+fn Receiver.shows_other_terms(self, packet: Packet) -> Bool {
+  if not @is_opening() or packet.sequence != 1 { return false }
+  if not @link.terms.confirmation { return packet.kind is :confirmation }
+  packet.kind is not :confirmation or not confirms(packet.field, @link.terms)
+}
 
-  if @phase is :answered and @link.terms.confirmation {
-    if @lacks_copy(packet) { return @hold(packet) }
-    return @acknowledge(:confirmed, :nothing, confirmation.write(@link.terms))
-  }
-
-  // A field that makes no sense is damage that a weak check missed.
-  bytes = unescape(packet.field, @link.terms.incoming) else {
-    @note_damage()
-    return @ask_again()
-  }
-
-  if @lacks_copy(packet) { return @hold(packet) }
-
+// `bytes` are what the packet's field stands for.
+fn Receiver.continue_batch(edit self, packet: Packet, take bytes: List<u8>) -> Step {
   match (@phase, packet.kind) {
     // A restarted sender may have gone by an earlier answer, and so never repeated its offer.
     (:answered, :file_name) if @doubts_prefixes => @stop(:changed_offer)
@@ -713,14 +736,6 @@ fn Receiver.take_in_order(edit self, packet: Packet) -> Step {
   }
 }
 
-// The packet after the offer has to confirm the terms just if that was agreed. A repeat of it is
-// compared too, since it may be from a restarted sender.
-fn Receiver.shows_other_terms(self, packet: Packet) -> Bool {
-  if not @is_opening() or packet.sequence != 1 { return false }
-  if not @link.terms.confirmation { return packet.kind is :confirmation }
-  packet.kind is not :confirmation or not confirms(packet.field, @link.terms)
-}
-
 fn Receiver.acknowledge(
   edit self,
   take phase: Phase,
@@ -744,6 +759,11 @@ fn Receiver.acknowledge(
   @phase = phase
   @link.clear_errors()
   Step { file, packet: @last_ack }
+}
+
+fn Receiver.acknowledge_again(edit self) -> Step {
+  @link.clear_errors()
+  Step { packet: @last_ack }
 }
 
 fn Receiver.ask_again(edit self) -> Step {

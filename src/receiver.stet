@@ -643,6 +643,11 @@ fn Receiver.has_given_other_terms(self, theirs: Offer, terms: Terms) -> Bool {
 }
 
 fn Receiver.answer_offer(edit self, offer: [u8], reply: Reply) -> Step {
+  proved require @is_opening()
+  proved require offer_in(offer) is some(theirs)
+    and not is_garbled(theirs, @link.settings)
+    and reply == Reply.to(theirs, @link.settings)
+
   // A late copy of the offer doesn't undo a confirmation, which the sender wouldn't send again.
   stays_confirmed = @phase is :confirmed and reply.terms == @link.terms
 

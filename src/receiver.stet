@@ -1,4 +1,7 @@
-// The end of a transfer that receives files.
+// The end of a transfer that receives files. The rules that `handle` claims are in
+// receiver_rules.stet.
+
+part receiver_rules
 
 import ./confirmation { confirms }
 import ./escaping { is_whole, meaning, unescape }
@@ -141,42 +144,6 @@ spec fn Receiver.has_terms_of(self, before: Receiver) -> Bool {
     and @is_eighth_bit_at_risk() == before.is_eighth_bit_at_risk()
 }
 
-internal spec fn Receiver.needs_copies_of(self, kind: Kind) -> Bool {
-  @needs_two_copies() or (kind is :send_init and @link.settings.two_copies is :always)
-}
-
-// Whether a packet is a sound copy of something new, and so neither a repeat nor out of order.
-spec fn Receiver.is_new(self, packet: Packet) -> Bool {
-  if @phase is :finished | :stopped(_) or packet.kind is :ack | :nak | :error { return false }
-  if packet.kind is :send_init {
-    return not @is_past_opening() and packet.sequence == 0 and @last_offer != packet.field
-  }
-
-  if @phase is :awaiting_offer { return false }
-  if not @is_past_opening()
-      and packet.sequence == 1
-      and (@link.terms.confirmation or packet.kind is :confirmation) {
-    return not (@phase is :confirmed
-      and packet.kind is :confirmation
-      and confirms(packet.field, @link.terms))
-  }
-
-  packet.sequence == @expected and is_whole(packet.field, @link.terms.incoming)
-}
-
-// Whether a packet has to wait for another copy.
-internal spec fn Receiver.holds_back(self, packet: Packet) -> Bool {
-  @is_new(packet) and @needs_copies_of(packet.kind) and @held != packet
-}
-
-spec fn Receiver.is_damage(self, event: Event) -> Bool {
-  packet = @link.arrived(event) else return event is not :timeout and not @is_early_echo(event)
-  if @is_new(packet) { return @holds_back(packet) and @held is not none }
-
-  // If it's in its turn, it can't be unescaped.
-  packet.kind is not :ack | :nak | :error | :send_init and packet.sequence == @expected
-}
-
 // The packet that `last_ack` is.
 internal spec fn Receiver.last_answer(self) -> Packet? {
   if @phase is :answered { @answer_in(@last_ack) } else { @link.written(@last_ack) }
@@ -186,31 +153,6 @@ internal spec fn Receiver.last_answer(self) -> Packet? {
 // know of anything better.
 spec fn Receiver.answer_in(self, bytes: [u8]) -> Packet? {
   @link.terms.without_features().written(bytes, @link.settings.mark)
-}
-
-// Whether a call may have returned this step. Its only packets are the last ACK, the answer to an
-// offer, a NAK, and the error that a receiver stops with. A NAK is of the packet that's wanted or
-// held, or else is NAK 0 while the sender may lack the answer.
-spec fn Receiver.may_return(self, step: Step) -> Bool {
-  written = @link.written(step.packet)
-  if step.packet.is_empty() { return true }
-  if @phase is :stopped(_) { return written?.kind == :error }
-  written
-      == Packet { sequence: if @phase is :answered { 0 } else { @expected }, kind: :nak, field: [] }
-    or @asks_for_held(step.packet)
-    or (@phase is not :awaiting_offer and step.packet == @last_ack)
-    or (@phase is :confirmed
-      and @answer_in(step.packet) is some(reply)
-      and reply.kind is :ack
-      and reply.sequence == 0)
-}
-
-// Whether these bytes are a NAK of the held copy. That of an offer is plain, as its answer is.
-spec fn Receiver.asks_for_held(self, bytes: [u8]) -> Bool {
-  held = @held else return false
-  written = if held.kind is :send_init { @answer_in(bytes) } else { @link.written(bytes) }
-  is_doubtful = @phase is :answered and held.kind is not :confirmation | :file_name | :end_of_batch
-  written == Packet { sequence: if is_doubtful { 0 } else { held.sequence }, kind: :nak, field: [] }
 }
 
 // Makes a receiver, which waits for the sender to speak first.
@@ -288,242 +230,21 @@ export fn Receiver.file_counts(self) -> FileCounts { @counts }
 // packet, so keep calling this until a timeout, in case its answer was lost. `may_be_repeat` says
 // what puts off that timeout.
 export fn Receiver.handle(edit self, event: Event) -> Step {
-  spec arrived = (old @link).arrived(event)
-  spec is_held_back = arrived is some(packet) and (old self).holds_back(packet)
-  spec is_next =
-    old @phase is :in_file(_) and arrived?.sequence == old @expected and not is_held_back
-  spec is_taken = arrived is some(packet) and (old self).is_new(packet) and not is_held_back
-  spec is_damage = (old self).is_damage(event)
-  spec is_weak = old @link.terms.format.check is not :crc16
-  claim @may_return(result) by { cases is_held_back }
-
-  // **Only what was accepted.** The terms change only when an offer is answered, and are then those
-  // of the offer that was read and the answer that was written.
-  claim if old @phase is :awaiting_offer | :answered | :confirmed
-      and arrived is some(packet)
-      and packet.kind is :send_init
-      and packet.sequence == 0
-      and not is_held_back
-      and offer_in(packet.field) is some(theirs) {
-    // **Exact bytes.** Whichever answer the sender reads, the two ends get matching terms.
-    if is_garbled(theirs, @link.settings) {
-      @phase is :stopped(:mismatched_terms) and @has_terms_of(old self)
-    } else if (old @answers).all(
-      earlier => agree(earlier, theirs) == agree(reply_to(theirs, @link.settings), theirs)
-    ) {
-      (if old @phase is :confirmed and @link.terms == old @link.terms {
-        @phase is :confirmed and @last_ack == old @last_ack
-      } else {
-        @phase is :answered and result.packet == @last_ack
-      })
-        and @answer_in(result.packet) is some(reply)
-        and reply.kind is :ack
-        and reply.sequence == 0
-        and offer_in(reply.field) is some(mine)
-        and mine == reply_to(theirs, @link.settings)
-        and @link.terms == agree(mine, theirs)
-        and @answers == if (old @answers).has(mine) { old @answers } else { old @answers + [mine] }
-        and @is_eighth_bit_at_risk()
-          == (@link.terms.incoming.eighth_bit is none
-            and (@link.settings.eighth_bit is :required or theirs.eighth_bit is :asks(_)))
-    } else {
-      @phase is :stopped(:changed_offer) and @has_terms_of(old self)
-    }
-  } else {
-    @has_terms_of(old self)
-  }
-
-  // **Same terms.** If confirming was agreed, no file is opened until the sender has listed the
-  // same terms.
-  claim if (old self).is_past_opening() { @is_past_opening() or @is_stopped() }
-  claim if result.file is :open(_) { (old self).is_settled() }
-  claim if @link.terms.confirmation and @is_settled() {
-    @link.terms == old @link.terms
-      and ((old self).is_settled()
-        or (arrived is some(packet)
-          and packet.kind is :confirmation
-          and confirms(packet.field, @link.terms)))
-  }
-
-  // A list that matches is answered with this end's own, and any other stops the transfer.
-  claim if old @phase is :answered | :confirmed
-      and arrived is some(packet)
-      and packet.kind is :confirmation
-      and packet.sequence == 1
-      and not is_held_back {
-    if @link.terms.confirmation and confirms(packet.field, @link.terms) {
-      @phase is :confirmed and result.packet == @last_ack
-    } else {
-      @status() is :stopped(:mismatched_terms)
-    }
-  }
-
-  // **Stored once.** Only the next data packet is stored, and then it's no longer the next.
-  spec is_next_data = is_next
-    and arrived is some(packet)
-    and packet.kind is :file_data
-    and is_whole(packet.field, old @link.terms.incoming)
-  claim (result.file is :store(_)) == (is_next_data and not (old self).is_skipped())
-  claim if result.file is :store(bytes) and arrived is some(packet) {
-    bytes == meaning(packet.field, old @link.terms.incoming)
-      and @expected == (old @expected + 1) % 64
-      and result.packet == @last_ack
-  }
-
-  // The ACK of data has a receipt for what was stored if those were agreed, and is otherwise empty.
-  claim if result.file is :store(_) and arrived is some(packet) {
-    @last_answer() is some(ack)
-      and if @link.terms.shorter_retries {
-        receipts.read(ack.field) == packet.field.size
-      } else {
-        ack.field.is_empty()
-      }
-  }
-
-  // **Skipped means skipped.** Such a file's data is declined, and then so is a plain ending.
-  spec is_plain_ending =
-    is_next and arrived is some(packet) and packet.kind is :end_of_file and packet.field.is_empty()
-  spec is_cut_short = old @phase is :in_file(:cut_short)
-  spec is_declined =
-    (is_next_data and (old self).is_skipped()) or (is_plain_ending and is_cut_short)
-  claim if is_declined {
-    result.packet == @last_ack
-      and @last_answer() == Packet { sequence: old @expected, kind: :ack, field: ['X'] }
-      and if is_next_data { @phase is :in_file(:cut_short) } else { result.file is :interrupted }
-  }
-
-  claim if @is_in_file() {
-    (@phase is :in_file(:cut_short)) == (is_cut_short or is_declined)
-  }
-
-  // **Only that file.** Any other name or ending gets an empty ACK.
-  claim if result.file is :open(_) | :complete | :interrupted
-      and not @is_stopped()
-      and not is_declined {
-    result.packet == @last_ack and @last_answer() is some(ack) and ack.field.is_empty()
-  }
-
-  // A name is passed on whole.
-  claim if result.file is :open(name) {
-    arrived is some(packet)
-      and packet.kind is :file_name
-      and packet.sequence == old @expected
-      and name == meaning(packet.field, @link.terms.incoming)
-  }
-
-  // A repeat is answered as before. None of these kinds is a repeat of a confirmation.
-  claim if old @phase is not :awaiting_offer | :stopped(_)
-      and arrived is some(packet)
-      and packet.kind is :file_name | :file_data | :end_of_file | :end_of_batch
-      and (packet.sequence + 1) % 64 == old @expected
-      and old @phase is not :confirmed {
-    result.file is :nothing
-      and result.packet == old @last_ack
-      and @phase == old @phase
-      and @expected == old @expected
-      and @last_ack == old @last_ack
-  }
-
-  // **No false success.** Only a plain ending, in its turn, completes a file, and only if none of
-  // its data was declined. Every other way out of one interrupts it, and a stop is final.
-  claim (result.file is :complete) == (is_plain_ending and not is_cut_short)
-  claim (result.file is :complete | :interrupted)
-    == (old @phase is :in_file(_) and @phase is not :in_file(_))
-  claim (result.file is :open(_)) == (old @phase is not :in_file(_) and @phase is :in_file(_))
-  claim if old @phase is :finished | :stopped(_) { @phase == old @phase }
-
-  // **No false finish.** Only the batch's end, in its turn and outside a file, finishes a transfer.
-  claim if @status() is :finished and old @phase is not :finished {
-    (old self).is_settled()
-      and not (old self).is_in_file()
-      and arrived?.kind == :end_of_batch
-      and arrived?.sequence == old @expected
-  }
-
-  claim if old @phase is not :finished | :stopped(_) {
-    (@status() is :stopped(:other_end(_))) == (arrived?.kind == :error)
-  }
-
-  // An echo changes nothing.
-  spec is_echo = if arrived is some(packet) {
-    packet.kind is :ack | :nak
-  } else {
-    (old self).is_early_echo(event)
-  }
-
-  claim if is_echo { result == Step {} and self == old self }
-
-  // **A dead line ends the transfer.** Each error uses up a retry, and only an ACK restores them.
-  claim if arrived is none and not is_echo and old @phase is not :finished | :stopped(_) {
-    if (old @link).retries_left() > 0 {
-      @phase == old @phase
-        and @link.written(result.packet)?.kind == :nak
-        and @link.retries_left() == (old @link).retries_left() - 1
-    } else {
-      @phase is :stopped(:too_many_retries)
-    }
-  }
-
-  claim if not result.packet.is_empty()
-      and (result.packet == @last_ack or @answer_in(result.packet)?.kind == :ack)
-      and @phase is not :awaiting_offer | :stopped(_) {
-    @link.retries_left() == @link.settings.max_retries
-  } else {
-    @link.retries_left() <= (old @link).retries_left()
-  }
-
-  // **Two copies.** While they're needed, nothing is agreed, opened, stored, completed or finished
-  // but by a packet that matches the held copy.
-  claim if arrived is some(packet)
-      and (old self).needs_copies_of(packet.kind)
-      and packet != old @held {
-    @link.terms == old @link.terms
-      and @expected == old @expected
-      and ((result.file is :nothing and @phase == old @phase) or @is_stopped())
-      and result.file is :nothing | :interrupted
-  }
-
-  // A first copy is held for free, and one that differs is an error.
-  claim if is_held_back {
-    if old @held is none or (old @link).retries_left() > 0 {
-      @held == arrived
-        and @asks_for_held(result.packet)
-        and @phase == old @phase
-        and @link.retries_left()
-          == (old @link).retries_left() - (if old @held is none { 0 } else { 1 })
-    } else {
-      @phase is :stopped(:too_many_retries)
-    }
-  } else if not @is_stopped() {
-    @held == if is_taken { none } else { old @held }
-  }
-
-  claim if @status() is :needs_event {
-    @wary_for
-      == if is_damage and is_weak and old @phase is not :awaiting_offer {
-        100
-      } else if is_taken {
-        max(old @wary_for - 1, 0)
-      } else {
-        old @wary_for
-      }
-  }
-
-  // The counts start again with each file, and change only while it's open.
-  spec is_one_copy = is_weak and not (old self).needs_two_copies()
-  claim @file_counts()
-    == if result.file is :open(_) {
-      FileCounts { damaged: 0, taken_on_one_copy: if is_one_copy { 1 } else { 0 } }
-    } else if old @phase is :in_file(_) and is_damage {
-      FileCounts { ..old @counts, damaged: (old @counts).damaged.saturating_add(1) }
-    } else if old @phase is :in_file(_) and is_taken and is_one_copy and not @is_stopped() {
-      FileCounts {
-        ..old @counts,
-        taken_on_one_copy: (old @counts).taken_on_one_copy.saturating_add(1),
-      }
-    } else {
-      old @counts
-    }
+  spec call = Call { before: old self, event, step: result }
+  claim only_what_was_accepted(call, self)
+  claim @may_return(result) by { cases call.is_held_back() }
+  claim same_terms(call, self)
+  claim a_risk_to_eighth_bits_is_known(call, self)
+  claim exact_bytes(call, self)
+  claim stored_once(call, self)
+  claim skipped_means_skipped(call, self)
+  claim only_that_file(call, self)
+  claim no_false_success(call, self)
+  claim no_false_finish(call, self)
+  claim echoes_change_nothing(call, self)
+  claim a_dead_line_ends_the_transfer(call, self)
+  claim two_copies(call, self)
+  claim true_counts(call, self)
 
   if @phase is :stopped(_) { return Step {} }
 
@@ -799,32 +520,4 @@ fn Receiver.stop(edit self, take problem: Problem) -> Step {
 
   @phase = :stopped(problem)
   step
-}
-
-// **Stored once,** as the caller sees it. Whatever the receiver has been through, if it stores a
-// packet, then the same packet again gets the same answer and stores nothing.
-pub fn stores_a_repeat_once(edit receiver: Receiver, event: Event) -> Bool {
-  claim result
-
-  first = receiver.handle(event)
-  second = receiver.handle(event)
-  first.file is not :store(_) or (second.file is :nothing and second.packet == first.packet)
-}
-
-// **A lost answer spoils nothing.** A Kermit that's still waiting for the answer would take NAK 1
-// for an empty one. Whatever check it reads with, it gets none until it has sent a packet that
-// only follows an answer.
-pub fn never_naks_past_the_offer(edit receiver: Receiver, event: Event, check: Check) -> Bool {
-  claim result
-
-  sent = receiver.handle(event).packet
-  if sent.is_empty() or receiver.phase is not :awaiting_offer | :answered { return true }
-
-  mark = receiver.link.settings.mark
-  proof reads_as_written(receiver.link.terms, sent, mark, check)
-  proof reads_as_written(receiver.link.terms.without_features(), sent, mark, check)
-  reply = packets.read(sent[..sent.size - 1], mark, check) else return true
-  reply.kind is not :nak
-    or reply.sequence == 0
-    or receiver.held?.kind is some(:confirmation | :file_name | :end_of_batch)
 }

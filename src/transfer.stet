@@ -36,7 +36,7 @@ pub type Transfer {
   answers: ProofOnly<List<Packet>> = proof_only([]),
   last_stored: ProofOnly<List<u8>> = proof_only([]),
 }
-  // **Exact bytes, stored once.**
+  // **Exact bytes** and **Stored once.**
   claim @taken.name is none or @taken.name == @given.name
   claim @taken.bytes.is_prefix_of(@given.bytes)
 

@@ -500,6 +500,9 @@ fn Receiver.ask_again(edit self) -> Step {
 
 // Returns the NAK of a packet. Its kind is known if a copy of it has just come.
 fn Receiver.ask_for(self, sequence: Sequence, kind: Kind?) -> Step {
+  // A NAK is never mistaken for an ACK, which would restore the retries.
+  claim @answer_in(result.packet)?.kind != :ack and @link.written(result.packet)?.kind != :ack
+
   if kind == :send_init { return Step { packet: @link.write_plain(0, :nak) } }
 
   // A sender that missed the answer would take NAK 1 for an empty one, and go on under other terms.

@@ -9,7 +9,7 @@
    accept. That includes confirming.
 5. **No false success.** An interrupted file is never reported complete, at either end.
 6. **No false finish.** A transfer that stopped is never reported finished.
-7. **Errors shrink packets.** The packets that this library sends get shorter when errors rise.
+7. **Errors shrink packets.** Packets get shorter when errors rise.
 8. **A dead line ends the transfer.** So do copies that never agree.
 9. **Same terms.** Two ends that both offer to confirm their terms never store a byte under terms that
    differ, after one changed byte or two flipped bits in an opening packet, or a restart whose offer is lost.
@@ -41,8 +41,8 @@
 - Until the first name, a receiver answers each offer afresh. It stops with `changed_offer` if an earlier answer
   would give the sender other terms. Unless the ends confirm, it also does at the first name if the latest offer
   is still short of a copy, and has another control, eighth-bit or repeat prefix.
-- Until it has taken packet 1, a receiver asks again with NAK 0, under the agreed check. README.md gives the
-  exceptions.
+- Until it has taken packet 1, a receiver asks again with NAK 0, under the agreed check, but for the held
+  copies that README.md lists under **A lost answer spoils nothing.**
 
 ### Errors and copies
 - An end puts up with `max_retries` errors in a row, and that includes waiting for the other to start.

@@ -103,6 +103,7 @@ pub type Receiver {
   claim if @phase is :awaiting_offer {
     @link.has_initial_terms() and @expected == 0 and @answers.is_empty()
   }
+  claim if @phase is :awaiting_offer and @held is some(packet) { packet.sequence == 0 }
   claim if @phase is :answered { @expected == 1 }
   claim if @awaits_confirmation() { @link.terms.format.short_limit >= opening_length }
   claim if @phase is :confirmed {
@@ -321,6 +322,8 @@ fn Receiver.lacks_copy(self, packet: Packet) -> Bool {
 
 // Any Kermit repeats a packet after a NAK.
 fn Receiver.hold(edit self, packet: Packet) -> Step {
+  proved require if @phase is :awaiting_offer { packet.sequence == 0 }
+
   if @held is not none {
     @note_damage()
     if not @link.retry() { return @stop(:too_many_retries) }
@@ -388,6 +391,8 @@ fn Receiver.answer_offer(edit self, offer: [u8], reply: Reply) -> Step {
 
 // The sender of a lone offer may go by an earlier answer, and so never repeat it.
 fn Receiver.hold_offer(edit self, packet: Packet) -> Step {
+  proved require packet.sequence == 0
+
   @doubts_prefixes = @would_change_prefixes(packet.field)
   @hold(packet)
 }

@@ -233,7 +233,7 @@ export fn Receiver.file_counts(self) -> FileCounts { @counts }
 export fn Receiver.handle(edit self, event: Event) -> Step {
   spec call = Call { before: old self, event, step: result }
   claim only_what_was_accepted(call, self)
-  claim @may_return(result) by { cases call.is_held_back() }
+  claim @may_return(result)
   claim same_terms(call, self)
   claim a_risk_to_eighth_bits_is_known(call, self)
   claim exact_bytes(call, self)
